@@ -1,0 +1,81 @@
+// Reads a CSV file as an export or a spreadsheet wrote it.
+import csv
+import ./encoding { Encoding }
+
+// `number` is what a spreadsheet shows beside the row, so the header is usually 1.
+pub data Row { number: Size, cells: List<Text> }
+
+// Every row has a cell for each name in the header, and at least one of them isn't empty.
+pub data Sheet {
+  header: Row,
+  rows: List<Row>,
+  encoding: Encoding,
+  separator: csv.Separator,
+  separator_hint: Text,  // Excel's "sep=;" line, if the file begins with one.
+  text: Text,            // All that follows the hint.
+}
+
+pub type Unreadable = not_text | no_header | not_csv(csv.ParseError) | extra_cells(row: Size)
+
+pub fn Unreadable.message(self) -> Text {
+  match self {
+    :not_text => "it isn't a text file. If it's a workbook, save it as CSV"
+    :no_header => "it has no header row"
+    :not_csv(error) => "line {error.line}: {error.kind.message()}"
+    :extra_cells(row) => "row {row} has more cells than the header"
+  }
+}
+
+pub fn read(bytes: [u8]) -> Sheet {
+  decoded = encoding.decode(bytes) else fail Unreadable.not_text
+  (separator_hint, separator) = find_separator(decoded.text)
+  body = decoded.text[separator_hint.size..]
+  text = csv.repair(body, separator, csv.Leniency { allow_lone_cr: true })
+  var rows = filled_rows(text, separator) catch e { fail Unreadable.not_csv(e) }
+  if rows.is_empty() { fail Unreadable.no_header }
+
+  header = rows.remove(0)
+  for edit row in rows { row.fit_to(header.cells.size) }
+  Sheet { header, rows, encoding: decoded.encoding, separator, separator_hint, text }
+}
+
+// Returns the line that names the separator, which is empty if there's none, and the separator.
+fn find_separator(text: Str) -> (Text, csv.Separator) {
+  for separator in [csv.Separator(','), ';', '\t', '|'] {
+    for line_ending in ["\r\n", "\n"] {
+      hint = "sep={Char(separator)}{line_ending}"
+      if text.starts_with(hint) { return (hint, separator) }
+    }
+  }
+
+  // In a file of one column, a spreadsheet that uses semicolons leaves decimal commas unquoted.
+  guess = csv.guess_separator(text)
+  has_one_column = guess == ',' and not text.trim_start().cut('\n').0.has(',')
+  ("", if has_one_column and splits_a_row(text, ',') { ';' } else { guess })
+}
+
+fn splits_a_row(text: Str, separator: csv.Separator) -> Bool {
+  // Text that isn't CSV is reported when it's read.
+  rows = csv.rows(text, separator) catch _ { return false }
+  rows.any(cells => cells.size > 1)
+}
+
+// A spreadsheet saves a row that was cleared as a run of separators, so those are left out.
+fn filled_rows(text: Str, separator: csv.Separator) -> List<Row> {
+  var reader = csv.reader(text, separator), rows = List<Row>()
+  while reader.next() {
+    if reader.row.all(cell => cell.is_empty()) { continue }
+    rows.push(Row { number: reader.row_number, cells: reader.row })
+  }
+
+  rows
+}
+
+// Spreadsheets both add and drop empty cells at the end of a row.
+fn Row.fit_to(edit self, width: Size) {
+  @cells.grow_to(width, "")
+  if @cells[width..].any(cell => not cell.is_empty()) { fail Unreadable.extra_cells(@number) }
+  @cells.truncate(width)
+}
+
+pub fn Sheet.column(self, name: Str) -> Size? { @header.cells.find_where(each => each == name) }
