@@ -1,0 +1,64 @@
+fn damage(original: Str, returned: Str) -> Damage? {
+  outcomes = Catalog([Text(returned)]).outcomes(original)
+  (try outcomes.first_where(outcome => outcome.text == returned)).conversion.damage()
+}
+
+test "each kind of damage is known" {
+  expect damage("0441234567", "441234567") == :zeros_dropped
+  expect damage("12.50", "12,5") == :decimal
+  expect damage("80756000123456789012", "80756000123456700000") == :rounded
+  expect damage("7601001234567", "7,601E+12") == :scientific
+  expect damage("3-5", "03.mag") == :month_named
+  expect damage("3-5", "03.05.2026") == :made_date
+  expect damage("3 a", "3:00 AM") == :made_time
+  expect damage("2024-03-01", "01.03.24") == :date_format
+  expect damage("8:00", "08:00") == :time_format
+  expect damage("true", "VRAI") == :translated
+  expect damage("+41-44-123-45-67", "-238") == :formula
+  expect damage("+plus Apotheke", "#NOME?") == :formula
+  expect damage("a\r\nb", "a\nb") == :line_breaks
+  expect damage("Zürich", "ZÃ¼rich") == :garbled
+  expect damage("Jurić", "Juri?") == :accents_lost
+}
+
+test "a rewritten cell can be garbled too" {
+  expect damage("1-3", "01. MÃ¤r") == :garbled
+  expect damage("Zürich\r\nSüd", "ZÃ¼rich\nSÃ¼d") == :garbled
+}
+
+test "a near miss is no conversion" {
+  (original, returned) = each(
+    ("0441234567", "441234568"),
+    ("044 123 45 67", "441234567"),
+    ("441234567", "0441234567"),
+    ("7601001234567", "7.602E+12"),
+    ("12345", "1.23E+04"),
+    ("3-5", "05. Mär"),
+    ("3-5", "3"),
+    ("2024-03-01", "03.01.2024"),
+    ("true", "FALSCH"),
+    ("Zürich", "Zurich"),
+    ("Zürich", "ZÃ¼rich 1"),
+    ("Genéve", "Genève"),
+    ("Bern ", "Bern"),
+    ("Bern", "BERN"),
+    ("0", ""),
+    ("", "0"),
+  )
+  expect damage(original, returned) is none
+}
+
+test "the outcomes are all that the conversions make of a cell" (picks: List<u8>) {
+  pieces: List<Text> = [
+    "0", "3", "12", "7601001", "-", ".", "/", ":", " ", "+", "E", "a", "ü", "\n",
+  ]
+  cell = picks.first_items(5).map(pick => pieces[Int(pick) % pieces.size]).join("")
+  catalog = Catalog(["03.05.2027"])
+  outcomes = catalog.outcomes(cell)
+  expect outcomes.all(outcome => outcome.conversion.apply(cell) == outcome.text)
+  for rewrite in number_rewrites + date_rewrites + other_rewrites + catalog.completions {
+    if rewrite.apply(cell) is some(text) and text != cell {
+      expect outcomes.has(Outcome { conversion: :rewritten(rewrite), text })
+    }
+  }
+}
