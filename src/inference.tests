@@ -1,0 +1,43 @@
+// Takes a column such as "007>7 08>08", and names the verdict on each cell.
+fn verdicts(column: Str) -> Text {
+  trips = column.words().map(word => Trip {
+    original: word.cut('>').0,
+    returned: word.cut('>').1 else panic("each word has a >"),
+  })
+
+  findings = infer(trips)
+  trips
+    .map(trip => match judge(trip.original, trip.returned, findings.took_place) {
+      :intact => "intact"
+      :damaged(_) => "damaged"
+      :edited => "edited"
+    })
+    .join(" ")
+}
+
+test "damage is told from an edit in the same column" {
+  expect verdicts("044>44 031>32 12a>12a 5>5") == "damaged edited intact intact"
+}
+
+test "a zero that's dropped while the others are kept was dropped on purpose" {
+  expect verdicts("07>7 08>08 09>09") == "edited intact intact"
+  expect verdicts("07>7 08>08") == "edited intact"
+  expect verdicts("2024-03-01>01.03.2024 2024-03-02>2024-03-02") == "edited intact"
+  expect infer([Trip { original: "07", returned: "7" }, Trip { original: "08", returned: "08" }])
+    == Findings { took_place: [], doubted: [:rewritten(:number(:whole))] }
+}
+
+test "a cell that an editor repaired doesn't hide the damage to the rest" {
+  expect verdicts("07>7 08>8 09>09") == "damaged damaged intact"
+}
+
+test "what nobody would type is damage, however rare it is" {
+  expect verdicts("Bär>BÃ¤r Zür>Zür Gär>Gär") == "damaged intact intact"
+  expect verdicts("3-5>03.mai 4-6>4-6 5-7>5-7") == "damaged intact intact"
+}
+
+test "a file can have been through spreadsheets in several languages" {
+  expect verdicts("3-5>03.mai 4-6>04.giu") == "damaged damaged"
+}
+
+expect verdicts("") == ""
