@@ -1,0 +1,92 @@
+// Lines up the columns of the two files, which an editor may have moved, renamed, added or removed.
+import ./conversions { Catalog }
+import ./sheet { Row, Sheet }
+
+// A column of the restored file, and where it is in each of the two files.
+pub data Column { name: Text, in_original: Size?, in_returned: Size? }
+
+pub type ColumnEdit = added(Text) | removed(Text) | renamed(from: Text, to: Text)
+
+// The rows of both files, with one cell for each of `columns`. Those are the original's, in its
+// order, and then any that were added.
+pub data Aligned {
+  columns: List<Column>,
+  edits: List<ColumnEdit>,
+  originals: List<Row>,
+  returned: List<Row>,
+}
+
+pub type NoColumnInCommon {}
+
+pub fn align(original: Sheet, returned: Sheet) -> Aligned {
+  names = original.header.cells
+  returned_names = returned.header.cells
+  places = find_by_name(names, returned_names)
+  if places.all(place => place is none) { fail NoColumnInCommon {} }
+
+  var columns = List<Column>(), edits = List<ColumnEdit>()
+  for at, name in names {
+    if places[at] is not none or is_padding(original, at) {
+      columns.push(Column { name, in_original: at, in_returned: places[at] })
+    } else if at < returned_names.size and not places.has(at) and not is_padding(returned, at) {
+      columns.push(Column { name: returned_names[at], in_original: at, in_returned: at })
+      edits.push(:renamed(name, returned_names[at]))
+    } else {
+      edits.push(:removed(name))
+    }
+  }
+
+  for at, name in returned_names {
+    if columns.any(column => column.in_returned == at) or is_padding(returned, at) { continue }
+    columns.push(Column { name, in_original: none, in_returned: at })
+    edits.push(:added(name))
+  }
+
+  Aligned {
+    originals: rearrange(original.rows, columns.map(column => column.in_original)),
+    returned: rearrange(returned.rows, columns.map(column => column.in_returned)),
+    columns,
+    edits,
+  }
+}
+
+// Returns where each of `names` is in the returned header, whether intact or damaged. Columns that
+// share a name are taken in order.
+fn find_by_name(names: [Text], returned_names: [Text]) -> List<Size?> {
+  var places = List<Size?>()
+  for name in names {
+    places.push(find_free(returned_names, places, each => each == name))
+  }
+
+  catalog = Catalog(returned_names)
+  for at, name in names {
+    if places[at] is not none { continue }
+
+    // A byte-order mark that's misread becomes part of the first name.
+    outcomes = catalog.outcomes(name) + catalog.outcomes("\u{feff}{name}")
+    places[at] =
+      find_free(returned_names, places, each => outcomes.any(outcome => outcome.text == each))
+  }
+
+  places
+}
+
+fn find_free(names: [Text], taken: [Size?], fits: fn(Str) -> Bool) -> Size? {
+  for at, name in names {
+    if fits(name) and not taken.has(at) { return at }
+  }
+
+  none
+}
+
+// A column with no name and no contents, as spreadsheets add and drop unasked.
+fn is_padding(file: Sheet, at: Size) -> Bool {
+  file.header.cells[at].is_empty() and file.rows.all(row => row.cells[at].is_empty())
+}
+
+fn rearrange(rows: [Row], places: [Size?]) -> List<Row> {
+  rows.map(row => Row {
+    number: row.number,
+    cells: places.map(place => if place is some(at) { row.cells[at] } else { Text() }),
+  })
+}

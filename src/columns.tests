@@ -1,0 +1,34 @@
+fn aligned(original: Str, returned: Str) -> Aligned {
+  align(sheet.read(original), sheet.read(returned))
+}
+
+fn Aligned.names(self) -> Text { @columns.map(column => column.name).join(",") }
+
+test "columns that were moved go back to their places" {
+  both = aligned("a,b,c\n1,2,3", "c;a;b\n3;1;2")
+  expect both.names() == "a,b,c" and both.edits.is_empty()
+  expect both.returned == both.originals
+}
+
+test "damage to the header is undone" {
+  both = aligned("id,Straße,1-3\n1,2,3", "ï»¿id;01. Mär;StraÃŸe\n1;3;2")
+  expect both.names() == "id,Straße,1-3" and both.edits.is_empty()
+  expect both.returned == both.originals
+}
+
+test "columns can be added, removed and renamed" {
+  both = aligned("id,tel,city,fax\n1,2,3,4", "id,phone,note,city\n1,2,new,3")
+  expect both.names() == "id,phone,city,note"
+  expect both.edits == [:renamed("tel", "phone"), :removed("fax"), :added("note")]
+  expect both.originals[0].cells == ["1", "2", "3", ""]
+  expect both.returned[0].cells == ["1", "2", "3", "new"]
+}
+
+test "empty columns with no name are no edit" {
+  expect aligned("a,b\n1,2", "a,b,,\n1,2,,").edits.is_empty()
+  expect aligned("a,b,\n1,2,", "a,b\n1,2").edits.is_empty()
+  expect aligned("a,b\n1,2", "a,\n1,").edits == [:removed("b")]
+}
+
+expect aligned("a,x,x\n1,2,3", "x,x,a\n2,3,1").returned[0].cells == ["1", "2", "3"]
+expect aligned("a,b\n1,2", "c,d\n1,2") fails NoColumnInCommon {}
