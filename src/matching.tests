@@ -1,0 +1,98 @@
+import ./columns
+import ./conversions { Catalog }
+import ./sheet
+
+// Takes the rows of two files, with spaces between rows and commas between cells.
+fn files(original: Str, returned: Str) -> Aligned {
+  width = original.cut(' ').0.count(",") + 1
+  header = List.filled_by(width, at => "c{at}").join(",")
+  columns.align(
+    sheet.read("{header}\n{original.replace(" ", "\n")}"),
+    sheet.read("{header}\n{returned.replace(" ", "\n")}"),
+  )
+}
+
+// Gives each returned row's original, counted from 0, or else "new" or why it's held.
+fn matches(original: Str, returned: Str, key: [Size] = [0]) -> Text {
+  found = match_rows(files(original, returned), key)
+  List
+    .filled_by(found.pairing.origins.size, row => match found.pairing.origins[row] {
+      :original(at) => "{at}"
+      :new => "new"
+      else => {
+        hold = found.holds.first_where(hold => hold.rows.has(row)) else panic("it's in no hold")
+        "{hold.reason.name}{hold.candidates}"
+      }
+    })
+    .join(" ")
+}
+
+test "rows are matched despite damaged keys, in any order" {
+  expect matches("007 3-5 Bär 7612345678901 x", "x 7.61235E+12 BÃ¤r 03.mai 7 8") == "4 3 2 1 0 new"
+}
+
+test "keys that have become the same are held, even if other cells differ" {
+  expect matches("7601001000011,a 7601001000028,b", "7.601E+12,a 7.601E+12,b")
+    == "same_key[0, 1] same_key[0, 1]"
+  expect matches("007 7", "7 7") == "same_key[0, 1] same_key[0, 1]"
+}
+
+test "a lone survivor of two such rows is held" {
+  expect matches("007 7", "7") == "same_key[0, 1]"
+  expect matches("7601001000011 7601001000028", "7.601E+12") == "same_key[0, 1]"
+}
+
+test "two rows that could be the same original are held" {
+  expect matches("1", "1 1") == "same_key[0] same_key[0]"
+  expect matches("3-5", "03.mai 03.mag") == "same_key[0] same_key[0]"
+}
+
+test "a key that came back intact finds its row" {
+  expect matches("007 7", "7 007") == "1 0"
+  expect matches("7601001000011 7601001000028", "7601001000028 7.601E+12") == "1 same_key[0]"
+  expect matches("007", "7 007") == "same_key[] 0"
+}
+
+test "a second key column can tell rows apart" {
+  expect matches("7601001000011,a 7601001000028,b", "7.601E+12,b 7.601E+12,a", [0, 1]) == "1 0"
+}
+
+// Few keys, so that they often collide.
+table Key | text: Str       | becomes: List<Text> {
+  seven   | "7"             | []
+  padded  | "07"            | ["7"]
+  bond    | "007"           | ["7"]
+  range   | "3-5"           | ["03.mai", "03.mag"]
+  slashed | "3/5"           | ["03.mai", "03.mag"]
+  french  | "03.mai"        | []
+  italian | "03.mag"        | []
+  gln     | "7601001000011" | ["7.601E+12"]
+  twin    | "7601001000028" | ["7.601E+12"]
+  short   | "7.601E+12"     | []
+}
+
+fn could_be(original: Key, returned: Key) -> Bool {
+  original == returned or original.becomes.has(returned.text)
+}
+
+test "matching agrees with a plain model" (sent: List<Key>, back: List<Key>) {
+  originals = sent.first_items(5)
+  returned = back.first_items(5)
+  both = files(originals.map(key => key.text).join(" "), returned.map(key => key.text).join(" "))
+  origins = match_rows(both, [0]).pairing.origins
+  for row, key in returned {
+    is_intact = originals.has(key)
+    rivals = originals.filter(
+      each => could_be(each, key) and not (is_intact and each != key and returned.has(each))
+    )
+    if rivals.is_empty() {
+      expect origins[row] is :new
+    } else if rivals.size == 1
+        and returned.count(each => each == key) == 1
+        and (is_intact or returned.count(each => could_be(rivals[0], each)) == 1) {
+      expect origins[row] is :original(at) and originals[at] == rivals[0]
+    } else {
+      expect origins[row] is :undecided
+    }
+  }
+}
