@@ -48,3 +48,41 @@ pub fn Evidence.candidates(self, row: Size, key: [Size]) -> List<Size> {
   rarest = key.min_by(column => @sources(row, column).size) else panic("a key has a column")
   @sources(row, rarest).filter(original => key.all(column => @fits(row, column, original)))
 }
+
+// How far a returned row's cells bear out that it's a certain original row. A clue is a cell that
+// fits that row and no other, and a difference is a cell that doesn't fit it.
+pub data Likeness { clues: Int = 0, differences: Int = 0 }
+
+pub fn Evidence.likeness(self, row: Size, original: Size, key: [Size]) -> Likeness {
+  var likeness = Likeness {}
+  for column, place in @both.columns {
+    if place.in_original is none { continue }
+    if not @fits(row, column, original) {
+      likeness.differences += 1
+    } else if @points_to(row, column, key) == original {
+      likeness.clues += 1
+    }
+  }
+
+  likeness
+}
+
+// A damaged key is what's in question, so it's no clue.
+fn Evidence.points_to(self, row: Size, column: Size, key: [Size]) -> Size? {
+  cell = @both.returned[row].cells[column]
+  [original] = @sources(row, column) else return none
+  is_damaged_key = key.has(column) and cell != @both.originals[original].cells[column]
+  if cell.is_empty() or is_damaged_key { none } else { original }
+}
+
+// Returns the original row that the most cells point to, unless there's a tie.
+pub fn Evidence.lookalike(self, row: Size, key: [Size]) -> Size? {
+  var votes = Map<Size, Int>()
+  for column in 0..@columns.size {
+    if @points_to(row, column, key) is some(original) { votes.increment(original) }
+  }
+
+  most = try votes.values().max()
+  [winner] = votes.keys().filter(original => votes[original] == most) else return none
+  winner
+}

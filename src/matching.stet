@@ -1,18 +1,22 @@
 // Matches the returned rows to the original ones by their keys, and holds those that are in doubt.
 import ./columns { Aligned }
-import ./evidence { Evidence }
+import ./conversions { Catalog }
+import ./evidence { Evidence, Likeness }
 import ./pairing { Pairing }
 import ./sheet { Row }
 
 pub table Reason | description: Str {
   same_key       | "its key can't be told apart from another row's"
+  unconfirmed    | "its key is damaged or empty, and too much else differs to rule out a new row"
+  key_changed    | "no original row has its key, but it may be one that didn't come back"
 }
 
 // Returned rows that wait for a person, and the unmatched original rows that they may be.
 pub data Hold { rows: List<Size>, candidates: List<Size>, reason: Reason }
 
-// A row is undecided in `pairing` only if it's in one of the holds.
-pub data Matching { pairing: Pairing, holds: List<Hold> }
+// A row is undecided in `pairing` only if it's in one of the holds. `suggestions` has the
+// likeliest original for some of those rows, and is only ever shown.
+pub data Matching { pairing: Pairing, holds: List<Hold>, suggestions: Map<Size, Size> }
 
 // Returned rows that share a key. It's `is_intact` if an original row has that very key.
 type Group { rows: List<Size>, candidates: List<Size>, is_intact: Bool }
@@ -27,12 +31,18 @@ pub fn match_rows(both: Aligned, key: [Size]) -> Matching {
     for original in group.candidates { claimants[original] += 1 }
   }
 
-  var pairing = Pairing(both.originals.size, both.returned.size), holds = List<Hold>()
+  var pairing = Pairing(both.originals.size, both.returned.size)
+  var holds = List<Hold>(), strangers = List<Size>()
   for group in groups {
     if group.candidates.is_empty() {
-      for row in group.rows { pairing.settle(row, :new) }
+      strangers.extend(group.rows)
     } else if group.sole_match(claimants) is some((row, original)) {
-      pairing.settle(row, :original(original))
+      state = key_state(key_of(both.originals[original], key), key_of(both.returned[row], key))
+      if is_confirmed(state, evidence.likeness(row, original, key)) {
+        pairing.settle(row, :original(original))
+      } else {
+        holds.push(Hold { rows: [row], candidates: [original], reason: :unconfirmed })
+      }
     } else {
       holds.push(Hold { rows: group.rows, candidates: group.candidates, reason: :same_key })
     }
@@ -42,7 +52,9 @@ pub fn match_rows(both: Aligned, key: [Size]) -> Matching {
     hold.candidates.retain(original => pairing.is_free(original))
   }
 
-  Matching { pairing, holds }
+  holds.append(place_strangers(strangers, both, key, evidence, edit pairing))
+
+  Matching { suggestions: suggest(holds, key, evidence), pairing, holds }
 }
 
 fn group_by_key(both: Aligned, key: [Size], evidence: Evidence) -> List<Group> {
@@ -70,4 +82,91 @@ fn Group.sole_match(self, claimants: [Int]) -> (Size, Size)? {
   [row] = @rows else return none
   [original] = @candidates else return none
   if @is_intact or claimants[original] == 1 { (row, original) } else { none }
+}
+
+type KeyState = intact | disguised | vague
+
+// A key is vague if it's empty or has lost detail, so that a new row's key could look the same.
+fn key_state(original: [Text], returned: [Text]) -> KeyState {
+  if returned.all(cell => cell.is_empty()) { return :vague }
+  if returned == original { return :intact }
+
+  catalog = Catalog(returned)
+  for at, cell in returned {
+    for outcome in catalog.outcomes(original[at]) {
+      if outcome.text == cell and outcome.conversion.damage().loses_detail { return :vague }
+    }
+  }
+
+  :disguised
+}
+
+// An editor may have removed a row and added another whose damaged key looks the same. A match
+// would give the new row the old one's digits, so the less a key says, the more has to agree.
+fn is_confirmed(state: KeyState, likeness: Likeness) -> Bool {
+  match state {
+    :intact => true
+    :disguised => likeness.differences <= 1 or likeness.clues > 0
+    :vague => likeness.differences == 0 or likeness.clues > likeness.differences
+  }
+}
+
+// A row whose key fits no original row is new, unless it may be an unmatched row whose key was
+// edited. Taking that for a new row would lose the digits that its original has.
+fn place_strangers(
+  strangers: [Size],
+  both: Aligned,
+  key: [Size],
+  evidence: Evidence,
+  edit pairing: Pairing,
+) -> List<Hold> {
+  var holds = List<Hold>(), by_key_cell = Map<(Size, Text), Hold>()
+  for row in strangers {
+    if evidence.lookalike(row, key) is some(original) and pairing.is_free(original) {
+      likeness = evidence.likeness(row, original, key)
+      if likeness.clues > likeness.differences {
+        holds.push(Hold { rows: [row], candidates: [original], reason: :key_changed })
+        continue
+      }
+    }
+
+    // One cell of a longer key may be damaged, and another edited.
+    var is_held = false
+    for column in key {
+      cell = both.returned[row].cells[column]
+      edit hold = by_key_cell.get_or_insert_by((column, cell), () => Hold {
+        rows: [],
+        candidates: evidence.sources(row, column)
+          .filter(at => pairing.is_free(at) and both.originals[at].cells[column] != cell),
+        reason: :key_changed,
+      })
+
+      if hold.candidates.is_empty() { continue }
+      hold.rows.push(row)
+      is_held = true
+      break
+    }
+
+    if not is_held { pairing.settle(row, :new) }
+  }
+
+  holds + by_key_cell.values().filter(hold => not hold.rows.is_empty())
+}
+
+// No original row is suggested twice, so a person can accept every suggestion.
+fn suggest(holds: [Hold], key: [Size], evidence: Evidence) -> Map<Size, Size> {
+  var suggestions = Map<Size, Size>(), uses = Map<Size, Int>()
+  for hold in holds {
+    candidates = Set.of(hold.candidates)
+    for row in hold.rows {
+      original = evidence.lookalike(row, key) else continue
+      likeness = evidence.likeness(row, original, key)
+      if not candidates.has(original) or likeness.clues < likeness.differences { continue }
+      suggestions[row] = original
+      uses.increment(original)
+    }
+  }
+
+  suggestions.retain((_, original) => uses[original] == 1)
+  suggestions
 }

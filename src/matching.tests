@@ -1,5 +1,4 @@
 import ./columns
-import ./conversions { Catalog }
 import ./sheet
 
 // Takes the rows of two files, with spaces between rows and commas between cells.
@@ -55,6 +54,40 @@ test "a key that came back intact finds its row" {
 
 test "a second key column can tell rows apart" {
   expect matches("7601001000011,a 7601001000028,b", "7.601E+12,b 7.601E+12,a", [0, 1]) == "1 0"
+}
+
+test "a new row doesn't inherit the digits of a removed row" {
+  expect matches("7612345000011,Bahnhof,031,BE 1,x,y,BE", "7.61235E+12,Sonne,033,BE 1,x,y,BE")
+    == "unconfirmed[0] 1"
+  expect matches("7612345000011,Bahnhof,Bern", "7.61235E+12,Sonne,Bern") == "unconfirmed[0]"
+  expect matches("007,Bahnhof,Bern", "7,Sonne,Thun") == "unconfirmed[0]"
+  expect matches(",Bahnhof 1,x", ",Sonne 1,x") == "unconfirmed[0] 1"
+}
+
+test "an edit doesn't stop a match that the other cells bear out" {
+  expect matches("7612345000011,Bahnhof,031,Bern", "7.61235E+12,Sonne,31,Bern") == "0"
+  expect matches("007,Bahnhof", "7,Sonne") == "0"
+  expect matches("007,Bahnhof,031,Bern", "7,Sonne,32,Bern") == "0"
+  expect matches("7,Bahnhof,Bern", "7,Sonne,Thun") == "0"
+}
+
+test "a row whose key was edited is held" {
+  expect matches("1,Bahnhof,031", "2,Bahnhof,31") == "key_changed[0]"
+  expect matches("7601001000011,a 7601001000028,b", "7.601E+12,a 7.601E+12,c", [0, 1])
+    == "0 key_changed[1]"
+}
+
+test "a row is new if it only resembles one that came back, or barely resembles one" {
+  expect matches("1,Bahnhof,031", "1,Bahnhof,31 2,Bahnhof,31") == "0 new"
+  expect matches("1,Bahnhof,Bern", "2,Sonne,Bern") == "new"
+  expect matches("7601001000011,a", "7.601E+12,a 7.601E+12,c", [0, 1]) == "0 new"
+}
+
+test "the other cells give a suggestion, unless they leave doubt" {
+  original = "7601001000011,a,031 7601001000028,b,032 7601001000035,c,033"
+  returned = "7.601E+12,b,32 7.601E+12,a,33 7.601E+12,d,34"
+  expect match_rows(files(original, returned), [0]).suggestions == Map.of_pairs([(0, 1)])
+  expect match_rows(files("1,a,x", "1,a,x 1,a,x"), [0]).suggestions.is_empty()
 }
 
 // Few keys, so that they often collide.
