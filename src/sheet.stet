@@ -30,7 +30,12 @@ pub fn read(bytes: [u8]) -> Sheet {
   decoded = encoding.decode(bytes) else fail Unreadable.not_text
   (separator_hint, separator) = find_separator(decoded.text)
   body = decoded.text[separator_hint.size..]
-  text = csv.repair(body, separator, csv.Leniency { allow_lone_cr: true })
+  text = if has_mac_line_endings(body) {
+    csv.repair(body, separator, csv.Leniency { allow_lone_cr: true })
+  } else {
+    Text(body)
+  }
+
   var rows = filled_rows(text, separator) catch e { fail Unreadable.not_csv(e) }
   if rows.is_empty() { fail Unreadable.no_header }
 
@@ -38,6 +43,9 @@ pub fn read(bytes: [u8]) -> Sheet {
   for edit row in rows { row.fit_to(header.cells.size) }
   Sheet { header, rows, encoding: decoded.encoding, separator, separator_hint, text }
 }
+
+// In any other file, `csv.repair` would quietly turn a stray CR into a space.
+fn has_mac_line_endings(text: Str) -> Bool { text.cut('\n').0.trim_suffix("\r").has('\r') }
 
 // Returns the line that names the separator, which is empty if there's none, and the separator.
 fn find_separator(text: Str) -> (Text, csv.Separator) {

@@ -17,6 +17,7 @@ expect cells("a;b\n\"x\ny\";1\n;\n\n2\n3;4;;\n") == ["a/b", "2:x\ny/1", "5:2/", 
 expect read("") fails :no_header
 expect read("a;b\n1;2\n1;2;3\n") fails :extra_cells(3)
 expect read("a;b\n1;\"2\n") fails :not_csv(_)
+expect read("a;b\n1;x\ry\n") fails :not_csv(_)
 expect read("PK\u{3}\u{4}\u{0}") fails :not_text
 
 test "whatever is read has rows as wide as its header" (picks: List<u8>) {
