@@ -1,0 +1,46 @@
+import ./key
+
+// A writer for people quotes some rows whole, so this takes the quotes off.
+fn lines(list: Str) -> List<Text> {
+  csv.rows(list, csv.guess_separator(list)).map(cells => cells.join(";"))
+}
+
+fn compare(original_text: Str, returned_text: Str) -> Comparison {
+  original = sheet.read(original_text)
+  returned = sheet.read(returned_text)
+  both = columns.align(original, returned)
+  chosen = key.choose(original, both, [])
+  found = matching.match_rows(both, chosen)
+  restored = restore.restore(both, found)
+  Comparison { both, key: chosen, matching: found, restored, separator: returned.separator }
+}
+
+test "the edits and the damage are listed apart" {
+  comparison = compare(
+    "id,city,fax,tel\n01,Zürich,a,044\n02,Bern,b,031\n03,Sion,c,027",
+    "id;city;note;phone\n4;Chur;;81\n2;=Biel;;31\n1;ZÃ¼rich;;44",
+  )
+  expect lines(comparison.edits_list()) == [
+    "change;original_row;returned_row;key;column;before;after",
+    "column renamed;;;;note;fax;note",
+    "column renamed;;;;phone;tel;phone",
+    "cell edited;2;4;'01;note;a;",
+    "cell edited;3;3;'02;city;Bern;'=Biel",
+    "cell edited;3;3;'02;note;b;",
+    "row removed;4;;'03;;'03 | Sion | c | 027;",
+    "row added;;2;4;;;'4 | Chur |  | 81",
+  ]
+  expect lines(comparison.undone_list()) == [
+    "original_row;returned_row;key;column;came_back_as;restored_to;damage",
+    "2;4;'01;id;1;'01;leading zeros or plus dropped",
+    "2;4;'01;city;ZÃ¼rich;Zürich;accents garbled",
+    "2;4;'01;phone;44;'044;leading zeros or plus dropped",
+    "3;3;'02;id;2;'02;leading zeros or plus dropped",
+    "3;3;'02;phone;31;'031;leading zeros or plus dropped",
+  ]
+}
+
+test "added and removed columns are listed" {
+  expect lines(compare("id,a,b\n1,x,y", "id,b,c\n1,y,z").edits_list())[1..]
+    == ["column removed;;;;a;;", "column added;;;;c;;", "cell edited;2;2;1;c;;z"]
+}
