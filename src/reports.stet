@@ -15,6 +15,10 @@ pub data Comparison {
   separator: csv.Separator,
 }
 
+pub fn Comparison.held_count(self) -> Int {
+  @matching.pairing.origins.count(origin => origin is :undecided)
+}
+
 // The lists are read in spreadsheets too, so a cell that's quoted from either file is in a :codes
 // column. It then gets an apostrophe if it could be damaged again or run as a formula.
 pub fn Comparison.start_list(self, columns: [(Str, csv.ColumnFormat)]) -> csv.Writer {

@@ -1,0 +1,59 @@
+// What the command prints: which conversions took place, and what's left for a person.
+import printf
+import ./conversions { Damage }
+import ./inference { Verdict }
+import ./reports { Comparison }
+
+pub fn lines(comparison: Comparison) -> List<Text> {
+  fates = comparison.restored.fates
+  key_names = comparison.key.map(column => comparison.both.columns[column].name).join(" and ")
+  matched = fates.count(fate => fate is :merged(_, _))
+  removed = fates.count(fate => fate is :removed)
+  added = comparison.restored.added.size
+  held = comparison.held_count()
+  var all: List<Text> = [
+    "Rows, by {key_names}: {matched} matched, {added} added, {removed} removed, {held} held",
+  ]
+
+  if not comparison.both.edits.is_empty() {
+    all.push("Columns added, removed or renamed: {comparison.both.edits.size}")
+  }
+
+  edited = count_cells(comparison, verdict => verdict is :edited)
+  restored = count_cells(comparison, verdict => verdict is :damaged(_))
+  all.push("Cells: {edited} edited, {restored} restored")
+  for column in 0..comparison.both.columns.size { all.append(damage_lines(comparison, column)) }
+
+  all.map(line => printf.replace_control_chars(line))
+}
+
+fn count_cells(comparison: Comparison, counts: fn(Verdict) -> Bool) -> Int {
+  comparison.restored.fates.sum(fate => match fate {
+    :merged(_, cells) => cells.count(cell => counts(cell.verdict))
+    :held | :removed => 0
+  })
+}
+
+data Tally { count: Int, example: Text }
+
+fn damage_lines(comparison: Comparison, column: Size) -> List<Text> {
+  var tallies = Map<Damage, Tally>()
+  for fate in comparison.restored.fates {
+    :merged(row, cells) = fate else continue
+    :damaged(conversion) = cells[column].verdict else continue
+    edit tally = tallies.get_or_insert_by(conversion.damage(), () => Tally {
+      count: 0,
+      example: "{cells[column].text} -> {comparison.both.returned[row].cells[column]}",
+    })
+
+    tally.count += 1
+  }
+
+  name = comparison.both.columns[column].name
+  tallies.map(
+    (
+      damage,
+      tally,
+    ) => "  {name}: {damage.description} in {tally.count.with_noun("cell", "cells")} ({tally.example})"
+  )
+}
