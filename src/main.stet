@@ -7,6 +7,7 @@ import io
 import system
 import ./columns
 import ./encoding
+import ./held
 import ./key
 import ./matching
 import ./reports { Comparison }
@@ -21,12 +22,17 @@ import ./summary
 data Options {
   original: cli.File,
   returned: cli.File,
-  out: cli.File,    // a new folder for the restored file and the lists
-  key: List<Text>,  // a column that identifies rows (default: the first unique one)
+  out: cli.File,         // a new folder for the restored file and the lists
+  key: List<Text>,       // a column that identifies rows (default: the first unique one)
+  decisions: cli.File?,  // an earlier run's held.csv, with its decision column filled in
 }
 
 Options is cli.Cli {
-  original as "ORIGINAL", returned as "RETURNED", out as "-o --out FOLDER", key as "-k --key COLUMN"
+  original as "ORIGINAL",
+  returned as "RETURNED",
+  out as "-o --out FOLDER",
+  key as "-k --key COLUMN",
+  decisions as "-d --decisions FILE"
 }
 
 // Each holds the message for the user.
@@ -37,13 +43,19 @@ fn read_sheet(file: cli.File) -> Sheet {
   sheet.read(bytes) catch e { fail Failure.bad_input("{file.text()}: {e.message()}") }
 }
 
-fn compare(original: Sheet, returned: Sheet, key_names: [Text]) -> Comparison {
+fn compare(original: Sheet, returned: Sheet, inputs: Str, options: Options) -> Comparison {
   both = columns.align(original, returned) catch _ {
     fail Failure.bad_input("the two files have no column name in common")
   }
 
-  chosen = key.choose(original, both, key_names) catch e { fail Failure.bad_input(e.message()) }
-  found = matching.match_rows(both, chosen)
+  chosen = key.choose(original, both, options.key) catch e { fail Failure.bad_input(e.message()) }
+  var found = matching.match_rows(both, chosen)
+  if options.decisions is some(file) {
+    held.decide(read_sheet(file), both, inputs, edit found.pairing) catch held.BadDecision(e) {
+      fail Failure.bad_input("{file.text()}: row {e.row}: {e.mistake.message}")
+    }
+  }
+
   restored = restore.restore(both, found)
   Comparison { both, key: chosen, matching: found, restored, separator: returned.separator }
 }
@@ -61,12 +73,14 @@ fn save(folder: cli.File, files: [(Str, List<u8>)]) {
 fn run(options: Options) -> u8 {
   original = read_sheet(options.original)
   returned = read_sheet(options.returned)
-  comparison = compare(original, returned, options.key)
+  inputs = held.fingerprint(original, returned)
+  comparison = compare(original, returned, inputs, options)
   file = restored_file.write(original, comparison.both, comparison.restored)
   save(options.out, [
     ("restored.csv", file.bytes),
     ("edits.csv", encoding.utf8_with_mark(comparison.edits_list())),
     ("undone.csv", encoding.utf8_with_mark(comparison.undone_list())),
+    ("held.csv", encoding.utf8_with_mark(held.list(comparison, inputs))),
   ])
 
   for line in summary.lines(comparison) { Console.print(line) }

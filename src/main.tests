@@ -1,4 +1,5 @@
 // These tests run the real main on a simulated machine.
+import csv
 import server/scenarios {
   CommandResult, check_all_or_nothing, check_concurrent, read_file, run_command, write_file,
 }
@@ -83,4 +84,114 @@ test "whatever fails, the result is whole or missing" with scenarios {
 
 test "two runs with one folder don't mix their results" with scenarios {
   with_tool(() => check_concurrent("a.csv b.csv -o out", "a.csv a.csv -o out", busy: ["busy"]))
+}
+
+const by_gln = """
+  gln,name,phone
+  7601001000011,Bären,0311111111
+  7601001000028,Sonne,0322222222
+  7601001000035,Löwen,0333333333
+
+  """
+
+const by_gln_returned = """
+  gln;name;phone
+  7,601E+12;Sonne;329999999
+  7,601E+12;Bären;311111111
+  7,601E+12;Adler;344444444
+
+  """
+
+fn with_held_rows(scene: fn()) {
+  scenarios.run(
+    main,
+    autostart: false,
+    files: [("a.csv", by_gln), ("b.csv", by_gln_returned)],
+    () => {
+      expect run_command("a.csv b.csv -o first").exit_code == 1
+      scene()
+    },
+  )
+}
+
+fn read_list(path: Str) -> List<List<Text>> {
+  csv.rows(read_file(path) else panic("{path} is missing"), ';')
+}
+
+// Copies a list of held rows to d.csv, with these decisions.
+fn fill_in(path: Str, decisions: [Text]) {
+  var rows = read_list(path), text = ""
+  for at, decision in decisions {
+    if not decision.is_empty() { rows[at + 1][1] = decision }
+  }
+
+  for row in rows { csv.add_exact_row(edit text, row, ';') }
+  write_file("d.csv", text)
+}
+
+test "indistinguishable rows are held, and their originals stay" with scenarios {
+  with_held_rows(() => {
+    expect read_file("first/restored.csv") == by_gln
+    expect read_list("first/edits.csv").size == 1
+    rows = read_list("first/held.csv")
+    expect rows.map(row => row[..3].join(";"))
+      == ["returned_row;decision;suggestion", "2;;3", "3;;2", "4;;"]
+    expect rows[1][3..6] == [
+      "'7,601E+12 | Sonne | 329999999",
+      "'7601001000028 | Sonne | 0322222222",
+      "row 2 (7601001000011), row 3 (7601001000028), row 4 (7601001000035)",
+    ]
+  })
+}
+
+test "decisions can be made a few at a time" with scenarios {
+  with_held_rows(() => {
+    fill_in("first/held.csv", ["3"])
+    expect run_command("a.csv b.csv -o second -d d.csv").exit_code == 1
+    expect read_file("second/restored.csv") == by_gln.replace("0322222222", "329999999")
+
+    fill_in("second/held.csv", ["", " 2 ", "New"])
+    expect run_command("a.csv b.csv -o third -d d.csv").exit_code == 0
+    expect read_file("third/restored.csv") == """
+      gln,name,phone
+      7601001000011,Bären,0311111111
+      7601001000028,Sonne,329999999
+      "7,601E+12",Adler,344444444
+
+      """
+  })
+}
+
+test "a dropped row counts as deleted" with scenarios {
+  with_held_rows(() => {
+    fill_in("first/held.csv", ["drop", "2", "drop"])
+    expect run_command("a.csv b.csv -o out -d d.csv").exit_code == 0
+    expect read_file("out/restored.csv") == "gln,name,phone\n7601001000011,Bären,0311111111\n"
+  })
+}
+
+test "a decision that can't be followed is refused" with scenarios {
+  (decisions, row, mistake) = each(
+    ("2;3\n3;3", 3, held.Mistake.taken),
+    ("2;3\n2;4", 3, :not_held),
+    ("9;new", 2, :not_held),
+    ("2;1", 2, :no_such_choice),
+    ("2;yes", 2, :no_such_choice),
+  )
+  with_held_rows(() => {
+    write_file("d.csv", "returned_row;decision\n{decisions}")
+    expect run_command("a.csv b.csv -o out -d d.csv")
+      == refusal("d.csv: row {row}: {mistake.message}")
+    expect run_command("a.csv b.csv -o out -d a.csv")
+      == refusal("a.csv: row 1: {held.Mistake.no_columns.message}")
+  })
+}
+
+test "decisions are refused once a file has changed" with scenarios {
+  with_held_rows(() => {
+    fill_in("first/held.csv", ["3"])
+    write_file("b.csv", by_gln_returned.replace("Sonne", "Mond"))
+    expect run_command("a.csv b.csv -o out -d d.csv")
+      == refusal("d.csv: row 2: {held.Mistake.other_inputs.message}")
+  })
 }

@@ -1,0 +1,140 @@
+// The list of held rows, which a person fills in and passes back as their decisions.
+import codec
+import sha256
+import ./columns { Aligned }
+import ./matching { Hold }
+import ./pairing { Origin, Pairing }
+import ./reports { Comparison }
+import ./sheet { Row, Sheet }
+
+const row_column = "returned_row"
+const decision_column = "decision"
+const inputs_column = "inputs"
+const max_candidates_shown = 5
+
+// Decisions name rows by number, so they only hold for the two files that they were made for. This
+// begins with a word so that a spreadsheet leaves it alone.
+pub fn fingerprint(original: Sheet, returned: Sheet) -> Text {
+  digest = sha256.sha256(concat(["{original.text.size} ", original.text, returned.text]))
+  "files-{codec.hex(digest[..6])}"
+}
+
+// Rows that have been decided are listed too, so that each run's list can be passed to the next.
+pub fn list(comparison: Comparison, inputs: Str) -> Text {
+  both = comparison.both
+  var lines = List<(Size, List<Text>)>()
+  for hold in comparison.matching.holds {
+    candidates = candidates_text(comparison, hold)
+    for row in hold.rows {
+      suggestion = comparison.matching.suggestions.get(row)
+      likeliest = suggestion else if hold.candidates is [only] { only } else { none }
+      lines.push(
+        (
+          row,
+          [
+            "{both.returned[row].number}",
+            decision_text(both, comparison.matching.pairing.origins[row]),
+            suggestion.map(at => "{both.originals[at].number}") else "",
+            reports.row_text(both.returned[row]),
+            likeliest.map(at => reports.row_text(both.originals[at])) else "",
+            candidates,
+            Text(hold.reason.description),
+            Text(inputs),
+          ],
+        )
+      )
+    }
+  }
+
+  var writer = comparison.start_list([
+    (row_column, :general),
+    (decision_column, :general),
+    ("suggestion", :general),
+    ("returned", :codes),
+    ("likeliest_original", :codes),
+    ("candidates", :general),
+    ("reason", :general),
+    (inputs_column, :general),
+  ])
+  lines.sort_by(line => line.0)
+  for (_, cells) in lines { writer.write_row(cells) }
+
+  writer.take_text()
+}
+
+fn candidates_text(comparison: Comparison, hold: Hold) -> Text {
+  var names = hold.candidates.first_items(max_candidates_shown).map(at => {
+    row = comparison.both.originals[at]
+    "row {row.number} ({comparison.key_text(row)})"
+  })
+
+  if hold.candidates.size > names.size {
+    names.push("and {hold.candidates.size - names.size} more")
+  }
+
+  names.join(", ")
+}
+
+fn decision_text(both: Aligned, origin: Origin) -> Text {
+  match origin {
+    :undecided => ""
+    :original(at) => "{both.originals[at].number}"
+    :new => "new"
+    :dropped => "drop"
+  }
+}
+
+pub table Mistake | message: Str {
+  no_columns      | "it needs the columns returned_row and decision, as held.csv has"
+  other_inputs    | "this was decided for other files, or they have changed since"
+  not_held        | "returned_row isn't a held row, or it has been decided already"
+  no_such_choice  | "a decision is the number of a row in the original, \"new\" or \"drop\""
+  taken           | "another returned row is that original row already"
+}
+
+// `row` is in the list of decisions.
+pub data BadDecision { row: Size, mistake: Mistake }
+
+// Settles each held row whose decision is filled in. A person may name any unmatched original row,
+// even one that wasn't offered.
+pub fn decide(decisions: Sheet, both: Aligned, inputs: Str, edit pairing: Pairing) {
+  // A row that was matched, or found to be new, can't be overruled.
+  claim pairing.origins.size == (old pairing).origins.size
+  claim every row, origin in (old pairing).origins {
+    origin is :undecided or pairing.origins[row] == origin
+  }
+
+  (some(row_at), some(decision_at)) = (
+    decisions.column(row_column),
+    decisions.column(decision_column),
+  ) else fail BadDecision { row: decisions.header.number, mistake: :no_columns }
+  for line in decisions.rows {
+    choice = line.cells[decision_at].trim()
+    if choice.is_empty() { continue }
+    if decisions.column(inputs_column) is some(at) and line.cells[at] != inputs {
+      fail mistake_in(line, :other_inputs)
+    }
+
+    row = find_row(both.returned, line.cells[row_at].trim()) else fail mistake_in(line, :not_held)
+    if pairing.origins[row] is not :undecided { fail mistake_in(line, :not_held) }
+    origin = read_choice(both, choice) else fail mistake_in(line, :no_such_choice)
+    if origin is :original(at) and not pairing.is_free(at) { fail mistake_in(line, :taken) }
+    pairing.settle(row, origin)
+  }
+}
+
+fn mistake_in(line: Row, mistake: Mistake) -> BadDecision {
+  BadDecision { row: line.number, mistake }
+}
+
+fn read_choice(both: Aligned, choice: Str) -> Origin? {
+  if choice.equals_no_case_ascii("new") { return :new }
+  if choice.equals_no_case_ascii("drop") { return :dropped }
+  :original(try find_row(both.originals, choice))
+}
+
+fn find_row(rows: [Row], number_text: Str) -> Size? {
+  number = try number_text.to_int()
+  at = rows.partition_point(row => row.number < number)
+  if rows.get(at)?.number == number { at } else { none }
+}
