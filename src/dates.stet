@@ -174,3 +174,18 @@ pub fn Change.apply(self, cell: Str) -> Text? {
     :half_day => hour_of_half_day(cell)
   }
 }
+
+// Whether the cell is a date as a spreadsheet shows one, such as 03.05.2027.
+pub fn is_day_first(cell: Str) -> Bool {
+  read_date(cell) is some(date)
+    and [Format.dots, :short_dots, :slashes, :short_slashes].any(
+      format => format.show(date) == cell
+    )
+}
+
+// Whether the cell is a month's name with two digits before or after it, such as 03. Mai.
+pub fn has_month_name(cell: Str) -> Bool {
+  name = cell.trim_chars(ascii_set("0123456789.- "))
+  cell.bytes.count(byte => byte.is_digit()) == 2
+    and MonthNames.all.any(names => names.words.words().has(name))
+}

@@ -34,6 +34,7 @@ test "damage is undone, and edits are kept" with scenarios {
           name: accents garbled in 1 cell (Bären Apotheke -> BÃ¤ren Apotheke)
           house: turned into a month's name in 1 cell (3-5 -> 03. Mai)
           phone: leading zeros or plus dropped in 2 cells (0441234567 -> 441234567)
+        Check 1 edit with a warning in edits.csv.
 
         """,
     }

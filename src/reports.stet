@@ -4,6 +4,7 @@ import ./columns { Aligned }
 import ./matching { Matching }
 import ./restore { Restored }
 import ./sheet { Row }
+import ./warnings
 
 // All that a run has worked out. The lists take the returned copy's `separator`, since the editors'
 // spreadsheets understand it.
@@ -39,6 +40,7 @@ data Edit {
   column: Text = "",
   before: Text = "",
   after: Text = "",
+  warning: Text = "",
 }
 
 fn Comparison.edits(self) -> List<Edit> {
@@ -61,6 +63,8 @@ fn Comparison.edits(self) -> List<Edit> {
           column: @both.columns[column].name,
           before: original.cells[column],
           after: cell.text,
+          warning: warnings.warning(original.cells[column], cell.text, @restored.findings[column])
+            else "",
         })
       }
       :held => {}
@@ -74,11 +78,24 @@ fn Comparison.edits(self) -> List<Edit> {
       returned_row: "{row.number}",
       key: @key_text(row),
       after: row_text(row),
+      warning: @new_row_warnings(row).join(", "),
     })
   }
 
   edits
 }
+
+fn Comparison.new_row_warnings(self, row: Row) -> List<Text> {
+  var all = List<Text>()
+  for column, cell in row.cells {
+    warning = warnings.warning("", cell, @restored.findings[column]) else continue
+    all.push("{@both.columns[column].name} {warning}")
+  }
+
+  all
+}
+
+pub fn Comparison.warning_count(self) -> Int { @edits().count(line => not line.warning.is_empty()) }
 
 pub fn Comparison.edits_list(self) -> Text {
   var list = @start_list([
@@ -89,6 +106,7 @@ pub fn Comparison.edits_list(self) -> Text {
     ("column", :words),
     ("before", :codes),
     ("after", :codes),
+    ("warning", :general),
   ])
   for line in @edits() {
     list.write_row([
@@ -99,6 +117,7 @@ pub fn Comparison.edits_list(self) -> Text {
       line.column,
       line.before,
       line.after,
+      line.warning,
     ])
   }
 

@@ -21,14 +21,15 @@ test "the edits and the damage are listed apart" {
     "id;city;note;phone\n4;Chur;;81\n2;=Biel;;31\n1;ZÃ¼rich;;44",
   )
   expect lines(comparison.edits_list()) == [
-    "change;original_row;returned_row;key;column;before;after",
-    "column renamed;;;;note;fax;note",
-    "column renamed;;;;phone;tel;phone",
-    "cell edited;2;4;'01;note;a;",
-    "cell edited;3;3;'02;city;Bern;'=Biel",
-    "cell edited;3;3;'02;note;b;",
-    "row removed;4;;'03;;'03 | Sion | c | 027;",
-    "row added;;2;4;;;'4 | Chur |  | 81",
+    "change;original_row;returned_row;key;column;before;after;warning",
+    "column renamed;;;;note;fax;note;",
+    "column renamed;;;;phone;tel;phone;",
+    "cell edited;2;4;'01;note;a;;",
+    "cell edited;3;3;'02;city;Bern;'=Biel;",
+    "cell edited;3;3;'02;note;b;;",
+    "row removed;4;;'03;;'03 | Sion | c | 027;;",
+    "row added;;2;4;;;'4 | Chur |  | 81;id may be damaged: leading zeros or plus dropped, "
+      + "phone may be damaged: leading zeros or plus dropped",
   ]
   expect lines(comparison.undone_list()) == [
     "original_row;returned_row;key;column;came_back_as;restored_to;damage",
@@ -42,5 +43,10 @@ test "the edits and the damage are listed apart" {
 
 test "added and removed columns are listed" {
   expect lines(compare("id,a,b\n1,x,y", "id,b,c\n1,y,z").edits_list())[1..]
-    == ["column removed;;;;a;;", "column added;;;;c;;", "cell edited;2;2;1;c;;z"]
+    == ["column removed;;;;a;;;", "column added;;;;c;;;", "cell edited;2;2;1;c;;z;"]
+}
+
+test "an edited cell that's still garbled is kept, with a warning" {
+  expect lines(compare("id,city\n1,Zürich", "id,city\n1,ZÃ¼rich Nord").edits_list())[1..]
+    == ["cell edited;2;2;1;city;Zürich;ZÃ¼rich Nord;may be damaged: accents garbled"]
 }

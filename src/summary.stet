@@ -24,6 +24,11 @@ pub fn lines(comparison: Comparison) -> List<Text> {
   all.push("Cells: {edited} edited, {restored} restored")
   for column in 0..comparison.both.columns.size { all.append(damage_lines(comparison, column)) }
 
+  warned = comparison.warning_count()
+  if warned > 0 {
+    all.push("Check {warned.with_noun("edit", "edits")} with a warning in edits.csv.")
+  }
+
   if held > 0 {
     all.push("The held rows are in held.csv, and their originals are unchanged in restored.csv.")
     all.push("Fill in its decision column and run again with --decisions, or choose another --key.")

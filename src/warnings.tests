@@ -1,0 +1,45 @@
+import ./inference { Trip }
+
+const nothing_found = Findings { took_place: [], doubted: [] }
+
+fn found(original: Str, returned: Str) -> Findings {
+  inference.infer([Trip { original, returned }])
+}
+
+test "what nobody would type gets a warning in any column" {
+  (cell, damage) = each(
+    ("7,601E+12", Damage.scientific),
+    ("03. Mai", :month_named),
+    ("déc-14", :month_named),
+    ("3:00 AM", :made_time),
+    ("#NOM?", :formula),
+    ("ZÃ¼rich Nord", :garbled),
+    ("Z\u{fffd}rich", :accents_lost),
+  )
+  expect warning("", cell, nothing_found) == "may be damaged: {damage.description}"
+}
+
+test "the rest gets one only where the column has such damage" {
+  (original, returned, cell) = each(
+    ("044", "44", "311234567"),
+    ("1.5", "1,5", "2,25"),
+    ("7601001234567", "7601000000000", "7602000000000"),
+    ("2024-03-01", "01.03.2024", "15.04.2025"),
+    ("true", "WAHR", "FALSCH"),
+  )
+  expect warning("", cell, found(original, returned)) is not none
+  expect warning("", cell, nothing_found) is none
+}
+
+test "ordinary text gets none" {
+  cell = each("", "Zürich", "031 123 45 67", "0311234567", "Maienfeld", "Mai", "12a", "12E3")
+  expect warning("", cell, found("044", "44")) is none
+}
+
+test "an edit that could have been automatic is pointed out" {
+  findings = inference.infer([
+    Trip { original: "07", returned: "7" },
+    Trip { original: "08", returned: "08" },
+  ])
+  expect warning("07", "7", findings) is some(text) and text.starts_with("a spreadsheet could")
+}
