@@ -66,7 +66,7 @@ fn save(folder: cli.File, files: [(Str, List<u8>)]) {
   file_trees.save_tree_with(folder.path(), options, (edit tree) => {
     for (name, bytes) in files { tree.add_file(name, fill: add => add(bytes)) }
   }) catch e {
-    fail Failure.not_saved("{folder.text()}: {e.operator_message()}")
+    fail Failure.not_saved(e.operator_message())
   }
 }
 

@@ -73,7 +73,9 @@ test "input that can't be used is refused, and nothing is written" with scenario
 test "neither an input nor an earlier result is overwritten" with scenarios {
   with_tool(() => {
     expect run_command("a.csv a.csv -o out").exit_code == 0
-    expect run_command("a.csv b.csv -o {each("out", "a.csv", "b.csv")}").exit_code == 3
+    target = each("out", "a.csv", "b.csv")
+    expect run_command("a.csv b.csv -o {target}")
+      == CommandResult { exit_code: 3, stderr: "undamage: {target}: it already exists\n" }
     expect read_file("out/restored.csv") == original
     expect read_file("a.csv") == original and read_file("b.csv") == returned
   })
