@@ -10,8 +10,17 @@ pub data Findings {
   doubted: List<Conversion>,  // Too many cells that these would have changed came back intact.
 }
 
+// Making the same change this many times is taken to be a machine's work.
+const many_hits = 5
+
 // A spreadsheet converts every cell that it can, and an editor changes a few. So a change that
-// could have been typed only counts as automatic if it hit more cells than it spared.
+// could have been typed counts as deliberate if it's rare, and spared more cells than it hit.
+fn seems_deliberate(conversion: Conversion, hits: Int, trips: [Trip]) -> Bool {
+  conversion.damage().could_be_typed
+    and hits < many_hits
+    and hits < trips.count(trip => trip.escaped(conversion))
+}
+
 pub fn infer(trips: [Trip]) -> Findings {
   changed = trips.filter(trip => trip.returned != trip.original)
   catalog = Catalog(changed.map(trip => Text(trip.returned)))
@@ -24,8 +33,7 @@ pub fn infer(trips: [Trip]) -> Findings {
 
   var findings = Findings { took_place: [], doubted: [] }
   for conversion, count in hits {
-    if conversion.damage().could_be_typed
-        and count <= trips.count(trip => trip.escaped(conversion)) {
+    if seems_deliberate(conversion, count, trips) {
       findings.doubted.push(conversion)
     } else {
       findings.took_place.push(conversion)

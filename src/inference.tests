@@ -21,14 +21,21 @@ test "damage is told from an edit in the same column" {
 
 test "a zero that's dropped while the others are kept was dropped on purpose" {
   expect verdicts("07>7 08>08 09>09") == "edited intact intact"
-  expect verdicts("07>7 08>08") == "edited intact"
-  expect verdicts("2024-03-01>01.03.2024 2024-03-02>2024-03-02") == "edited intact"
-  expect infer([Trip { original: "07", returned: "7" }, Trip { original: "08", returned: "08" }])
+  expect verdicts("2024-03-01>01.03.2024 2024-03-02>2024-03-02 2024-03-03>2024-03-03")
+    == "edited intact intact"
+  kept = Trip { original: "08", returned: "08" }
+  expect infer([Trip { original: "07", returned: "7" }, kept, kept])
     == Findings { took_place: [], doubted: [:rewritten(:number(:whole))] }
 }
 
 test "a cell that an editor repaired doesn't hide the damage to the rest" {
   expect verdicts("07>7 08>8 09>09") == "damaged damaged intact"
+  expect verdicts("07>7 08>08") == "damaged intact"
+}
+
+test "damage is found when only one editor's share of the rows has it" {
+  expect verdicts("07>7 ".repeat(5) + "08>08 ".repeat(20)).count("damaged") == 5
+  expect verdicts("07>7 ".repeat(4) + "08>08 ".repeat(20)).count("edited") == 4
 }
 
 test "what nobody would type is damage, however rare it is" {

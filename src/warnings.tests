@@ -37,9 +37,7 @@ test "ordinary text gets none" {
 }
 
 test "an edit that could have been automatic is pointed out" {
-  findings = inference.infer([
-    Trip { original: "07", returned: "7" },
-    Trip { original: "08", returned: "08" },
-  ])
+  kept = Trip { original: "08", returned: "08" }
+  findings = inference.infer([Trip { original: "07", returned: "7" }, kept, kept])
   expect warning("07", "7", findings) is some(text) and text.starts_with("a spreadsheet could")
 }
