@@ -38,3 +38,46 @@ test "a code page is kept for as long as it has the letters" {
   expect file(original, "id,name\n1,Jurić\n")
     == File { bytes: concat(["\u{feff}id,name\n1,Jurić\n"]), is_recoded: true }
 }
+
+// Cells that collide, convert into each other, and need quotes.
+const pieces: List<Text> = [
+  "", "7", "07", "3-5", "03.mai", "7601001000011", "7601001000028", "7,601E+12", "ü", "Ã¼",
+  "\"a\";\n",
+]
+
+fn table_text(header: Str, rows: [(u8, u8, u8)]) -> Text {
+  var table = "{header}\n"
+  for (a, b, c) in rows.first_items(6) {
+    csv.add_exact_row(edit table, [a, b, c].map(pick => pieces[Int(pick) % pieces.size]), ';')
+  }
+
+  table
+}
+
+test "the file reads back as the rows that were decided on" (
+  sent: List<(u8, u8, u8)>,
+  back: List<(u8, u8, u8)>,
+  has_long_key: Bool,
+  is_renamed: Bool,
+) {
+  original = sheet.read(table_text("a;b;c", sent))
+  returned = sheet.read(table_text(if is_renamed { "a;b;d" } else { "a;b;c" }, back))
+  both = columns.align(original, returned)
+  key: List<Size> = if has_long_key { [0, 1] } else { [0] }
+  found = matching.match_rows(both, key)
+  restored = restore.restore(both, found)
+
+  var expected = List<List<Text>>()
+  for at, fate in restored.fates {
+    if fate is :merged(_, cells) { expected.push(cells.map(cell => cell.text)) }
+    if fate is :held { expected.push(original.rows[at].cells) }
+  }
+
+  expected.append(restored.added.map(row => row.cells))
+  expect sheet.read(write(original, both, restored).bytes).rows.map(row => row.cells) == expected
+
+  // No returned row goes missing: each is settled, or else in exactly one hold.
+  for row, origin in found.pairing.origins {
+    expect found.holds.count(hold => hold.rows.has(row)) == if origin is :undecided { 1 } else { 0 }
+  }
+}
