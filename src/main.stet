@@ -71,6 +71,13 @@ fn save(folder: cli.File, files: [(Str, List<u8>)]) {
 }
 
 fn run(options: Options) -> u8 {
+  // Apart from making the one new folder, it only reads.
+  claim never uses files except [
+    files.read,
+    file_trees.save_tree_with,
+    file_trees.TreeWriter.add_file,
+  ]
+
   original = read_sheet(options.original)
   returned = read_sheet(options.returned)
   inputs = held.fingerprint(original, returned)

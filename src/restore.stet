@@ -1,7 +1,7 @@
 // Decides what the restored file holds.
 import ./columns { Aligned }
 import ./inference { Findings, Trip, Verdict }
-import ./matching { Matching }
+import ./matching { Hold, Matching }
 import ./pairing { Pairing }
 import ./sheet { Row }
 
@@ -32,6 +32,10 @@ spec fn is_faithful_row(cells: [Cell], original: [Text], returned: [Text]) -> Bo
     and every at, cell in cells { is_faithful(cell, original[at], returned[at]) }
 }
 
+spec fn is_open(hold: Hold, pairing: Pairing) -> Bool {
+  any row in hold.rows { pairing.origins.get(row) is some(:undecided) }
+}
+
 fn merge_row(original: [Text], returned: [Text], findings: [Findings]) -> List<Cell> {
   require original.size == findings.size and returned.size == findings.size
   claim is_faithful_row(result, original, returned)
@@ -56,6 +60,15 @@ pub fn restore(both: Aligned, matching: Matching) -> Restored {
       :merged(row, cells) => matching.pairing.partners[at] == row
         and is_faithful_row(cells, both.originals[at].cells, both.returned[row].cells)
       :held | :removed => matching.pairing.partners[at] is none
+    }
+  }
+
+  // An original row isn't removed while a held row may be it.
+  claim every at, fate in result.fates {
+    if fate is :removed {
+      every hold in matching.holds {
+        not (hold.candidates.has(at) and is_open(hold, matching.pairing))
+      }
     }
   }
 
@@ -102,8 +115,20 @@ fn infer(both: Aligned, pairing: Pairing, column: Size) -> Findings {
 
 // The original rows that an undecided row may turn out to be.
 fn awaited_originals(matching: Matching) -> Set<Size> {
+  claim every hold in matching.holds {
+    if is_open(hold, matching.pairing) {
+      every at in hold.candidates { result.has(at) }
+    }
+  }
+
   var awaited = Set<Size>()
-  for hold in matching.holds {
+  for done, hold in matching.holds {
+    invariant every earlier in matching.holds[..done] {
+      if is_open(earlier, matching.pairing) {
+        every at in earlier.candidates { awaited.has(at) }
+      }
+    }
+
     if hold.rows.any(row => matching.pairing.origins[row] is :undecided) {
       awaited.extend(hold.candidates)
     }
