@@ -5,7 +5,9 @@
   7.601E+12, so a whole directory can be held. The spec says that a person decides, so the other
   columns only give a suggestion.
 - **Is a cell always restored when a conversion produces it?** The spec says "only when". An editor
-  could have typed 815 for 0815, so it's restored only if the rest of its column bears that out.
+  could have typed 815 for 0815, so the rest of the column decides (see below).
+- **Should a new row with lost digits go into the restored file?** It does, as it came back, with a
+  warning in the list of edits. That alone doesn't change the exit code.
 
 ## Rules that must always hold
 1. A cell gets its original text back only when a known conversion of that text gives exactly what
@@ -16,3 +18,35 @@
    until then the original rows stay as they were.
 5. No two returned rows are taken for the same original row.
 6. My files are never overwritten, and I never get half a result.
+
+## Other rules
+Cells
+- A change that someone could have typed (a dropped zero, a rewritten decimal, date, time or truth
+  value) is an edit if it hit fewer than five cells of its column and spared more than it hit. It
+  then gets a warning. Any other known conversion is always undone.
+- An edited cell isn't repaired in part, so garbled accents beside the edit stay, with a warning.
+- A change of case, or of the spaces around text, is an edit.
+- A year that a spreadsheet adds to a day and a month can be any from 2000 to 2099.
+
+Rows
+- A row is held if its key fits several original rows, or if another returned row fits the same
+  one. A key that came back intact wins over damaged ones, and 007 is no rival for 7 if both are back.
+- A key that's empty or has lost detail, as 7.61235E+12 has, could be a new row's. It matches only if
+  no other cell differs, or if more cells fit that row alone than differ. Otherwise the row is held.
+- Any other damaged key, such as 7 for 007, is held if two or more cells differ and none fits that
+  row alone.
+- A row whose key fits no original is held if more of its cells fit one unmatched row alone than
+  differ from it, or if one cell of its key could be an unmatched row's, damaged. Otherwise it's new.
+- A decision can name any unmatched original row. A held.csv is refused if either file has changed.
+- Sorting the rows is no edit. New rows go at the end, and a row with only empty cells is ignored.
+- Row numbers are those that a spreadsheet shows, so the header is row 1.
+
+Columns and files
+- Columns are found by name, even a damaged one, and moving them is no edit. A new name in the place
+  of a missing one is a rename. Added columns go at the end, and removed ones are left out.
+- With no edits, restored.csv is the original byte for byte, except that lines that end in a lone CR
+  are given LF. If the columns have changed, cells are quoted only where they need it.
+- If the original's code page lacks a letter that was typed, restored.csv is in UTF-8 with a
+  byte-order mark, and the command says so.
+- A short row is filled with empty cells. A row with text beyond the header's width is refused.
+- The lists are in UTF-8 with a byte-order mark, and have the returned copy's separator.
