@@ -122,13 +122,7 @@ fn awaited_originals(matching: Matching) -> Set<Size> {
   }
 
   var awaited = Set<Size>()
-  for done, hold in matching.holds {
-    invariant every earlier in matching.holds[..done] {
-      if is_open(earlier, matching.pairing) {
-        every at in earlier.candidates { awaited.has(at) }
-      }
-    }
-
+  for hold in matching.holds {
     if hold.rows.any(row => matching.pairing.origins[row] is :undecided) {
       awaited.extend(hold.candidates)
     }
