@@ -37,6 +37,8 @@ Rows
   row alone.
 - A row whose key fits no original is held if more of its cells fit one unmatched row alone than
   differ from it, or if one cell of its key could be an unmatched row's, damaged. Otherwise it's new.
+- A held row's candidates are the unmatched rows that its key fits, and those that either of these
+  two signs points to. held.csv shows the first five, and all of them stay until it's decided.
 - A decision can name any unmatched original row. A held.csv is refused if either file has changed.
 - Sorting the rows is no edit. New rows go at the end, and a row with only empty cells is ignored.
 - Row numbers are those that a spreadsheet shows, so the header is row 1.

@@ -43,10 +43,14 @@ fn Evidence.fits(self, row: Size, column: Size, original: Size) -> Bool {
   sources.get(sources.partition_point(at => at < original)) == original
 }
 
+pub fn Evidence.key_fits(self, row: Size, key: [Size], original: Size) -> Bool {
+  key.all(column => @fits(row, column, original))
+}
+
 // Returns the original rows whose key could have come back as this row's.
 pub fn Evidence.candidates(self, row: Size, key: [Size]) -> List<Size> {
   rarest = key.min_by(column => @sources(row, column).size) else panic("a key has a column")
-  @sources(row, rarest).filter(original => key.all(column => @fits(row, column, original)))
+  @sources(row, rarest).filter(original => @key_fits(row, key, original))
 }
 
 // How far a returned row's cells bear out that it's a certain original row. A clue is a cell that

@@ -22,28 +22,9 @@ pub fn fingerprint(original: Sheet, returned: Sheet) -> Text {
 // Rows that have been decided are listed too, so that each run's list can be passed to the next.
 pub fn list(comparison: Comparison, inputs: Str) -> Text {
   both = comparison.both
-  var lines = List<(Size, List<Text>)>()
+  var holds_by_row = Map<Size, List<read Hold>>()
   for hold in comparison.matching.holds {
-    candidates = candidates_text(comparison, hold)
-    for row in hold.rows {
-      suggestion = comparison.matching.suggestions.get(row)
-      likeliest = suggestion else if hold.candidates is [only] { only } else { none }
-      lines.push(
-        (
-          row,
-          [
-            "{both.returned[row].number}",
-            decision_text(both, comparison.matching.pairing.origins[row]),
-            suggestion.map(at => "{both.originals[at].number}") else "",
-            reports.row_text(both.returned[row]),
-            likeliest.map(at => reports.row_text(both.originals[at])) else "",
-            candidates,
-            Text(hold.reason.description),
-            Text(inputs),
-          ],
-        )
-      )
-    }
+    for row in hold.rows { holds_by_row.get_or_insert(row, []).push(hold) }
   }
 
   var writer = comparison.start_list([
@@ -56,20 +37,52 @@ pub fn list(comparison: Comparison, inputs: Str) -> Text {
     ("reason", :general),
     (inputs_column, :general),
   ])
-  lines.sort_by(line => line.0)
-  for (_, cells) in lines { writer.write_row(cells) }
+  for row in holds_by_row.keys().sorted() {
+    holds = holds_by_row[row]
+    suggestion = comparison.matching.suggestions.get(row)
+    likeliest = suggestion else sole_candidate(holds)
+    writer.write_row([
+      "{both.returned[row].number}",
+      decision_text(both, comparison.matching.pairing.origins[row]),
+      suggestion.map(at => "{both.originals[at].number}") else "",
+      reports.row_text(both.returned[row]),
+      likeliest.map(at => reports.row_text(both.originals[at])) else "",
+      candidates_text(comparison, holds),
+      Text(holds[0].reason.description),
+      Text(inputs),
+    ])
+  }
 
   writer.take_text()
 }
 
-fn candidates_text(comparison: Comparison, hold: Hold) -> Text {
-  var names = hold.candidates.first_items(max_candidates_shown).map(at => {
+// Takes a few from each hold, since to merge whole lists for every row would be quadratic.
+fn first_candidates(holds: [read Hold]) -> List<Size> {
+  var found = List<Size>()
+  for hold in holds {
+    for at in hold.candidates.first_items(max_candidates_shown + 1) { found.push_unique(at) }
+  }
+
+  found
+}
+
+// The one original row that the key fits, or else the only candidate of any kind.
+fn sole_candidate(holds: [read Hold]) -> Size? {
+  if holds[0].reason is not :key_changed and holds[0].candidates is [only] { return only }
+  if first_candidates(holds) is [only] { only } else { none }
+}
+
+fn candidates_text(comparison: Comparison, holds: [read Hold]) -> Text {
+  found = first_candidates(holds)
+  var names = found.first_items(max_candidates_shown).map(at => {
     row = comparison.both.originals[at]
     "row {row.number} ({comparison.key_text(row)})"
   })
 
-  if hold.candidates.size > names.size {
-    names.push("and {hold.candidates.size - names.size} more")
+  var count = found.size
+  for hold in holds { count = max(count, hold.candidates.size) }
+  if count > names.size {
+    names.push("and {if holds.size > 1 { "at least " } else { "" }}{count - names.size} more")
   }
 
   names.join(", ")

@@ -71,7 +71,12 @@ pub fn tables(edit rng: Rng) -> Tables {
   }
 
   rng.shuffle(edit returned)
-  Tables { width, key, originals: originals.filter(is_filled), returned: returned.filter(is_filled) }
+  Tables {
+    width,
+    key,
+    originals: originals.filter(is_filled),
+    returned: returned.filter(is_filled),
+  }
 }
 
 pub fn is_filled(row: List<Text>) -> Bool { row.any(cell => not cell.is_empty()) }

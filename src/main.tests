@@ -147,6 +147,29 @@ test "indistinguishable rows are held, and their originals stay" with scenarios 
   })
 }
 
+test "a row that could be either of two keeps both, and is listed once" with scenarios {
+  with_tool(() => {
+    sent = "zip,name,phone\n08001,Adler,1\n03011,Bären,2\n"
+    write_file("a.csv", sent)
+    write_file("b.csv", "zip;name;phone\n8001;B?ren;3\n")
+    expect run_command("a.csv b.csv -o out --key name --key zip").exit_code == 1
+    expect read_file("out/restored.csv") == sent
+    expect read_list("out/held.csv")[1..].map(row => row[4..6].join(";"))
+      == [";row 3 (Bären | 03011), row 2 (Adler | 08001)"]
+  })
+}
+
+test "a long list of candidates is cut short" with scenarios {
+  (key, ending) = each(("-k gln", "), and 3 more"), ("-k gln -k zip", "), and at least 3 more"))
+  with_tool(() => {
+    write_file("a.csv", "gln,zip\n" + List.filled_by(8, at => "760100100001{at},08001\n").join(""))
+    write_file("b.csv", "gln;zip\n7,601E+12;8001\n")
+    expect run_command("a.csv b.csv -o out {key}").exit_code == 1
+    candidates = read_list("out/held.csv")[1][5]
+    expect candidates.count("row") == 5 and candidates.ends_with(ending)
+  })
+}
+
 test "decisions can be made a few at a time" with scenarios {
   with_held_rows(() => {
     fill_in("first/held.csv", ["3"])

@@ -14,7 +14,8 @@ pub table Reason | description: Str {
 // Returned rows that wait for a person, and the unmatched original rows that they may be.
 pub data Hold { rows: List<Size>, candidates: List<Size>, reason: Reason }
 
-// A row is undecided in `pairing` only if it's in one of the holds. `suggestions` has the
+// A row is undecided in `pairing` only if it's in a hold. It can be in several, so that rows can
+// share a long list of candidates, and then the first gives its reason. `suggestions` has the
 // likeliest original for some of those rows, and is only ever shown.
 pub data Matching { pairing: Pairing, holds: List<Hold>, suggestions: Map<Size, Size> }
 
@@ -32,11 +33,10 @@ pub fn match_rows(both: Aligned, key: [Size]) -> Matching {
   }
 
   var pairing = Pairing(both.originals.size, both.returned.size)
-  var holds = List<Hold>(), strangers = List<Size>()
+  var holds = List<Hold>()
   for group in groups {
-    if group.candidates.is_empty() {
-      strangers.extend(group.rows)
-    } else if group.sole_match(claimants) is some((row, original)) {
+    if group.candidates.is_empty() { continue }
+    if group.sole_match(claimants) is some((row, original)) {
       state = key_state(key_of(both.originals[original], key), key_of(both.returned[row], key))
       if is_confirmed(state, evidence.likeness(row, original, key)) {
         pairing.settle(row, :original(original))
@@ -52,7 +52,20 @@ pub fn match_rows(both: Aligned, key: [Size]) -> Matching {
     hold.candidates.retain(original => pairing.is_free(original))
   }
 
-  holds.append(place_strangers(strangers, both, key, evidence, edit pairing))
+  // Any row that's left may be an unmatched row whose key was edited. Taking that for a new row
+  // would lose the digits that its original has.
+  unmatched = pairing.undecided_rows()
+  holds.append(hold_lookalikes(unmatched, key, evidence, pairing))
+  if key.size > 1 {
+    for column in key {
+      holds.append(hold_damaged(unmatched, column, both, evidence, pairing))
+    }
+  }
+
+  held = Set.of(holds.flat_map(hold => hold.rows))
+  for row in unmatched {
+    if not held.has(row) { pairing.settle(row, :new) }
+  }
 
   Matching { suggestions: suggest(holds, key, evidence), pairing, holds }
 }
@@ -111,46 +124,41 @@ fn is_confirmed(state: KeyState, likeness: Likeness) -> Bool {
   }
 }
 
-// A row whose key fits no original row is new, unless it may be an unmatched row whose key was
-// edited. Taking that for a new row would lose the digits that its original has.
-fn place_strangers(
-  strangers: [Size],
-  both: Aligned,
-  key: [Size],
-  evidence: Evidence,
-  edit pairing: Pairing,
-) -> List<Hold> {
-  var holds = List<Hold>(), by_key_cell = Map<(Size, Text), Hold>()
-  for row in strangers {
-    if evidence.lookalike(row, key) is some(original) and pairing.is_free(original) {
-      likeness = evidence.likeness(row, original, key)
-      if likeness.clues > likeness.differences {
-        holds.push(Hold { rows: [row], candidates: [original], reason: :key_changed })
-        continue
-      }
+// Holds each row whose other cells point to an unmatched original row. If its key fits that row
+// too, it has been dealt with.
+fn hold_lookalikes(rows: [Size], key: [Size], evidence: Evidence, pairing: Pairing) -> List<Hold> {
+  var holds = List<Hold>()
+  for row in rows {
+    original = evidence.lookalike(row, key) else continue
+    if not pairing.is_free(original) or evidence.key_fits(row, key, original) { continue }
+    likeness = evidence.likeness(row, original, key)
+    if likeness.clues > likeness.differences {
+      holds.push(Hold { rows: [row], candidates: [original], reason: :key_changed })
     }
-
-    // One cell of a longer key may be damaged, and another edited.
-    var is_held = false
-    for column in key {
-      cell = both.returned[row].cells[column]
-      edit hold = by_key_cell.get_or_insert_by((column, cell), () => Hold {
-        rows: [],
-        candidates: evidence.sources(row, column)
-          .filter(at => pairing.is_free(at) and both.originals[at].cells[column] != cell),
-        reason: :key_changed,
-      })
-
-      if hold.candidates.is_empty() { continue }
-      hold.rows.push(row)
-      is_held = true
-      break
-    }
-
-    if not is_held { pairing.settle(row, :new) }
   }
 
-  holds + by_key_cell.values().filter(hold => not hold.rows.is_empty())
+  holds
+}
+
+// One cell of a longer key may be damaged, and another edited. This holds each row whose cell in
+// `column` could be an unmatched original row's, damaged.
+fn hold_damaged(
+  rows: [Size],
+  column: Size,
+  both: Aligned,
+  evidence: Evidence,
+  pairing: Pairing,
+) -> List<Hold> {
+  var holds = List<Hold>()
+  for cell, alike in rows.group_by(row => both.returned[row].cells[column]) {
+    candidates = evidence.sources(alike[0], column)
+      .filter(at => pairing.is_free(at) and both.originals[at].cells[column] != cell)
+    if not candidates.is_empty() {
+      holds.push(Hold { rows: alike, candidates, reason: :key_changed })
+    }
+  }
+
+  holds
 }
 
 // No original row is suggested twice, so a person can accept every suggestion.
@@ -160,8 +168,9 @@ fn suggest(holds: [Hold], key: [Size], evidence: Evidence) -> Map<Size, Size> {
     candidates = Set.of(hold.candidates)
     for row in hold.rows {
       original = evidence.lookalike(row, key) else continue
+      if suggestions.has(row) or not candidates.has(original) { continue }
       likeness = evidence.likeness(row, original, key)
-      if not candidates.has(original) or likeness.clues < likeness.differences { continue }
+      if likeness.clues < likeness.differences { continue }
       suggestions[row] = original
       uses.increment(original)
     }

@@ -14,6 +14,11 @@ fn files(original: Str, returned: Str) -> Aligned {
   )
 }
 
+fn Matching.candidates(self, row: Size) -> List<Size> {
+  all = @holds.filter(hold => hold.rows.has(row)).flat_map(hold => hold.candidates)
+  Set.of(all).keys().sorted()
+}
+
 // Gives each returned row's original, counted from 0, or else "new" or why it's held.
 fn matches(original: Str, returned: Str, key: [Size] = [0]) -> Text {
   found = match_rows(files(original, returned), key)
@@ -23,7 +28,7 @@ fn matches(original: Str, returned: Str, key: [Size] = [0]) -> Text {
       :new => "new"
       else => {
         hold = found.holds.first_where(hold => hold.rows.has(row)) else panic("it's in no hold")
-        "{hold.reason.name}{hold.candidates}"
+        "{hold.reason.name}{found.candidates(row)}"
       }
     })
     .join(" ")
@@ -78,6 +83,19 @@ test "a row whose key was edited is held" {
   expect matches("1,Bahnhof,031", "2,Bahnhof,31") == "key_changed[0]"
   expect matches("7601001000011,a 7601001000028,b", "7.601E+12,a 7.601E+12,c", [0, 1])
     == "0 key_changed[1]"
+}
+
+test "a held row has every unmatched row that it may be as a candidate" {
+  // Each cell of the key points to another row.
+  key: List<Size> = each([0, 1], [1, 0])
+  expect matches("08001,Adler,1 03011,Bären,2", "8001,B?ren,3", key) == "key_changed[0, 1]"
+
+  // The key's damaged cell points to one row, and the other cells to another.
+  expect matches("08001,Adler,1,x,p,u 03011,Sonne,2,y,q,v", "8001,Mond,2,y,q,v", key)
+    == "key_changed[0, 1]"
+
+  // A key was mistyped as another row's.
+  expect matches("1,Adler,031 2,Sonne,032", "1,Adler,31 1,Sonne,32") == "same_key[0] same_key[0, 1]"
 }
 
 test "a row is new if it only resembles one that came back, or barely resembles one" {
@@ -189,19 +207,21 @@ fn Tables.partner(self, row: Size) -> Size? {
   at
 }
 
-// The unmatched original rows that a row may be, if its key was edited.
-fn Tables.resembled(self, row: Size) -> List<Size> {
+// The unmatched original rows that a row may be, by its key or despite an edit to it.
+fn Tables.candidates(self, row: Size) -> List<Size> {
+  if @partner(row) is not none { return [] }
   matched = indexes(@returned.size).filter_map(each => @partner(each))
   indexes(@originals.size).filter(
     at => not matched.has(at)
-      and (@clues(row, at) > @differences(row, at)
+      and (@rivals(row).has(at)
+        or (@clues(row, at) > @differences(row, at) and not @key_fits(row, at))
         or (@key.size > 1 and @key.any(column => @is_damaged(row, at, column))))
   )
 }
 
 fn Tables.origin(self, row: Size) -> Origin {
   if @partner(row) is some(at) { return :original(at) }
-  if @rivals(row).is_empty() and @resembled(row).is_empty() { :new } else { :undecided }
+  if @rivals(row).is_empty() and @candidates(row).is_empty() { :new } else { :undecided }
 }
 
 fn numbered(rows: Table) -> List<Row> {
@@ -223,9 +243,15 @@ test "longer keys and the weighing of cells agree with a plain model" (seed: u64
   var rng = random.new(seed)
   for _ in 0..10 {
     tables = made_up.tables(edit rng)
+    found = tables.matched()
+    expect found.pairing.origins.size == tables.returned.size
+    for row, origin in found.pairing.origins {
+      expect origin == tables.origin(row)
+      expect found.candidates(row) == tables.candidates(row)
+    }
 
-    // The tables are on both sides so that a failure shows them.
-    expect (tables, tables.matched().pairing.origins)
-      == (tables, indexes(tables.returned.size).map(row => tables.origin(row)))
+    // A person can accept every suggestion.
+    expect found.suggestions.all((row, at) => found.candidates(row).has(at))
+    expect Set.of(found.suggestions.values()).size == found.suggestions.size
   }
 }

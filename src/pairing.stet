@@ -26,6 +26,15 @@ pub fn Pairing.new(original_count: Size, returned_count: Size) -> Pairing {
 
 pub fn Pairing.is_free(self, original: Size) -> Bool { @partners[original] is none }
 
+pub fn Pairing.undecided_rows(self) -> List<Size> {
+  var rows = List<Size>()
+  for row, origin in @origins {
+    if origin is :undecided { rows.push(row) }
+  }
+
+  rows
+}
+
 pub fn Pairing.settle(edit self, row: Size, origin: Origin) {
   require row < @origins.size and @origins[row] is :undecided
   require if origin is :original(at) { at < @partners.size and @is_free(at) }

@@ -76,8 +76,8 @@ test "the file reads back as the rows that were decided on" (
   expected.append(restored.added.map(row => row.cells))
   expect sheet.read(write(original, both, restored).bytes).rows.map(row => row.cells) == expected
 
-  // No returned row goes missing: each is settled, or else in exactly one hold.
+  // No returned row goes missing: each is settled, or else in a hold.
   for row, origin in found.pairing.origins {
-    expect found.holds.count(hold => hold.rows.has(row)) == if origin is :undecided { 1 } else { 0 }
+    expect found.holds.any(hold => hold.rows.has(row)) == (origin is :undecided)
   }
 }
