@@ -1,5 +1,6 @@
-// Makes up small pairs of tables for the tests that compare the program with a plain model.
+// Makes up small pairs of tables, and has a plain model of what should become of them.
 import random { Rng }
+import ./pairing { Origin }
 
 // Few cells, so that they often collide. What a spreadsheet makes of each is written out by hand,
 // so a model needs none of the program's conversions.
@@ -80,3 +81,94 @@ pub fn tables(edit rng: Rng) -> Tables {
 }
 
 pub fn is_filled(row: List<Text>) -> Bool { row.any(cell => not cell.is_empty()) }
+
+// What follows is a model of all that NOTES.md says about rows, for tables of several columns.
+
+fn Tables.fits(self, row: Size, at: Size, column: Size) -> Bool {
+  (sent, back) = (@originals[at][column], @returned[row][column])
+  sent == back or sample(sent).becomes.has(back)
+}
+
+fn Tables.is_damaged(self, row: Size, at: Size, column: Size) -> Bool {
+  @fits(row, at, column) and @originals[at][column] != @returned[row][column]
+}
+
+fn Tables.key_fits(self, row: Size, at: Size) -> Bool { @key.all(column => @fits(row, at, column)) }
+
+fn Tables.has_key_of(self, row: Size, at: Size) -> Bool {
+  @key.all(column => @originals[at][column] == @returned[row][column])
+}
+
+pub fn indexes(count: Size) -> List<Size> { List.filled_by(count, at => at) }
+
+fn Tables.differences(self, row: Size, at: Size) -> Int {
+  indexes(@width).count(column => not @fits(row, at, column))
+}
+
+fn Tables.clues(self, row: Size, at: Size) -> Int {
+  indexes(@width).count(
+    column => indexes(@originals.size).filter(each => @fits(row, each, column)) == [at]
+      and not @returned[row][column].is_empty()
+      and not (@key.has(column) and @is_damaged(row, at, column))
+  )
+}
+
+fn Tables.rivals(self, row: Size) -> List<Size> {
+  is_intact = indexes(@originals.size).any(at => @has_key_of(row, at))
+  indexes(@originals.size).filter(at => {
+    is_back = indexes(@returned.size).any(other => @has_key_of(other, at))
+    @has_key_of(row, at) or (@key_fits(row, at) and not (is_intact and is_back))
+  })
+}
+
+fn Tables.partner(self, row: Size) -> Size? {
+  [at] = @rivals(row) else return none
+  is_intact = @has_key_of(row, at)
+  claimants = indexes(@returned.size)
+    .count(other => if is_intact { @has_key_of(other, at) } else { @key_fits(other, at) })
+  is_vague = @key.all(column => @returned[row][column].is_empty())
+    or @key.any(column => sample(@originals[at][column]).loses_detail.has(@returned[row][column]))
+
+  (clues, differences) = (@clues(row, at), @differences(row, at))
+  if claimants > 1 { return none }
+  if is_vague and differences > 0 and clues <= differences { return none }
+  if not is_intact and differences >= 2 and clues == 0 { return none }
+  at
+}
+
+// The unmatched original rows that a row may be, by its key or despite an edit to it.
+pub fn Tables.candidates(self, row: Size) -> List<Size> {
+  if @partner(row) is not none { return [] }
+  matched = indexes(@returned.size).filter_map(each => @partner(each))
+  indexes(@originals.size).filter(
+    at => not matched.has(at)
+      and (@rivals(row).has(at)
+        or (@clues(row, at) > @differences(row, at) and not @key_fits(row, at))
+        or (@key.size > 1 and @key.any(column => @is_damaged(row, at, column))))
+  )
+}
+
+pub fn Tables.origin(self, row: Size) -> Origin {
+  if @partner(row) is some(at) { return :original(at) }
+  if @rivals(row).is_empty() and @candidates(row).is_empty() { :new } else { :undecided }
+}
+
+// Of the samples' damage, only a dropped zero could have been typed.
+fn is_padded(cell: Str) -> Bool { cell.starts_with("0") }
+
+// `origins` has one for each returned row.
+pub fn Tables.is_restored(self, origins: [Origin], row: Size, column: Size) -> Bool {
+  :original(at) = origins[row] else return false
+  var hits = 0, spared = 0
+  for each_row, origin in origins {
+    :original(each_at) = origin else continue
+    if not is_padded(@originals[each_at][column]) or not @fits(each_row, each_at, column) {
+      continue
+    }
+
+    if @is_damaged(each_row, each_at, column) { hits += 1 } else { spared += 1 }
+  }
+
+  is_deliberate = is_padded(@originals[at][column]) and hits < 5 and spared > hits
+  @is_damaged(row, at, column) and not is_deliberate
+}

@@ -1,8 +1,12 @@
 // These tests run the real main on a simulated machine.
 import csv
+import random
 import server/scenarios {
   CommandResult, check_all_or_nothing, check_concurrent, read_file, run_command, write_file,
 }
+import ./audit
+import ./made_up { Tables }
+import ./pairing { Origin }
 
 const original = """
   id,name,house,phone
@@ -219,5 +223,59 @@ test "decisions are refused once a file has changed" with scenarios {
     write_file("b.csv", by_gln_returned.replace("Sonne", "Mond"))
     expect run_command("a.csv b.csv -o out -d d.csv")
       == refusal("d.csv: row 2: {held.Mistake.other_inputs.message}")
+  })
+}
+
+fn read_lines(path: Str) -> List<audit.Line> {
+  audit.lines(read_file(path) else panic("{path} is missing"))
+}
+
+fn check_folder(folder: Str, tables: Tables, given: audit.Files, origins: [Origin]) {
+  text = read_file("{folder}/restored.csv") else panic("restored.csv is missing")
+  restored = csv.rows(text.trim_prefix("sep=,\n"), ',')
+  expect restored[1..] == audit.restored_rows(tables, given, origins)
+
+  edits = read_lines("{folder}/edits.csv")
+  expect audit.replayed(given.original, edits) == restored
+  expect edits.all(line => audit.quotes_its_row(line, given, origins))
+
+  expect read_lines("{folder}/undone.csv").map(line => audit.undone_columns.map(name => line[name]))
+    == audit.undone_rows(tables, given, origins)
+
+  held_rows = made_up.indexes(origins.size).filter(row => tables.origin(row) is :undecided)
+  expect read_lines("{folder}/held.csv").map(line => (line["returned_row"], line["decision"]))
+    == held_rows.map(row => ("{row + 2}", audit.decision(origins[row])))
+}
+
+test "the four files agree with each other and the model, as rows are decided" (
+  seed: u64,
+  reshaping: audit.Reshaping,
+) with scenarios {
+  var rng = random.new(seed)
+  tables = made_up.tables(edit rng)
+  given = audit.files(tables, reshaping)
+  key = tables.key.map(column => "-k c{column}").join(" ")
+  with_tool(() => {
+    write_file("a.csv", "sep=,\n" + audit.text(given.original, ','))
+    write_file("b.csv", "sep=;\n" + audit.text(given.returned, ';'))
+    var origins = made_up.indexes(tables.returned.size).map(row => tables.origin(row))
+    for round in 0..3 {
+      decisions = if round == 0 { "" } else { " -d d.csv" }
+      outcome = run_command("a.csv b.csv {key} -o out{round}{decisions}")
+      expect outcome.stderr == ""
+        and outcome.exit_code == if origins.has(:undecided) { 1 } else { 0 }
+      check_folder("out{round}", tables, given, origins)
+      if outcome.exit_code == 0 { break }
+
+      // Only the new decisions are filled in, so the earlier ones have to be carried over.
+      before = copy origins
+      audit.decide_some(edit rng, tables.originals.size, edit origins)
+      held_rows = made_up.indexes(origins.size).filter(row => tables.origin(row) is :undecided)
+      fill_in("out{round}/held.csv", held_rows.map(row => if before[row] is :undecided {
+        audit.decision(origins[row])
+      } else {
+        ""
+      }))
+    }
   })
 }

@@ -1,7 +1,6 @@
 import random
 import ./columns { Column }
 import ./made_up { Table, Tables }
-import ./pairing { Origin }
 import ./sheet
 
 // Takes the rows of two files, with spaces between rows and commas between cells.
@@ -151,86 +150,17 @@ test "matching agrees with a plain model" (sent: List<Key>, back: List<Key>) {
   }
 }
 
-// What follows is a model of all that NOTES.md says about rows, for tables of several columns.
-
-fn Tables.fits(self, row: Size, at: Size, column: Size) -> Bool {
-  (sent, back) = (@originals[at][column], @returned[row][column])
-  sent == back or made_up.sample(sent).becomes.has(back)
-}
-
-fn Tables.is_damaged(self, row: Size, at: Size, column: Size) -> Bool {
-  @fits(row, at, column) and @originals[at][column] != @returned[row][column]
-}
-
-fn Tables.key_fits(self, row: Size, at: Size) -> Bool { @key.all(column => @fits(row, at, column)) }
-
-fn Tables.has_key_of(self, row: Size, at: Size) -> Bool {
-  @key.all(column => @originals[at][column] == @returned[row][column])
-}
-
-fn indexes(count: Size) -> List<Size> { List.filled_by(count, at => at) }
-
-fn Tables.differences(self, row: Size, at: Size) -> Int {
-  indexes(@width).count(column => not @fits(row, at, column))
-}
-
-fn Tables.clues(self, row: Size, at: Size) -> Int {
-  indexes(@width).count(
-    column => indexes(@originals.size).filter(each => @fits(row, each, column)) == [at]
-      and not @returned[row][column].is_empty()
-      and not (@key.has(column) and @is_damaged(row, at, column))
-  )
-}
-
-fn Tables.rivals(self, row: Size) -> List<Size> {
-  is_intact = indexes(@originals.size).any(at => @has_key_of(row, at))
-  indexes(@originals.size).filter(at => {
-    is_back = indexes(@returned.size).any(other => @has_key_of(other, at))
-    @has_key_of(row, at) or (@key_fits(row, at) and not (is_intact and is_back))
-  })
-}
-
-fn Tables.partner(self, row: Size) -> Size? {
-  [at] = @rivals(row) else return none
-  is_intact = @has_key_of(row, at)
-  claimants = indexes(@returned.size)
-    .count(other => if is_intact { @has_key_of(other, at) } else { @key_fits(other, at) })
-  is_vague = @key.all(column => @returned[row][column].is_empty())
-    or @key.any(
-      column => made_up.sample(@originals[at][column]).loses_detail.has(@returned[row][column])
-    )
-
-  (clues, differences) = (@clues(row, at), @differences(row, at))
-  if claimants > 1 { return none }
-  if is_vague and differences > 0 and clues <= differences { return none }
-  if not is_intact and differences >= 2 and clues == 0 { return none }
-  at
-}
-
-// The unmatched original rows that a row may be, by its key or despite an edit to it.
-fn Tables.candidates(self, row: Size) -> List<Size> {
-  if @partner(row) is not none { return [] }
-  matched = indexes(@returned.size).filter_map(each => @partner(each))
-  indexes(@originals.size).filter(
-    at => not matched.has(at)
-      and (@rivals(row).has(at)
-        or (@clues(row, at) > @differences(row, at) and not @key_fits(row, at))
-        or (@key.size > 1 and @key.any(column => @is_damaged(row, at, column))))
-  )
-}
-
-fn Tables.origin(self, row: Size) -> Origin {
-  if @partner(row) is some(at) { return :original(at) }
-  if @rivals(row).is_empty() and @candidates(row).is_empty() { :new } else { :undecided }
-}
-
 fn numbered(rows: Table) -> List<Row> {
   List.filled_by(rows.size, at => Row { number: at + 2, cells: rows[at] })
 }
 
 fn Tables.matched(self) -> Matching {
   both = Aligned {
-    columns: indexes(@width).map(at => Column { name: "c{at}", in_original: at, in_returned: at }),
+    columns: List.filled_by(@width, at => Column {
+      name: "c{at}",
+      in_original: at,
+      in_returned: at,
+    }),
     edits: [],
     originals: numbered(@originals),
     returned: numbered(@returned),
