@@ -48,14 +48,15 @@ fn list_changes() -> List<Change> {
   all
 }
 
-// The years in which a file can have been opened.
-const first_year = 2000
-const last_year = 2099
+// A file can have been opened in any year of this century.
+const century = 2000
 
 // Lists the changes that could have given this cell its year.
 pub fn completions(returned: Str) -> List<Change> {
-  date = read_date(returned) else read_serial(returned) else return []
-  if not (first_year <= date.year <= last_year) { return [] }
+  shown = read_date(returned) else read_serial(returned) else return []
+
+  // 03.05.31 is read as 1931, but it's also how 2031 is shown.
+  date = Date.of(century + shown.year % 100, shown.month, shown.day) else return []
   formats = Format.all.filter(format => format.show(date) == returned)
   formats.map(format => Change.completed(date.year, format))
 }

@@ -20,6 +20,17 @@ test "the year in which the file was opened is read from what came back" {
   expect completions(returned).map(change => change.apply("3-5")) == [returned]
 }
 
+test "that year can be any from 2000 to 2099, however it's written" {
+  format = each(Format.all)
+  for year in 2000..=2099 {
+    change = Change.completed(year, format)
+    for cell in ["1-1", "3-5", "29-2", "31/12"] {
+      if change.apply(cell) is some(returned) { expect completions(returned) == [change] }
+    }
+  }
+}
+
+expect completions("03.05.1999").is_empty() and completions("03.05.2100").is_empty()
 expect completions("03.05.1980").is_empty() and completions("125").is_empty()
 expect Change.completed(2027, :dots).apply("29-2") is none
 
