@@ -60,7 +60,14 @@ pub fn CodePage.encode(self, text: Str) -> List<u8>? {
 }
 
 pub type ByteOrder = little_endian | big_endian
-pub type Encoding = utf8 | utf8_with_mark | utf16(ByteOrder) | legacy(CodePage)
+
+pub type Encoding =
+  | utf8
+  | utf8_with_mark
+  | utf16(ByteOrder)
+  | legacy(CodePage)
+  | legacy_with_mark(CodePage)  // The file begins with UTF-8's mark, but isn't in UTF-8.
+
 pub data Decoded { text: Text, encoding: Encoding }
 
 const byte_order_mark = "\u{feff}"
@@ -69,7 +76,7 @@ pub fn Encoding.title(self) -> Str {
   match self {
     :utf8 | :utf8_with_mark => "UTF-8"
     :utf16(_) => "UTF-16"
-    :legacy(page) => page.title
+    :legacy(page) | :legacy_with_mark(page) => page.title
   }
 }
 
@@ -80,6 +87,7 @@ pub fn Encoding.encode(self, text: Str) -> List<u8>? {
     :utf8_with_mark => utf8_with_mark(text)
     :utf16(order) => encode_utf16(byte_order_mark + text, order)
     :legacy(page) => page.encode(text)
+    :legacy_with_mark(page) => concat([byte_order_mark, try page.encode(text)])
   }
 }
 
@@ -106,12 +114,16 @@ pub fn decode(bytes: [u8]) -> Decoded? {
   if bytes.has(0) { return none }
 
   body = bytes.strip_prefix(byte_order_mark) else bytes
+  has_mark = body.size < bytes.size
   if body.utf8() is some(text) {
-    return Decoded { text, encoding: if body.size < bytes.size { :utf8_with_mark } else { :utf8 } }
+    return Decoded { text, encoding: if has_mark { :utf8_with_mark } else { :utf8 } }
   }
 
   page = likeliest_code_page(body)
-  Decoded { text: page.decode(body), encoding: :legacy(page) }
+  Decoded {
+    text: page.decode(body),
+    encoding: if has_mark { :legacy_with_mark(page) } else { :legacy(page) },
+  }
 }
 
 fn decode_utf16(bytes: [u8], order: ByteOrder) -> Decoded? {

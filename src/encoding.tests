@@ -13,6 +13,7 @@ test "a file's encoding is recognized" {
     :legacy(:windows_1252),
     :legacy(:mac_roman),
     :legacy(:dos_850),
+    :legacy_with_mark(:windows_1252),
   )
   text = each("Zürich;Genève", "Delémont", "Città;Dübendorf;Neuchâtel")
   expect decode(encoding.encode(text) else panic("it has these")) == Decoded { text, encoding }
@@ -31,9 +32,7 @@ test "what isn't text is refused" {
 
 expect CodePage.windows_1252.encode("Jurić") is none
 
-test "decoding loses nothing" (bytes: List<u8>) {
-  if decode(bytes) is some(decoded) {
-    expect decoded.encoding.encode(decoded.text) == bytes
-      or (decoded.encoding is :legacy(_) and bytes.starts_with(byte_order_mark))
-  }
+test "decoding loses nothing" (body: List<u8>, has_mark: Bool) {
+  bytes = if has_mark { concat([byte_order_mark, body]) } else { body }
+  if decode(bytes) is some(decoded) { expect decoded.encoding.encode(decoded.text) == bytes }
 }
