@@ -108,6 +108,35 @@ pub table Mistake | message: Str {
 // `row` is in the list of decisions.
 pub data BadDecision { row: Size, mistake: Mistake }
 
+spec fn cell_in(decisions: Sheet, line: Row, name: Str) -> Text? {
+  line.cells.get(try decisions.column(name))
+}
+
+spec fn is_number_of(text: Str, rows: [Row], at: Int) -> Bool {
+  rows.get(at) is some(row) and text.to_int() == row.number
+}
+
+spec fn means(choice: Str, both: Aligned, origin: Origin) -> Bool {
+  match origin {
+    :undecided => false
+    :original(at) => is_number_of(choice, both.originals, at)
+    :new => choice.equals_no_case_ascii("new")
+    :dropped => choice.equals_no_case_ascii("drop")
+  }
+}
+
+// Whether this line of the decisions gives the returned `row` that `origin`.
+spec fn says(decisions: Sheet, line: Row, both: Aligned, row: Int, origin: Origin) -> Bool {
+  cell_in(decisions, line, row_column) is some(number)
+    and is_number_of(number.trim(), both.returned, row)
+    and cell_in(decisions, line, decision_column) is some(choice)
+    and means(choice.trim(), both, origin)
+}
+
+spec fn is_blank(decisions: Sheet, line: Row) -> Bool {
+  cell_in(decisions, line, decision_column) is some(choice) and choice.trim().is_empty()
+}
+
 // Settles each held row whose decision is filled in. A person may name any unmatched original row,
 // even one that wasn't offered.
 pub fn decide(decisions: Sheet, both: Aligned, inputs: Str, edit pairing: Pairing) {
@@ -115,6 +144,23 @@ pub fn decide(decisions: Sheet, both: Aligned, inputs: Str, edit pairing: Pairin
   claim pairing.origins.size == (old pairing).origins.size
   claim every row, origin in (old pairing).origins {
     origin is :undecided or pairing.origins[row] == origin
+  }
+
+  // A held row is only settled by a decision for these files, and just as that says.
+  claim every row, origin in pairing.origins {
+    origin == (old pairing).origins[row] or any line in decisions.rows {
+      says(decisions, line, both, row, origin)
+        and (cell_in(decisions, line, inputs_column) else inputs) == inputs
+    }
+  }
+
+  // No decision is passed over in silence.
+  claim if succeeds {
+    every line in decisions.rows {
+      is_blank(decisions, line) or any row, origin in pairing.origins {
+        (old pairing).origins[row] is :undecided and says(decisions, line, both, row, origin)
+      }
+    }
   }
 
   (some(row_at), some(decision_at)) = (
