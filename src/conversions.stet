@@ -134,14 +134,51 @@ fn list_other_rewrites() -> List<Rewrite> {
   all
 }
 
+spec fn is_listed(rewrite: Rewrite) -> Bool {
+  number_rewrites.has(rewrite) or date_rewrites.has(rewrite) or other_rewrites.has(rewrite)
+}
+
+spec fn could_add_year(rewrite: Rewrite, returned: Str) -> Bool {
+  opaque
+  rewrite is :date(change) and dates.completions(returned).has(change)
+}
+
+// Whether this is a known conversion, each step of which changes the text, and it turns `original`
+// into exactly `returned`.
+pub spec fn explains(conversion: Conversion, original: Str, returned: Str) -> Bool {
+  returned != original and conversion.apply(original) == returned and match conversion {
+    :rewritten(rewrite) => is_listed(rewrite) or could_add_year(rewrite, returned)
+    :garbled(garbling) => accents.garblings.has(garbling)
+    :both(rewrite, garbling) => is_listed(rewrite)
+      and accents.garblings.has(garbling)
+      and rewrite.apply(original) != original
+      and rewrite.apply(original) != returned
+  }
+}
+
 // The conversions that are worth trying on one column. They're the same for every column, apart
 // from those that add a year, which is only known from what came back.
 pub type Catalog { completions: List<Rewrite> }
 
+// Whether the catalog has every year that could have been added to make this text.
+pub spec fn Catalog.covers(self, returned: Str) -> Bool {
+  every rewrite: Rewrite {
+    if could_add_year(rewrite, returned) { @completions.has(rewrite) }
+  }
+}
+
 pub fn Catalog.new(returned: [Text]) -> Catalog {
+  claim every cell in returned { result.covers(cell) }
+
   var found = Set<Rewrite>()
-  for cell in returned {
-    for change in dates.completions(cell) { found.add(:date(change)) }
+  for at, cell in returned {
+    invariant every done in returned[..at] {
+      every rewrite: Rewrite {
+        if could_add_year(rewrite, done) { found.has(rewrite) }
+      }
+    }
+
+    found.extend(dates.completions(cell).map(change => Rewrite.date(change)))
   }
 
   Catalog { completions: found.keys() }
@@ -149,30 +186,124 @@ pub fn Catalog.new(returned: [Text]) -> Catalog {
 
 pub data Outcome { conversion: Conversion, text: Text }
 
+pub spec fn are_true(outcomes: [Outcome], cell: Str) -> Bool {
+  every outcome in outcomes { outcome.conversion.apply(cell) == outcome.text }
+}
+
 // Lists each way in which the cell can come back changed.
 pub fn Catalog.outcomes(self, cell: Str) -> List<Outcome> {
+  claim are_true(result, cell)
+  claim every outcome: Outcome {
+    if @covers(outcome.text) and explains(outcome.conversion, cell, outcome.text) {
+      result.has(outcome)
+    }
+  }
+
   var outcomes = List<Outcome>()
   add_rewritten(edit outcomes, cell, number_rewrites)
   add_rewritten(edit outcomes, cell, date_rewrites)
   add_rewritten(edit outcomes, cell, @completions)
   add_rewritten(edit outcomes, cell, other_rewrites)
-  add_garbled(edit outcomes, cell, garbling => :garbled(garbling))
+  add_garbled(edit outcomes, cell, none)
+  prove every rewrite in number_rewrites { has_outcomes_of(outcomes, cell, rewrite) }
+  prove every rewrite in date_rewrites { has_outcomes_of(outcomes, cell, rewrite) }
+  prove every rewrite in @completions { has_outcomes_of(outcomes, cell, rewrite) }
+  prove every rewrite in other_rewrites { has_outcomes_of(outcomes, cell, rewrite) }
+  prove every rewrite: Rewrite {
+    if is_listed(rewrite) or @completions.has(rewrite) { has_outcomes_of(outcomes, cell, rewrite) }
+  }
+
+  prove every outcome: Outcome {
+    if @covers(outcome.text) and explains(outcome.conversion, cell, outcome.text) {
+      outcomes.has(outcome)
+    }
+  } by {
+    explained_is_found(self, outcomes, cell, outcome)
+  }
+
   outcomes
 }
 
-fn add_rewritten(edit outcomes: List<Outcome>, cell: Str, rewrites: [Rewrite]) {
-  for rewrite in rewrites {
-    text = rewrite.apply(cell) else continue
-    if text == cell { continue }
-    outcomes.push(Outcome { conversion: :rewritten(rewrite), text })
-    add_garbled(edit outcomes, text, garbling => :both(rewrite, garbling))
+spec fn has_garbled(outcomes: [Outcome], text: Str, rewrite: Rewrite?) -> Bool {
+  every garbling in accents.garblings {
+    if garbling.apply(text) is some(garbled) and garbled != text {
+      outcomes.has(Outcome { conversion: garbled_after(rewrite, garbling), text: garbled })
+    }
   }
 }
 
-fn add_garbled(edit outcomes: List<Outcome>, text: Str, conversion: fn(Garbling) -> Conversion) {
+spec fn has_outcomes_of(outcomes: [Outcome], cell: Str, rewrite: Rewrite) -> Bool {
+  opaque
+  if rewrite.apply(cell) is some(text) and text != cell {
+    outcomes.has(Outcome { conversion: :rewritten(rewrite), text })
+      and has_garbled(outcomes, text, rewrite)
+  }
+}
+
+proof fn explained_is_found(catalog: Catalog, outcomes: [Outcome], cell: Str, outcome: Outcome) {
+  require every rewrite: Rewrite {
+    if is_listed(rewrite) or catalog.completions.has(rewrite) {
+      has_outcomes_of(outcomes, cell, rewrite)
+    }
+  }
+
+  require has_garbled(outcomes, cell, none)
+  require catalog.covers(outcome.text), explains(outcome.conversion, cell, outcome.text)
+  claim outcomes.has(outcome)
+
+  match outcome.conversion {
+    :rewritten(rewrite) => {
+      prove is_listed(rewrite) or catalog.completions.has(rewrite)
+      prove has_outcomes_of(outcomes, cell, rewrite)
+      prove rewrite.apply(cell) == outcome.text
+      prove outcomes.has(outcome)
+    }
+    :garbled(garbling) => {
+      prove garbling.apply(cell) == outcome.text
+      prove outcomes.has(outcome)
+    }
+    :both(rewrite, garbling) => {
+      prove has_outcomes_of(outcomes, cell, rewrite)
+      prove rewrite.apply(cell) is some(text) and garbling.apply(text) == outcome.text
+      prove outcomes.has(outcome)
+    }
+  }
+}
+
+fn add_rewritten(edit outcomes: List<Outcome>, cell: Str, rewrites: [Rewrite]) {
+  claim if are_true(old outcomes, cell) { are_true(outcomes, cell) }
+  claim every outcome in old outcomes { outcomes.has(outcome) }
+  claim every rewrite in rewrites { has_outcomes_of(outcomes, cell, rewrite) }
+
+  for at, rewrite in rewrites {
+    invariant every done in rewrites[..at] { has_outcomes_of(outcomes, cell, done) }
+
+    text = rewrite.apply(cell) else continue
+    if text == cell { continue }
+    outcomes.push(Outcome { conversion: :rewritten(rewrite), text })
+    add_garbled(edit outcomes, text, rewrite)
+  }
+}
+
+fn garbled_after(rewrite: Rewrite?, garbling: Garbling) -> Conversion {
+  if rewrite is some(first) { :both(first, garbling) } else { :garbled(garbling) }
+}
+
+// `text` is the cell after the `rewrite`, if there was one.
+fn add_garbled(edit outcomes: List<Outcome>, text: Str, rewrite: Rewrite?) {
+  claim every outcome in old outcomes { outcomes.has(outcome) }
+  claim every outcome in outcomes {
+    (old outcomes).has(outcome) or any garbling in accents.garblings {
+      outcome.conversion == garbled_after(rewrite, garbling)
+        and garbling.apply(text) == outcome.text
+    }
+  }
+
+  claim has_garbled(outcomes, text, rewrite)
+
   for garbling in accents.garblings {
     if garbling.apply(text) is some(garbled) and garbled != text {
-      outcomes.push(Outcome { conversion: conversion(garbling), text: garbled })
+      outcomes.push(Outcome { conversion: garbled_after(rewrite, garbling), text: garbled })
     }
   }
 }
