@@ -146,6 +146,7 @@ spec fn could_add_year(rewrite: Rewrite, returned: Str) -> Bool {
 // Whether this is a known conversion, each step of which changes the text, and it turns `original`
 // into exactly `returned`.
 pub spec fn explains(conversion: Conversion, original: Str, returned: Str) -> Bool {
+  opaque
   returned != original and conversion.apply(original) == returned and match conversion {
     :rewritten(rewrite) => is_listed(rewrite) or could_add_year(rewrite, returned)
     :garbled(garbling) => accents.garblings.has(garbling)
@@ -162,6 +163,7 @@ pub type Catalog { completions: List<Rewrite> }
 
 // Whether the catalog has every year that could have been added to make this text.
 pub spec fn Catalog.covers(self, returned: Str) -> Bool {
+  opaque
   every rewrite: Rewrite {
     if could_add_year(rewrite, returned) { @completions.has(rewrite) }
   }
@@ -222,6 +224,22 @@ pub fn Catalog.outcomes(self, cell: Str) -> List<Outcome> {
   }
 
   outcomes
+}
+
+// Lists the conversions that turn `original` into `returned`.
+pub fn Catalog.explanations(self, original: Str, returned: Str) -> List<Conversion> {
+  claim every conversion: Conversion {
+    if @covers(returned) and explains(conversion, original, returned) { result.has(conversion) }
+  }
+
+  outcomes = @outcomes(original)
+  prove every conversion: Conversion {
+    if @covers(returned) and explains(conversion, original, returned) {
+      outcomes.has(Outcome { conversion, text: returned })
+    }
+  }
+
+  outcomes.filter(outcome => outcome.text == returned).map(outcome => outcome.conversion)
 }
 
 spec fn has_garbled(outcomes: [Outcome], text: Str, rewrite: Rewrite?) -> Bool {

@@ -1,5 +1,5 @@
 // Infers which conversions took place in a column, and so which of its changes are damage.
-import ./conversions { Catalog, Conversion }
+import ./conversions { Catalog, Conversion, explains }
 
 // One cell, as it was sent out and as it came back.
 pub data Trip { original: Str, returned: Str }
@@ -13,27 +13,51 @@ pub data Findings {
 // Making the same change this many times is taken to be a machine's work.
 const many_hits = 5
 
+// The rule in NOTES.md: someone could have typed this change, and it hit fewer than five cells of
+// the column and spared more than it hit.
+pub spec fn counts_as_edit(conversion: Conversion, trips: [Trip]) -> Bool {
+  opaque
+  hits = trips.count(
+    trip => trip.returned != trip.original and conversion.apply(trip.original) == trip.returned
+  )
+  spared = trips.count(
+    trip => trip.returned == trip.original
+      and conversion.apply(trip.original) is some(text)
+      and text != trip.original
+  )
+  conversion.damage().could_be_typed and hits < 5 and spared > hits
+}
+
 // A spreadsheet converts every cell that it can, and an editor changes a few. So a change that
 // could have been typed counts as deliberate if it's rare, and spared more cells than it hit.
-fn seems_deliberate(conversion: Conversion, hits: Int, trips: [Trip]) -> Bool {
-  conversion.damage().could_be_typed
-    and hits < many_hits
-    and hits < trips.count(trip => trip.escaped(conversion))
+fn seems_deliberate(conversion: Conversion, trips: [Trip]) -> Bool {
+  claim result == counts_as_edit(conversion, trips)
+
+  if not conversion.damage().could_be_typed { return false }
+  hits = trips.count(trip => trip.was_hit(conversion))
+  hits < many_hits and hits < trips.count(trip => trip.escaped(conversion))
+}
+
+// Every known conversion that explains a cell has been found, and is doubted just if it counts as
+// an edit.
+pub spec fn are_right(findings: Findings, trips: [Trip]) -> Bool {
+  (every conversion in findings.took_place { not counts_as_edit(conversion, trips) })
+    and (every conversion in findings.doubted { counts_as_edit(conversion, trips) })
+    and every trip in trips {
+      every conversion: Conversion {
+        if explains(conversion, trip.original, trip.returned) {
+          findings.took_place.has(conversion) or findings.doubted.has(conversion)
+        }
+      }
+    }
 }
 
 pub fn infer(trips: [Trip]) -> Findings {
-  changed = trips.filter(trip => trip.returned != trip.original)
-  catalog = Catalog(changed.map(trip => Text(trip.returned)))
-  var hits = Map<Conversion, Int>()
-  for trip in changed {
-    for outcome in catalog.outcomes(trip.original) {
-      if outcome.text == trip.returned { hits.increment(outcome.conversion) }
-    }
-  }
+  claim are_right(result, trips)
 
   var findings = Findings { took_place: [], doubted: [] }
-  for conversion, count in hits {
-    if seems_deliberate(conversion, count, trips) {
+  for conversion in suspects(trips) {
+    if seems_deliberate(conversion, trips) {
       findings.doubted.push(conversion)
     } else {
       findings.took_place.push(conversion)
@@ -41,6 +65,36 @@ pub fn infer(trips: [Trip]) -> Findings {
   }
 
   findings
+}
+
+spec fn has_suspects(found: Set<Conversion>, trip: Trip) -> Bool {
+  every conversion: Conversion {
+    if explains(conversion, trip.original, trip.returned) { found.has(conversion) }
+  }
+}
+
+// Lists the conversions that explain at least one changed cell.
+fn suspects(trips: [Trip]) -> List<Conversion> {
+  claim every trip in trips {
+    every conversion: Conversion {
+      if explains(conversion, trip.original, trip.returned) { result.has(conversion) }
+    }
+  }
+
+  changed = trips.filter(trip => trip.returned != trip.original)
+  catalog = Catalog(changed.map(trip => Text(trip.returned)))
+  var found = Set<Conversion>()
+  for at, trip in changed {
+    invariant every done in changed[..at] { has_suspects(found, done) }
+
+    found.extend(catalog.explanations(trip.original, trip.returned))
+  }
+
+  found.keys()
+}
+
+fn Trip.was_hit(self, conversion: Conversion) -> Bool {
+  @returned != @original and conversion.apply(@original) == @returned
 }
 
 fn Trip.escaped(self, conversion: Conversion) -> Bool {
@@ -52,6 +106,7 @@ pub type Verdict = intact | damaged(Conversion) | edited
 pub fn judge(original: Str, returned: Str, took_place: [Conversion]) -> Verdict {
   claim (result is :intact) == (returned == original)
   claim if result is :damaged(conversion) { conversion.apply(original) == returned }
+  claim if result is :damaged(conversion) { took_place.has(conversion) }
 
   // No damage from a conversion that took place is passed off as an edit.
   claim if result is :edited {

@@ -1,6 +1,7 @@
 // Decides what the restored file holds.
 import ./columns { Aligned }
-import ./inference { Findings, Trip, Verdict }
+import ./conversions { Conversion, explains }
+import ./inference { Findings, Trip, Verdict, counts_as_edit }
 import ./matching { Hold, Matching }
 import ./pairing { Pairing }
 import ./sheet { Row }
@@ -32,18 +33,128 @@ spec fn is_faithful_row(cells: [Cell], original: [Text], returned: [Text]) -> Bo
     and every at, cell in cells { is_faithful(cell, original[at], returned[at]) }
 }
 
+// A cell that a known conversion explains is restored, unless that counts as an edit in its column.
+spec fn is_rightly_judged(cell: Cell, trip: Trip, column: [Trip]) -> Bool {
+  opaque
+  match cell.verdict {
+    :intact => true
+    :damaged(conversion) => not counts_as_edit(conversion, column)
+    :edited => every conversion: Conversion {
+      if explains(conversion, trip.original, trip.returned) { counts_as_edit(conversion, column) }
+    }
+  }
+}
+
+spec fn cell_text(rows: [Row], row: Int, column: Int) -> Str {
+  if 0 <= row < rows.size and 0 <= column < rows[row].cells.size {
+    rows[row].cells[column]
+  } else {
+    ""
+  }
+}
+
+spec fn trip_of(both: Aligned, at: Int, row: Int, column: Int) -> Trip {
+  Trip {
+    original: cell_text(both.originals, at, column),
+    returned: cell_text(both.returned, row, column),
+  }
+}
+
+// One column of the matched rows.
+spec fn column_of(both: Aligned, partners: [Size?], column: Int) -> [Trip] {
+  last = partners.last() else return []
+  before = column_of(both, partners[..partners.size - 1], column)
+  if last is some(row) { before + [trip_of(both, partners.size - 1, row, column)] } else { before }
+}
+
+pub spec fn is_rightly_judged_row(
+  cells: [Cell],
+  both: Aligned,
+  partners: [Size?],
+  at: Int,
+  row: Int,
+) -> Bool {
+  opaque
+  every column, cell in cells {
+    is_rightly_judged(cell, trip_of(both, at, row, column), column_of(both, partners, column))
+  }
+}
+
 spec fn is_open(hold: Hold, pairing: Pairing) -> Bool {
   any row in hold.rows { pairing.origins.get(row) is some(:undecided) }
 }
 
-fn merge_row(original: [Text], returned: [Text], findings: [Findings]) -> List<Cell> {
-  require original.size == findings.size and returned.size == findings.size
-  claim is_faithful_row(result, original, returned)
+spec fn describes(findings: Findings, both: Aligned, partners: [Size?], column: Int) -> Bool {
+  opaque
+  inference.are_right(findings, column_of(both, partners, column))
+    and every at, partner in partners {
+      if partner is some(row) {
+        column_of(both, partners, column).has(trip_of(both, at, row, column))
+      }
+    }
+}
 
+proof fn judged_by_findings(cell: Cell, trip: Trip, findings: Findings, column: [Trip]) {
+  require inference.are_right(findings, column), column.has(trip)
+  require follows(cell, trip.original, trip.returned, findings)
+  claim is_rightly_judged(cell, trip, column)
+}
+
+spec fn follows(cell: Cell, original: Str, returned: Str, findings: Findings) -> Bool {
+  match cell.verdict {
+    :intact => true
+    :damaged(conversion) => findings.took_place.has(conversion)
+    :edited => every conversion in findings.took_place { conversion.apply(original) != returned }
+  }
+}
+
+fn merge_row(
+  both: Aligned,
+  pairing: Pairing,
+  at: Size,
+  row: Size,
+  findings: [Findings],
+) -> List<Cell> {
+  proved require pairing.partners.get(at) is some(partner) and partner == row
+  proved require every column, found in findings {
+    describes(found, both, pairing.partners, column)
+  }
+
+  require both.originals[at].cells.size == findings.size
+  require both.returned[row].cells.size == findings.size
+  claim is_faithful_row(result, both.originals[at].cells, both.returned[row].cells)
+  claim is_rightly_judged_row(result, both, pairing.partners, at, row)
+
+  original = both.originals[at].cells
+  returned = both.returned[row].cells
   var cells = List<Cell>()
-  for at, found in findings {
-    verdict = inference.judge(original[at], returned[at], found.took_place)
-    cells.push(Cell { text: if verdict is :edited { returned[at] } else { original[at] }, verdict })
+  for column, found in findings {
+    invariant cells.size == column
+    invariant every done, cell in cells {
+      follows(cell, original[done], returned[done], findings[done])
+    }
+
+    verdict = inference.judge(original[column], returned[column], found.took_place)
+    cells.push(Cell {
+      text: if verdict is :edited { returned[column] } else { original[column] },
+      verdict,
+    })
+  }
+
+  prove every column, cell in cells {
+    is_rightly_judged(
+      cell,
+      trip_of(both, at, row, column),
+      column_of(both, pairing.partners, column),
+    )
+  } by {
+    prove describes(findings[column], both, pairing.partners, column)
+    judged_by_findings(
+      cell,
+      trip_of(both, at, row, column),
+      findings[column],
+      column_of(both, pairing.partners, column),
+    )
   }
 
   cells
@@ -63,6 +174,13 @@ pub fn restore(both: Aligned, matching: Matching) -> Restored {
     }
   }
 
+  // Damage isn't passed off as an edit, nor an edit as damage.
+  claim every at, fate in result.fates {
+    if fate is :merged(row, cells) {
+      is_rightly_judged_row(cells, both, matching.pairing.partners, at, row)
+    }
+  }
+
   // An original row isn't removed while a held row may be it.
   claim every at, fate in result.fates {
     if fate is :removed {
@@ -72,7 +190,15 @@ pub fn restore(both: Aligned, matching: Matching) -> Restored {
     }
   }
 
-  // New rows are added exactly as they came back, and none is left out.
+  // No other unmatched row is kept.
+  claim every at, fate in result.fates {
+    if fate is :held {
+      any hold in matching.holds { hold.candidates.has(at) and is_open(hold, matching.pairing) }
+    }
+  }
+
+  // New rows are added exactly as they came back, once each, and none is left out.
+  claim result.added.size == matching.pairing.origins.count(origin => origin is :new)
   claim every added in result.added {
     any row, origin in matching.pairing.origins { origin is :new and both.returned[row] == added }
   }
@@ -86,8 +212,7 @@ pub fn restore(both: Aligned, matching: Matching) -> Restored {
   var fates = List<Fate>()
   for at, partner in matching.pairing.partners {
     fates.push(match partner {
-      some(row) =>
-        :merged(row, merge_row(both.originals[at].cells, both.returned[row].cells, findings))
+      some(row) => :merged(row, merge_row(both, matching.pairing, at, row, findings))
       none => if awaited.has(at) { :held } else { :removed }
     })
   }
@@ -101,8 +226,12 @@ pub fn restore(both: Aligned, matching: Matching) -> Restored {
 }
 
 fn infer(both: Aligned, pairing: Pairing, column: Size) -> Findings {
+  claim describes(result, both, pairing.partners, column)
+
   var trips = List<Trip>()
   for at, partner in pairing.partners {
+    invariant identical(trips, column_of(both, pairing.partners[..at], column))
+
     row = partner else continue
     trips.push(Trip {
       original: both.originals[at].cells[column],
@@ -119,6 +248,10 @@ fn awaited_originals(matching: Matching) -> Set<Size> {
     if is_open(hold, matching.pairing) {
       every at in hold.candidates { result.has(at) }
     }
+  }
+
+  claim every at in result {
+    any hold in matching.holds { hold.candidates.has(at) and is_open(hold, matching.pairing) }
   }
 
   var awaited = Set<Size>()
