@@ -157,6 +157,18 @@ pub spec fn explains(conversion: Conversion, original: Str, returned: Str) -> Bo
   }
 }
 
+// The text came back intact, or a known conversion explains it.
+pub spec fn fits(original: Str, returned: Str) -> Bool {
+  opaque
+  returned == original or any conversion: Conversion { explains(conversion, original, returned) }
+}
+
+// The same, but any value of Conversion will do, such as one that adds the year 1950.
+pub spec fn may_fit(original: Str, returned: Str) -> Bool {
+  opaque
+  returned == original or any conversion: Conversion { conversion.apply(original) == returned }
+}
+
 // The conversions that are worth trying on one column. They're the same for every column, apart
 // from those that add a year, which is only known from what came back.
 pub type Catalog { completions: List<Rewrite> }
@@ -224,6 +236,25 @@ pub fn Catalog.outcomes(self, cell: Str) -> List<Outcome> {
   }
 
   outcomes
+}
+
+// Lists the texts that the cell can come back as, including itself.
+pub fn Catalog.forms(self, cell: Str) -> List<Text> {
+  claim every text in result { may_fit(cell, text) }
+  claim every text: Text {
+    if @covers(text) and fits(cell, text) { result.has(text) }
+  }
+
+  outcomes = @outcomes(cell)
+  prove every text: Text {
+    every conversion: Conversion {
+      if @covers(text) and explains(conversion, cell, text) {
+        outcomes.has(Outcome { conversion, text })
+      }
+    }
+  }
+
+  [Text(cell)] + outcomes.map(outcome => outcome.text)
 }
 
 // Lists the conversions that turn `original` into `returned`.

@@ -1,14 +1,40 @@
 // For each returned cell, finds the original rows that it could have come from.
 import ./columns { Aligned }
-import ./conversions { Catalog }
+import ./conversions { Catalog, fits, may_fit }
+import ./sheet { cell_text }
 
 // Maps each text in a returned column to the original rows that have it, or that a known conversion
 // turns into it. Each list is in ascending order.
 type Sources = Map<Text, List<Size>>
 
-pub type Evidence { both: read Aligned, columns: List<Sources> }
+pub spec fn is_ascending(rows: [Size]) -> Bool {
+  every later in 0..rows.size {
+    every earlier in 0..later { rows[earlier] < rows[later] }
+  }
+}
+
+// Whether `rows` are the sources of `text`, among the first `count` original rows.
+spec fn are_sources(rows: [Size], text: Str, both: Aligned, column: Int, count: Int) -> Bool {
+  is_ascending(rows)
+    and (every at in rows {
+      at < count and may_fit(cell_text(both.originals, at, column), text)
+    })
+    and every at in 0..count {
+      if fits(cell_text(both.originals, at, column), text) { rows.has(at) }
+    }
+}
+
+spec fn is_index(sources: Sources, both: Aligned, column: Int) -> Bool {
+  opaque
+  every text, rows in sources { are_sources(rows, text, both, column, both.originals.size) }
+}
+
+pub type Evidence { pub readonly both: read Aligned, columns: List<Sources> }
+  claim every column, sources in @columns { is_index(sources, @both, column) }
 
 pub fn Evidence.new(both: Aligned) -> Evidence {
+  claim identical(result.both, both)
+
   Evidence {
     both,
     columns: List.filled_by(both.columns.size, column => index_column(both, column)),
@@ -16,39 +42,89 @@ pub fn Evidence.new(both: Aligned) -> Evidence {
 }
 
 fn index_column(both: Aligned, column: Size) -> Sources {
+  claim is_index(result, both, column)
+
   var sources = Sources()
-  for row in both.returned { sources.put(row.cells[column], []) }
+  for row in both.returned {
+    invariant every _, rows in sources { rows.is_empty() }
+
+    sources.put(row.cells[column], [])
+  }
 
   catalog = Catalog(sources.keys())
   for at, row in both.originals {
-    cell = row.cells[column]
-    add_source(edit sources, cell, at)
-    for outcome in catalog.outcomes(cell) { add_source(edit sources, outcome.text, at) }
+    invariant every text, _ in sources { catalog.covers(text) }
+    invariant every text, rows in sources { are_sources(rows, text, both, column, at) }
+
+    add_source(edit sources, catalog.forms(row.cells[column]), at)
   }
 
   sources
 }
 
-fn add_source(edit sources: Sources, text: Str, original: Size) {
-  edit rows = sources.get(text) else return
-  if rows.last() != original { rows.push(original) }
+fn add_source(edit sources: Sources, texts: [Text], original: Size) {
+  proved require every _, rows in sources { not rows.has(original) }
+  claim every text, rows in sources {
+    (old sources).get(text) is some(before)
+      and rows == if texts.has(text) { before + [original] } else { before }
+  }
+
+  for at, text in texts {
+    invariant every key, rows in sources {
+      (old sources).get(key) is some(before)
+        and rows == if texts[..at].has(key) { before + [original] } else { before }
+    }
+
+    edit rows = sources.get(text) else continue
+    if rows.last() != original { rows.push(original) }
+  }
+}
+
+// Whether a cell of the returned `row` fits the original row `at`.
+pub spec fn cell_fits(both: Aligned, row: Int, column: Int, at: Int) -> Bool {
+  fits(cell_text(both.originals, at, column), cell_text(both.returned, row, column))
+}
+
+pub spec fn cell_may_fit(both: Aligned, row: Int, column: Int, at: Int) -> Bool {
+  may_fit(cell_text(both.originals, at, column), cell_text(both.returned, row, column))
 }
 
 pub fn Evidence.sources(self, row: Size, column: Size) -> [Size] {
+  claim is_ascending(result)
+  claim every at in result {
+    at < @both.originals.size and cell_may_fit(@both, row, column, at)
+  }
+
+  claim every at in 0..@both.originals.size {
+    if cell_fits(@both, row, column, at) { result.has(at) }
+  }
+
   @columns[column].get(@both.returned[row].cells[column]) else panic("every cell is indexed")
 }
 
-fn Evidence.fits(self, row: Size, column: Size, original: Size) -> Bool {
+fn Evidence.has_source(self, row: Size, column: Size, original: Size) -> Bool {
+  claim if result { cell_may_fit(@both, row, column, original) }
+  claim if original < @both.originals.size and cell_fits(@both, row, column, original) { result }
+
   sources = @sources(row, column)
   sources.get(sources.partition_point(at => at < original)) == original
 }
 
 pub fn Evidence.key_fits(self, row: Size, key: [Size], original: Size) -> Bool {
-  key.all(column => @fits(row, column, original))
+  key.all(column => @has_source(row, column, original))
 }
 
 // Returns the original rows whose key could have come back as this row's.
 pub fn Evidence.candidates(self, row: Size, key: [Size]) -> List<Size> {
+  claim is_ascending(result)
+  claim every at in result {
+    at < @both.originals.size and every column in key { cell_may_fit(@both, row, column, at) }
+  }
+
+  claim every at in 0..@both.originals.size {
+    if every column in key { cell_fits(@both, row, column, at) } { result.has(at) }
+  }
+
   rarest = key.min_by(column => @sources(row, column).size) else panic("a key has a column")
   @sources(row, rarest).filter(original => @key_fits(row, key, original))
 }
@@ -61,7 +137,7 @@ pub fn Evidence.likeness(self, row: Size, original: Size, key: [Size]) -> Likene
   var likeness = Likeness {}
   for column, place in @both.columns {
     if place.in_original is none { continue }
-    if not @fits(row, column, original) {
+    if not @has_source(row, column, original) {
       likeness.differences += 1
     } else if @points_to(row, column, key) == original {
       likeness.clues += 1

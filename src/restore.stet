@@ -4,7 +4,7 @@ import ./conversions { Conversion, explains }
 import ./inference { Findings, Trip, Verdict, counts_as_edit }
 import ./matching { Hold, Matching }
 import ./pairing { Pairing }
-import ./sheet { Row }
+import ./sheet { Row, cell_text }
 
 // A cell of the restored file, and how it came back.
 pub data Cell { text: Text, verdict: Verdict }
@@ -42,14 +42,6 @@ spec fn is_rightly_judged(cell: Cell, trip: Trip, column: [Trip]) -> Bool {
     :edited => every conversion: Conversion {
       if explains(conversion, trip.original, trip.returned) { counts_as_edit(conversion, column) }
     }
-  }
-}
-
-spec fn cell_text(rows: [Row], row: Int, column: Int) -> Str {
-  if 0 <= row < rows.size and 0 <= column < rows[row].cells.size {
-    rows[row].cells[column]
-  } else {
-    ""
   }
 }
 

@@ -5,6 +5,14 @@ import ./encoding { Encoding }
 // `number` is what a spreadsheet shows beside the row, so the header is usually 1.
 pub data Row { number: Size, cells: List<Text> }
 
+pub spec fn cell_text(rows: [Row], row: Int, column: Int) -> Str {
+  if 0 <= row < rows.size and 0 <= column < rows[row].cells.size {
+    rows[row].cells[column]
+  } else {
+    ""
+  }
+}
+
 // Every row has a cell for each name in the header, and at least one of them isn't empty.
 pub data Sheet {
   header: Row,
