@@ -133,9 +133,42 @@ pub fn Evidence.candidates(self, row: Size, key: [Size]) -> List<Size> {
 // fits that row and no other, and a difference is a cell that doesn't fit it.
 pub data Likeness { clues: Int = 0, differences: Int = 0 }
 
+pub spec fn differs(both: Aligned, row: Int, column: Int, at: Int) -> Bool {
+  opaque
+  0 <= column < both.columns.size
+    and both.columns[column].in_original is not none
+    and not cell_may_fit(both, row, column, at)
+}
+
+pub spec fn fits_alone(both: Aligned, row: Int, column: Int, at: Int) -> Bool {
+  opaque
+  not cell_text(both.returned, row, column).is_empty()
+    and cell_may_fit(both, row, column, at)
+    and every other in 0..both.originals.size {
+      other == at or not cell_fits(both, row, column, other)
+    }
+}
+
+pub spec fn count_differences(both: Aligned, row: Int, at: Int) -> Int {
+  range_list(0, both.columns.size).count(column => differs(both, row, column, at))
+}
+
+pub spec fn count_clues(both: Aligned, row: Int, at: Int) -> Int {
+  range_list(0, both.columns.size).count(column => fits_alone(both, row, column, at))
+}
+
 pub fn Evidence.likeness(self, row: Size, original: Size, key: [Size]) -> Likeness {
+  // It never makes a row seem more alike than it is.
+  claim result.differences >= count_differences(@both, row, original)
+  claim result.clues <= count_clues(@both, row, original)
+
   var likeness = Likeness {}
   for column, place in @both.columns {
+    invariant likeness.differences
+      >= range_list(0, column).count(done => differs(@both, row, done, original))
+    invariant likeness.clues
+      <= range_list(0, column).count(done => fits_alone(@both, row, done, original))
+
     if place.in_original is none { continue }
     if not @has_source(row, column, original) {
       likeness.differences += 1
@@ -149,6 +182,8 @@ pub fn Evidence.likeness(self, row: Size, original: Size, key: [Size]) -> Likene
 
 // A damaged key is what's in question, so it's no clue.
 fn Evidence.points_to(self, row: Size, column: Size, key: [Size]) -> Size? {
+  claim if result is some(at) { fits_alone(@both, row, column, at) }
+
   cell = @both.returned[row].cells[column]
   [original] = @sources(row, column) else return none
   is_damaged_key = key.has(column) and cell != @both.originals[original].cells[column]

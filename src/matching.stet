@@ -1,9 +1,14 @@
 // Matches the returned rows to the original ones by their keys, and holds those that are in doubt.
 import ./columns { Aligned }
 import ./conversions { Catalog }
-import ./evidence { Evidence, Likeness }
-import ./pairing { Pairing }
-import ./sheet { Row }
+import ./evidence { Evidence }
+import ./grouping { key_of }
+import ./pairing { Origin, Pairing }
+import ./row_rules {
+  could_be, could_be_in_part, has_lost_detail, is_beyond_doubt, is_borne_out, is_damaged_from,
+  is_plainly,
+}
+import ./sheet { cell_text }
 
 pub table Reason | description: Str {
   same_key       | "its key can't be told apart from another row's"
@@ -19,26 +24,109 @@ pub data Hold { rows: List<Size>, candidates: List<Size>, reason: Reason }
 // likeliest original for some of those rows, and is only ever shown.
 pub data Matching { pairing: Pairing, holds: List<Hold>, suggestions: Map<Size, Size> }
 
-// Returned rows that share a key. It's `is_intact` if an original row has that very key.
-type Group { rows: List<Size>, candidates: List<Size>, is_intact: Bool }
+pub spec fn is_candidate(holds: [Hold], row: Size, at: Size) -> Bool {
+  any hold in holds { hold.rows.has(row) and hold.candidates.has(at) }
+}
 
-pub fn key_of(row: Row, key: [Size]) -> List<Text> { key.map(column => row.cells[column]) }
+spec fn is_held(holds: [Hold], row: Size) -> Bool {
+  any hold in holds { hold.rows.has(row) }
+}
 
 pub fn match_rows(both: Aligned, key: [Size]) -> Matching {
-  evidence = Evidence(both)
-  groups = group_by_key(both, key, evidence)
-  var claimants = List.filled(both.originals.size, 0)
-  for group in groups {
-    for original in group.candidates { claimants[original] += 1 }
+  claim result.pairing.origins.size == both.returned.size
+  claim result.pairing.partners.size == both.originals.size
+
+  // A match is never a guess.
+  claim every row, origin in result.pairing.origins {
+    if origin is :original(at) {
+      is_beyond_doubt(both, key, row, at) and is_borne_out(both, key, row, at)
+    }
   }
 
+  // Nor is a new row.
+  claim every row, origin in result.pairing.origins {
+    every at, partner in result.pairing.partners {
+      if origin is :new {
+        not could_be(both, key, row, at)
+          and not (partner is none and could_be_in_part(both, key, row, at))
+      }
+    }
+  }
+
+  // Any other row is held, with every unmatched original that its key allows as a candidate.
+  claim every row, origin in result.pairing.origins {
+    origin is :original(_) | :new or (origin is :undecided and is_held(result.holds, row))
+  }
+
+  claim every row, origin in result.pairing.origins {
+    every at, partner in result.pairing.partners {
+      if origin is :undecided
+          and partner is none
+          and (could_be(both, key, row, at) or could_be_in_part(both, key, row, at)) {
+        is_candidate(result.holds, row, at)
+      }
+    }
+  }
+
+  // It doesn't just hold every row.
+  claim every row, origin in result.pairing.origins {
+    every at in 0..both.originals.size {
+      if is_plainly(both, key, row, at) { origin == :original(at) }
+    }
+  }
+
+  evidence = Evidence(both)
   var pairing = Pairing(both.originals.size, both.returned.size)
+  var holds = match_by_key(key, evidence, edit pairing)
+
+  // Any row that's left may be an unmatched row whose key was edited. Taking that for a new row
+  // would lose the digits that its original has.
+  unmatched = pairing.undecided_rows()
+  holds.append(hold_lookalikes(unmatched, key, evidence, pairing))
+  holds.append(hold_partly_damaged(unmatched, key, evidence, pairing))
+  settle_new_rows(holds, edit pairing)
+
+  Matching { suggestions: suggest(holds, key, evidence), pairing, holds }
+}
+
+// Matches each row that its key settles, and holds the other rows whose key fits an original.
+fn match_by_key(key: [Size], evidence: Evidence, edit pairing: Pairing) -> List<Hold> {
+  proved require pairing.origins.size == evidence.both.returned.size
+  proved require pairing.partners.size == evidence.both.originals.size
+  proved require every origin in pairing.origins { origin is :undecided }
+  claim pairing.origins.size == (old pairing).origins.size
+  claim pairing.partners.size == (old pairing).partners.size
+  claim every row, origin in pairing.origins { is_sound(evidence.both, key, row, origin) }
+  claim every row in 0..pairing.origins.size {
+    is_dealt_with(evidence.both, key, row, pairing, result)
+  }
+
+  both = evidence.both
+  groups = grouping.group_by_key(key, evidence)
+  claimants = grouping.count_claimants(groups, both.originals.size)
   var holds = List<Hold>()
-  for group in groups {
+  for done, group in groups {
+    invariant pairing.origins.size == both.returned.size
+      and pairing.partners.size == both.originals.size
+    invariant every row, origin in pairing.origins { is_sound(both, key, row, origin) }
+    invariant every earlier in groups[..done] {
+      every row in earlier.rows { is_dealt_with(both, key, row, pairing, holds) }
+    }
+
+    prove every row in group.rows {
+      every at in 0..both.originals.size {
+        if is_plainly(both, key, row, at) {
+          group.rows == [row] and group.candidates == [at] and group.is_intact
+        }
+      }
+    } by {
+      grouping.plain_rows_stand_alone(both, key, group, row)
+    }
+
     if group.candidates.is_empty() { continue }
     if group.sole_match(claimants) is some((row, original)) {
-      state = key_state(key_of(both.originals[original], key), key_of(both.returned[row], key))
-      if is_confirmed(state, evidence.likeness(row, original, key)) {
+      proof grouping.sole_match_is_beyond_doubt(both, key, groups, claimants, done, row, original)
+      if is_confirmed(row, original, key, evidence) {
         pairing.settle(row, :original(original))
       } else {
         holds.push(Hold { rows: [row], candidates: [original], reason: :unconfirmed })
@@ -48,66 +136,55 @@ pub fn match_rows(both: Aligned, key: [Size]) -> Matching {
     }
   }
 
-  for edit hold in holds {
-    hold.candidates.retain(original => pairing.is_free(original))
-  }
-
-  // Any row that's left may be an unmatched row whose key was edited. Taking that for a new row
-  // would lose the digits that its original has.
-  unmatched = pairing.undecided_rows()
-  holds.append(hold_lookalikes(unmatched, key, evidence, pairing))
-  if key.size > 1 {
-    for column in key {
-      holds.append(hold_damaged(unmatched, column, both, evidence, pairing))
-    }
-  }
-
-  held = Set.of(holds.flat_map(hold => hold.rows))
-  for row in unmatched {
-    if not held.has(row) { pairing.settle(row, :new) }
-  }
-
-  Matching { suggestions: suggest(holds, key, evidence), pairing, holds }
-}
-
-fn group_by_key(both: Aligned, key: [Size], evidence: Evidence) -> List<Group> {
-  var rows_by_key = Map<List<Text>, List<Size>>()
-  for at, row in both.returned { rows_by_key.get_or_insert(key_of(row, key), []).push(at) }
-
-  original_keys = both.originals.map(row => key_of(row, key))
-  rows_by_key.map((cells, rows) => {
-    var candidates = evidence.candidates(rows[0], key)
-    is_intact = candidates.any(at => original_keys[at] == cells)
-
-    // If both 7 and 007 came back, then 007 didn't turn into 7.
-    if is_intact {
-      candidates.retain(at => original_keys[at] == cells or not rows_by_key.has(original_keys[at]))
-    }
-
-    Group { rows, candidates, is_intact }
+  holds.map(hold => Hold {
+    ..hold,
+    candidates: hold.candidates.filter(original => pairing.is_free(original)),
   })
 }
 
-// Returns the returned row and the original row, if neither has a rival. A key that came back
-// intact wins over a damaged one. `claimants` counts the groups in which each original row is a
-// candidate.
-fn Group.sole_match(self, claimants: [Int]) -> (Size, Size)? {
-  [row] = @rows else return none
-  [original] = @candidates else return none
-  if @is_intact or claimants[original] == 1 { (row, original) } else { none }
+spec fn is_sound(both: Aligned, key: [Size], row: Int, origin: Origin) -> Bool {
+  origin is :undecided
+    or (origin is :original(at)
+      and is_beyond_doubt(both, key, row, at)
+      and is_borne_out(both, key, row, at))
+}
+
+spec fn is_dealt_with(
+  both: Aligned,
+  key: [Size],
+  row: Size,
+  pairing: Pairing,
+  holds: [Hold],
+) -> Bool {
+  row < pairing.origins.size and every at, partner in pairing.partners {
+    (if is_plainly(both, key, row, at) { pairing.origins[row] == :original(at) })
+      and if pairing.origins[row] is :undecided and could_be(both, key, row, at) {
+        any hold in holds {
+          hold.rows.has(row) and (partner is not none or hold.candidates.has(at))
+        }
+      }
+  }
 }
 
 type KeyState = intact | disguised | vague
 
 // A key is vague if it's empty or has lost detail, so that a new row's key could look the same.
 fn key_state(original: [Text], returned: [Text]) -> KeyState {
+  claim (result is :intact) == (returned == original and not returned.all(cell => cell.is_empty()))
+  claim if result is :disguised {
+    not returned.all(cell => cell.is_empty()) and every at, cell in returned {
+      at < original.size and not has_lost_detail(original[at], cell)
+    }
+  }
+
   if returned.all(cell => cell.is_empty()) { return :vague }
   if returned == original { return :intact }
 
   catalog = Catalog(returned)
   for at, cell in returned {
-    for outcome in catalog.outcomes(original[at]) {
-      if outcome.text == cell and outcome.conversion.damage().loses_detail { return :vague }
+    if catalog.explanations(original[at], cell)
+        .any(conversion => conversion.damage().loses_detail) {
+      return :vague
     }
   }
 
@@ -116,8 +193,13 @@ fn key_state(original: [Text], returned: [Text]) -> KeyState {
 
 // An editor may have removed a row and added another whose damaged key looks the same. A match
 // would give the new row the old one's digits, so the less a key says, the more has to agree.
-fn is_confirmed(state: KeyState, likeness: Likeness) -> Bool {
-  match state {
+fn is_confirmed(row: Size, original: Size, key: [Size], evidence: Evidence) -> Bool {
+  claim if result { is_borne_out(evidence.both, key, row, original) }
+  claim if is_plainly(evidence.both, key, row, original) { result }
+
+  both = evidence.both
+  likeness = evidence.likeness(row, original, key)
+  match key_state(key_of(both.originals[original], key), key_of(both.returned[row], key)) {
     :intact => true
     :disguised => likeness.differences <= 1 or likeness.clues > 0
     :vague => likeness.differences == 0 or likeness.clues > likeness.differences
@@ -140,17 +222,70 @@ fn hold_lookalikes(rows: [Size], key: [Size], evidence: Evidence, pairing: Pairi
   holds
 }
 
-// One cell of a longer key may be damaged, and another edited. This holds each row whose cell in
-// `column` could be an unmatched original row's, damaged.
-fn hold_damaged(
+// One cell of a longer key may be damaged, and another edited.
+fn hold_partly_damaged(
   rows: [Size],
-  column: Size,
-  both: Aligned,
+  key: [Size],
   evidence: Evidence,
   pairing: Pairing,
 ) -> List<Hold> {
+  proved require pairing.partners.size == evidence.both.originals.size
+  claim every row in rows {
+    every at, partner in pairing.partners {
+      if partner is none and could_be_in_part(evidence.both, key, row, at) {
+        is_candidate(result, row, at)
+      }
+    }
+  }
+
+  if key.size <= 1 { return [] }
   var holds = List<Hold>()
-  for cell, alike in rows.group_by(row => both.returned[row].cells[column]) {
+  for place, column in key {
+    invariant every done in key[..place] {
+      holds_damaged(holds, rows, done, evidence.both, pairing)
+    }
+
+    holds.append(hold_damaged(rows, column, evidence, pairing))
+  }
+
+  holds
+}
+
+spec fn holds_damaged(
+  holds: [Hold],
+  rows: [Size],
+  column: Int,
+  both: Aligned,
+  pairing: Pairing,
+) -> Bool {
+  every row in rows {
+    every at, partner in pairing.partners {
+      if partner is none and is_damaged_from(both, row, column, at) { is_candidate(holds, row, at) }
+    }
+  }
+}
+
+// Holds each row whose cell in `column` could be an unmatched original row's, damaged.
+fn hold_damaged(rows: [Size], column: Size, evidence: Evidence, pairing: Pairing) -> List<Hold> {
+  proved require pairing.partners.size == evidence.both.originals.size
+  claim holds_damaged(result, rows, column, evidence.both, pairing)
+
+  both = evidence.both
+  var holds = List<Hold>()
+  by_cell = rows.group_by(row => both.returned[row].cells[column])
+  prove every cell, alike in by_cell {
+    every row in alike { cell_text(both.returned, row, column) == cell }
+  }
+
+  prove every row in rows {
+    any _, alike in by_cell { alike.has(row) }
+  }
+
+  for cell, alike in by_cell {
+    invariant every done, earlier in by_cell {
+      _rest.has(done) or holds_damaged(holds, earlier, column, both, pairing)
+    }
+
     candidates = evidence.sources(alike[0], column)
       .filter(at => pairing.is_free(at) and both.originals[at].cells[column] != cell)
     if not candidates.is_empty() {
@@ -159,6 +294,34 @@ fn hold_damaged(
   }
 
   holds
+}
+
+// A row that's neither matched nor held is new.
+fn settle_new_rows(holds: [Hold], edit pairing: Pairing) {
+  claim pairing.partners == (old pairing).partners
+    and pairing.origins.size == (old pairing).origins.size
+  claim every row, origin in (old pairing).origins {
+    pairing.origins[row]
+      == if origin is :undecided and not is_held(holds, row) { :new } else { origin }
+  }
+
+  var held = Set<Size>()
+  for done, hold in holds {
+    invariant every row: Size { held.has(row) == is_held(holds[..done], row) }
+
+    held.extend(hold.rows)
+  }
+
+  for row in 0..pairing.origins.size {
+    invariant pairing.partners == (old pairing).partners
+      and pairing.origins.size == (old pairing).origins.size
+    invariant every each, origin in (old pairing).origins {
+      pairing.origins[each]
+        == if each < row and origin is :undecided and not held.has(each) { :new } else { origin }
+    }
+
+    if pairing.origins[row] is :undecided and not held.has(row) { pairing.settle(row, :new) }
+  }
 }
 
 // No original row is suggested twice, so a person can accept every suggestion.

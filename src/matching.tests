@@ -1,7 +1,7 @@
 import random
 import ./columns { Column }
 import ./made_up { Table, Tables }
-import ./sheet
+import ./sheet { Row }
 
 // Takes the rows of two files, with spaces between rows and commas between cells.
 fn files(original: Str, returned: Str) -> Aligned {
@@ -124,7 +124,7 @@ table Key | text: Str       | becomes: List<Text> {
   short   | "7.601E+12"     | []
 }
 
-fn could_be(original: Key, returned: Key) -> Bool {
+fn could_become(original: Key, returned: Key) -> Bool {
   original == returned or original.becomes.has(returned.text)
 }
 
@@ -136,13 +136,13 @@ test "matching agrees with a plain model" (sent: List<Key>, back: List<Key>) {
   for row, key in returned {
     is_intact = originals.has(key)
     rivals = originals.filter(
-      each => could_be(each, key) and not (is_intact and each != key and returned.has(each))
+      each => could_become(each, key) and not (is_intact and each != key and returned.has(each))
     )
     if rivals.is_empty() {
       expect origins[row] is :new
     } else if rivals.size == 1
         and returned.count(each => each == key) == 1
-        and (is_intact or returned.count(each => could_be(rivals[0], each)) == 1) {
+        and (is_intact or returned.count(each => could_become(rivals[0], each)) == 1) {
       expect origins[row] is :original(at) and originals[at] == rivals[0]
     } else {
       expect origins[row] is :undecided

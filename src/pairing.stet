@@ -27,6 +27,11 @@ pub fn Pairing.new(original_count: Size, returned_count: Size) -> Pairing {
 pub fn Pairing.is_free(self, original: Size) -> Bool { @partners[original] is none }
 
 pub fn Pairing.undecided_rows(self) -> List<Size> {
+  claim every row in result { row < @origins.size and @origins[row] is :undecided }
+  claim every row, origin in @origins {
+    if origin is :undecided { result.has(row) }
+  }
+
   var rows = List<Size>()
   for row, origin in @origins {
     if origin is :undecided { rows.push(row) }
@@ -38,7 +43,9 @@ pub fn Pairing.undecided_rows(self) -> List<Size> {
 pub fn Pairing.settle(edit self, row: Size, origin: Origin) {
   require row < @origins.size and @origins[row] is :undecided
   require if origin is :original(at) { at < @partners.size and @is_free(at) }
-  claim @origins[row] == origin
+  claim @origins == (old @origins).with_item_at(row, origin)
+  claim @partners
+    == if origin is :original(at) { (old @partners).with_item_at(at, row) } else { old @partners }
 
   @origins[row] = origin
   if origin is :original(at) { @partners[at] = row }

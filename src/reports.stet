@@ -1,6 +1,7 @@
 // The lists that go with the restored file.
 import csv
 import ./columns { Aligned }
+import ./grouping
 import ./matching { Matching }
 import ./restore { Restored }
 import ./sheet { Row }
@@ -28,7 +29,7 @@ pub fn Comparison.start_list(self, columns: [(Str, csv.ColumnFormat)]) -> csv.Wr
   writer
 }
 
-pub fn Comparison.key_text(self, row: Row) -> Text { matching.key_of(row, @key).join(" | ") }
+pub fn Comparison.key_text(self, row: Row) -> Text { grouping.key_of(row, @key).join(" | ") }
 pub fn row_text(row: Row) -> Text { row.cells.join(" | ") }
 
 // One line of the list of edits.

@@ -1,0 +1,105 @@
+// The rules about rows, as the claims on matching state them. `row` is a returned row, and `at` is
+// an original one.
+import ./columns { Aligned }
+import ./conversions { Conversion, explains }
+import ./evidence { cell_fits, cell_may_fit, count_clues, count_differences }
+import ./sheet { cell_text }
+
+// Whether the returned `row` has the very key of the original row `at`.
+pub spec fn has_key_of(both: Aligned, key: [Size], row: Int, at: Int) -> Bool {
+  every column in key {
+    cell_text(both.returned, row, column) == cell_text(both.originals, at, column)
+  }
+}
+
+pub spec fn key_fits(both: Aligned, key: [Size], row: Int, at: Int) -> Bool {
+  every column in key { cell_fits(both, row, column, at) }
+}
+
+pub spec fn key_may_fit(both: Aligned, key: [Size], row: Int, at: Int) -> Bool {
+  every column in key { cell_may_fit(both, row, column, at) }
+}
+
+pub spec fn has_intact_key(both: Aligned, key: [Size], row: Int) -> Bool {
+  any at in 0..both.originals.size { has_key_of(both, key, row, at) }
+}
+
+pub spec fn is_back(both: Aligned, key: [Size], at: Int) -> Bool {
+  any row in 0..both.returned.size { has_key_of(both, key, row, at) }
+}
+
+// The keys don't rule out that `row` is `at`. If both 7 and 007 came back, then 007 isn't 7.
+pub spec fn could_be(both: Aligned, key: [Size], row: Int, at: Int) -> Bool {
+  opaque
+  has_key_of(both, key, row, at)
+    or (key_fits(both, key, row, at)
+      and not (has_intact_key(both, key, row) and is_back(both, key, at)))
+}
+
+// A cell of a longer key may have been damaged while another was edited.
+pub spec fn could_be_in_part(both: Aligned, key: [Size], row: Int, at: Int) -> Bool {
+  opaque
+  key.size > 1 and any column in key { is_damaged_from(both, row, column, at) }
+}
+
+pub spec fn is_damaged_from(both: Aligned, row: Int, column: Int, at: Int) -> Bool {
+  cell_fits(both, row, column, at)
+    and cell_text(both.returned, row, column) != cell_text(both.originals, at, column)
+}
+
+// The row could be no other original, and no other row could be this one, unless its key is
+// damaged and this row's is intact.
+pub spec fn is_beyond_doubt(both: Aligned, key: [Size], row: Int, at: Int) -> Bool {
+  opaque
+  key_may_fit(both, key, row, at)
+    and (every other in 0..both.originals.size {
+      other == at or not could_be(both, key, row, other)
+    })
+    and every other in 0..both.returned.size {
+      if other != row and could_be(both, key, other, at) {
+        has_key_of(both, key, row, at) and not has_key_of(both, key, other, at)
+      }
+    }
+}
+
+spec fn has_empty_key(both: Aligned, key: [Size], row: Int) -> Bool {
+  every column in key { cell_text(both.returned, row, column).is_empty() }
+}
+
+pub spec fn has_lost_detail(original: Str, returned: Str) -> Bool {
+  opaque
+  any conversion: Conversion {
+    explains(conversion, original, returned) and conversion.damage().loses_detail
+  }
+}
+
+spec fn has_vague_key(both: Aligned, key: [Size], row: Int, at: Int) -> Bool {
+  has_empty_key(both, key, row) or any column in key {
+    has_lost_detail(cell_text(both.originals, at, column), cell_text(both.returned, row, column))
+  }
+}
+
+// The less a key says, the more the other cells have to agree, or a new row could get old digits.
+pub spec fn is_borne_out(both: Aligned, key: [Size], row: Int, at: Int) -> Bool {
+  opaque
+  differences = count_differences(both, row, at)
+  clues = count_clues(both, row, at)
+  if has_vague_key(both, key, row, at) {
+    differences == 0 or clues > differences
+  } else {
+    has_key_of(both, key, row, at) or differences <= 1 or clues > 0
+  }
+}
+
+// The key came back intact, and nothing else in either file can be mistaken for it.
+pub spec fn is_plainly(both: Aligned, key: [Size], row: Int, at: Int) -> Bool {
+  opaque
+  has_key_of(both, key, row, at)
+    and not has_empty_key(both, key, row)
+    and (every other in 0..both.originals.size {
+      other == at or not key_may_fit(both, key, row, other)
+    })
+    and every other in 0..both.returned.size {
+      other == row or not has_key_of(both, key, other, at)
+    }
+}
