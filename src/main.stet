@@ -13,6 +13,7 @@ import ./matching
 import ./reports { Comparison }
 import ./restore
 import ./restored_file
+import ./row_rules { could_be, could_be_in_part, is_beyond_doubt }
 import ./sheet { Sheet }
 import ./summary
 
@@ -44,6 +45,25 @@ fn read_sheet(file: cli.File) -> Sheet {
 }
 
 fn compare(original: Sheet, returned: Sheet, inputs: Str, options: Options) -> Comparison {
+  // Whatever has been decided, no original row is removed while a held row's key could be its key.
+  claim if succeeds {
+    every row, origin in result.matching.pairing.origins {
+      every at, fate in result.restored.fates {
+        if origin is :undecided and fate is :removed {
+          not could_be(result.both, result.key, row, at)
+            and not could_be_in_part(result.both, result.key, row, at)
+        }
+      }
+    }
+  }
+
+  // Only a person can merge two rows that are in doubt.
+  claim if succeeds and options.decisions is none {
+    every at, fate in result.restored.fates {
+      if fate is :merged(row, _) { is_beyond_doubt(result.both, result.key, row, at) }
+    }
+  }
+
   both = columns.align(original, returned) catch _ {
     fail Failure.bad_input("the two files have no column name in common")
   }
