@@ -3,8 +3,8 @@ import csv
 import ./columns { Aligned }
 import ./grouping
 import ./matching { Matching }
-import ./restore { Restored }
-import ./sheet { Row }
+import ./restore { Cell, Fate, Restored }
+import ./sheet { Row, cell_text }
 import ./warnings
 
 // All that a run has worked out. The lists take the returned copy's `separator`, since the editors'
@@ -44,7 +44,53 @@ data Edit {
   warning: Text = "",
 }
 
+// Whether the line has the row's number, the column's name, and the cell before and after.
+spec fn Edit.is_of_cell(self, both: Aligned, at: Int, column: Int, cell: Cell) -> Bool {
+  opaque
+  @change == "cell edited"
+    and both.originals.get(at) is some(original)
+    and @original_row == signed_decimal(original.number)
+    and both.columns.get(column) is some(place)
+    and @column == place.name
+    and @before == cell_text(both.originals, at, column)
+    and @after == cell.text
+}
+
+spec fn Edit.is_of_removal(self, both: Aligned, at: Int) -> Bool {
+  opaque
+  @change == "row removed"
+    and both.originals.get(at) is some(original)
+    and @original_row == signed_decimal(original.number)
+}
+
+spec fn Edit.is_of_addition(self, row: Row) -> Bool {
+  opaque
+  @change == "row added" and @returned_row == signed_decimal(row.number)
+}
+
+spec fn lists_edits_to(edits: [Edit], both: Aligned, at: Int, fate: Fate) -> Bool {
+  match fate {
+    :merged(_, cells) => every column, cell in cells {
+      if cell.verdict is :edited {
+        any line in edits { line.is_of_cell(both, at, column, cell) }
+      }
+    }
+    :held => true
+    :removed => any line in edits { line.is_of_removal(both, at) }
+  }
+}
+
 fn Comparison.edits(self) -> List<Edit> {
+  // Every edited cell, removed row and added row has a line.
+  claim every at, fate in @restored.fates { lists_edits_to(result, @both, at, fate) }
+  claim every row in @restored.added {
+    any line in result { line.is_of_addition(row) }
+  }
+
+  // Those and the changes to the columns are all the lines that there are.
+  claim result.size
+    == @both.edits.size + @restored.fates.sum(fate => count_edits(fate)) + @restored.added.size
+
   var edits = @both.edits.map(change => match change {
     :added(name) => Edit { change: "column added", column: name }
     :removed(name) => Edit { change: "column removed", column: name }
@@ -52,38 +98,71 @@ fn Comparison.edits(self) -> List<Edit> {
   })
 
   for at, fate in @restored.fates {
-    original = @both.originals[at]
-    base = Edit { change: "", original_row: "{original.number}", key: @key_text(original) }
-    match fate {
-      :merged(row, cells) => for column, cell in cells {
-        if cell.verdict is not :edited { continue }
-        edits.push(Edit {
-          ..base,
-          change: "cell edited",
-          returned_row: "{@both.returned[row].number}",
-          column: @both.columns[column].name,
-          before: original.cells[column],
-          after: cell.text,
-          warning: warnings.warning(original.cells[column], cell.text, @restored.findings[column])
-            else "",
-        })
-      }
-      :held => {}
-      :removed => edits.push(Edit { ..base, change: "row removed", before: row_text(original) })
+    invariant every done, earlier in @restored.fates[..at] {
+      lists_edits_to(edits, @both, done, earlier)
     }
+
+    invariant edits.size
+      == @both.edits.size + @restored.fates[..at].sum(earlier => count_edits(earlier))
+
+    edits.append(@edits_to(at, fate))
   }
 
-  for row in @restored.added {
-    edits.push(Edit {
-      change: "row added",
-      returned_row: "{row.number}",
-      key: @key_text(row),
-      after: row_text(row),
-      warning: @new_row_warnings(row).join(", "),
-    })
+  edits + @restored.added.map(row => @addition(row))
+}
+
+spec fn count_edits(fate: Fate) -> Int {
+  match fate {
+    :merged(_, cells) => cells.count(cell => cell.verdict is :edited)
+    :held => 0
+    :removed => 1
+  }
+}
+
+fn Comparison.edits_to(self, at: Size, fate: Fate) -> List<Edit> {
+  claim lists_edits_to(result, @both, at, fate) and result.size == count_edits(fate)
+
+  original = @both.originals[at]
+  base = Edit { change: "", original_row: "{original.number}", key: @key_text(original) }
+  var edits = List<Edit>()
+  match fate {
+    :merged(row, cells) => for column, cell in cells {
+      invariant edits.size == cells[..column].count(each => each.verdict is :edited)
+      invariant every done, each in cells[..column] {
+        if each.verdict is :edited {
+          any line in edits { line.is_of_cell(@both, at, done, each) }
+        }
+      }
+
+      if cell.verdict is not :edited { continue }
+      edits.push(Edit {
+        ..base,
+        change: "cell edited",
+        returned_row: "{@both.returned[row].number}",
+        column: @both.columns[column].name,
+        before: original.cells[column],
+        after: cell.text,
+        warning: warnings.warning(original.cells[column], cell.text, @restored.findings[column])
+          else "",
+      })
+    }
+    :held => {}
+    :removed => edits.push(Edit { ..base, change: "row removed", before: row_text(original) })
   }
 
   edits
+}
+
+fn Comparison.addition(self, row: Row) -> Edit {
+  claim result.is_of_addition(row)
+
+  Edit {
+    change: "row added",
+    returned_row: "{row.number}",
+    key: @key_text(row),
+    after: row_text(row),
+    warning: @new_row_warnings(row).join(", "),
+  }
 }
 
 fn Comparison.new_row_warnings(self, row: Row) -> List<Text> {
