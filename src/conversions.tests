@@ -62,3 +62,66 @@ test "the outcomes are all that the conversions make of a cell" (picks: List<u8>
     }
   }
 }
+
+// The claims take the lists of conversions and the table of damage as given, so these tests pin
+// them to README.md and NOTES.md.
+
+test "every example in README.md is known" {
+  (original, all_returned) = each(
+    ("0441234567", "441234567"),
+    ("+41441234567", "41441234567"),
+    ("7601001234567", "7.601E+12|7,60E+12|7601000000000"),
+    ("12E3", "1.20E+04"),
+    ("12.50", "12,5"),
+    ("47.376887129", "47.37688713"),
+    ("47.376887", "47.376.887"),
+    ("3-5", "03. Mai|03-mai|03.mag|03.05.2027|46510"),
+    ("12/14", "déc.14|01.12.2014"),
+    ("2024-03-01", "01.03.2024|01/03/24|45352"),
+    ("8:00", "08:00:00"),
+    ("true", "WAHR|VRAI|VERO"),
+    ("+plus", "#NOM?"),
+    ("ü", "Ã¼|√º|\u{fffd}|?"),
+  )
+  for returned in all_returned.split('|') { expect damage(original, returned) is not none }
+}
+
+test "no conversion is missing from the lists, but for those left out on purpose" (
+  rewrite: Rewrite,
+  garbling: Garbling,
+) {
+  is_left_out = match rewrite {
+    :number(:expanded(notation)) => notation is not :general | :two_places
+    :date(:completed(_, _) | :date_and_time(:serial, _)) => true
+    else => false
+  }
+
+  expect (number_rewrites + date_rewrites + other_rewrites).has(rewrite) != is_left_out
+  expect accents.garblings.has(garbling) == match garbling {
+    :swapped(saved, opened) => (saved is :windows_1252) != (opened is :windows_1252)
+    else => true
+  }
+}
+
+test "only a zero, a decimal, a date, a time or a truth value could have been typed" {
+  expect Damage.all.filter(kind => kind.could_be_typed)
+    == [:zeros_dropped, :decimal, :rounded, :made_date, :date_format, :time_format, :translated]
+}
+
+test "damage that makes two different values the same is known to lose detail" {
+  (one, other, returned) = each(
+    ("7601001000011", "7601001000028", "7.601E+12"),
+    ("7601001000011", "7601001000028", "7601000000000"),
+    ("80756000123456789012", "80756000123456789099", "80756000123456700000"),
+    ("47.376887129", "47.376887131", "47.37688713"),
+    ("08:30:15", "08:30:45", "08:30"),
+    ("2024-03-01 08:30:15", "2024-03-01 08:30:45", "01.03.2024 08:30"),
+    ("+plus", "+minus", "#NOM?"),
+    ("+41-44", "+42-45", "-3"),
+    ("Bär", "Bör", "B?r"),
+    ("Bär", "Bör", "B\u{fffd}r"),
+    ("Bär", "Bör", "Bï¿½r"),
+  )
+  expect damage(one, returned)?.loses_detail == true
+    and damage(other, returned)?.loses_detail == true
+}
