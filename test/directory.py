@@ -94,9 +94,25 @@ def edit(originals, language):
     return [HEADER] + kept + added, edits + len(added)
 
 
+def replay(folder):
+    """Returns the original with the changes in edits.csv made."""
+    rows, added = dict(enumerate(read("original.csv", ","), start=1)), []
+    for change, number, _, _, column, before, after, _ in read(f"{folder}/edits.csv", ";")[1:]:
+        before, after = before.removeprefix("'"), after.removeprefix("'")
+        if change == "row added":
+            added.append(after.split(" | "))
+        elif change == "row removed":
+            assert rows.pop(int(number)) == before.split(" | ")
+        else:
+            assert change == "cell edited" and rows[int(number)][HEADER.index(column)] == before
+            rows[int(number)][HEADER.index(column)] = after
+    return list(rows.values()) + added
+
+
 def check(folder, expected, edits):
     assert read(f"{folder}/restored.csv", ",") == expected, f"{folder} has the wrong rows"
     assert len(read(f"{folder}/edits.csv", ";")) - 1 == edits, f"{folder} has the wrong edits"
+    assert replay(folder) == expected, f"the edits in {folder} don't give its rows"
 
 
 originals = [pharmacy(number) for number in range(1, ROWS + 1)]
@@ -113,3 +129,8 @@ header, *held = read("held/held.csv", ";")
 write("decisions.csv", [header] + [[row[0], row[2] or "new", *row[2:]] for row in held], ";")
 run(0, "--key", "gln", "--decisions", "decisions.csv", "--out", "decided")
 check("decided", expected, edits)
+
+# With a longer key, each row has two long lists of candidates. It's still listed just once.
+run(1, "--key", "gln", "--key", "city", "--out", "long")
+check("long", [HEADER] + originals, 0)
+assert [row[:3] for row in read("long/held.csv", ";")[1:]] == [row[:3] for row in held]
