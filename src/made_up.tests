@@ -153,6 +153,19 @@ pub fn Tables.origin(self, row: Size) -> Origin {
   if @rivals(row).is_empty() and @candidates(row).is_empty() { :new } else { :undecided }
 }
 
+// The candidate that more cells point to than any other row, if no more than that many differ.
+fn Tables.likeliest(self, row: Size) -> Size? {
+  at = try @candidates(row).max_by(each => @clues(row, each))
+  clues = @clues(row, at)
+  is_ahead = indexes(@originals.size).all(other => other == at or @clues(row, other) < clues)
+  if is_ahead and clues >= max(@differences(row, at), 1) { at } else { none }
+}
+
+pub fn Tables.suggestion(self, row: Size) -> Size? {
+  at = try @likeliest(row)
+  if indexes(@returned.size).count(each => @likeliest(each) == at) == 1 { at } else { none }
+}
+
 // Of the samples' damage, only a dropped zero could have been typed.
 fn is_padded(cell: Str) -> Bool { cell.starts_with("0") }
 

@@ -55,6 +55,15 @@ test "damage is undone, and edits are kept" with scenarios {
   })
 }
 
+test "the command says so if the restored file needs another encoding" with scenarios {
+  with_tool(() => {
+    write_file("a.csv", concat(["id,name\n1,B", [0xe4], "r\n"]))
+    write_file("b.csv", "id;name\n1;Jurić\n")
+    expect run_command("a.csv b.csv -o out").stdout
+      .ends_with("restored.csv is in UTF-8, since Windows-1252 can't hold the edits\n")
+  })
+}
+
 fn refusal(message: Str) -> CommandResult {
   CommandResult { exit_code: 2, stderr: "undamage: {message}\n" }
 }
@@ -163,6 +172,25 @@ test "a row that could be either of two keeps both, and is listed once" with sce
   })
 }
 
+test "a held row is shown with its reason, and beside its likeliest original" with scenarios {
+  (sent, back, likeliest, reason) = each(
+    ("08001,Adler,1,x", "8001;Sonne;2;y", "'08001 | Adler | 1 | x", matching.Reason.key_changed),
+    (
+      "08001,Adler,1,x\n008001,Sonne,2,y",
+      "8001;Adler;3;z\n8001;Adler;4;z",
+      "'08001 | Adler | 1 | x",
+      :same_key,
+    ),
+  )
+  with_tool(() => {
+    write_file("a.csv", "zip,name,phone,note\n{sent}\n")
+    write_file("b.csv", "zip;name;phone;note\n{back}\n")
+    expect run_command("a.csv b.csv -o out -k zip -k name").exit_code == 1
+    line = read_list("out/held.csv")[1]
+    expect line[2] == "" and line[4] == likeliest and line[6] == reason.description
+  })
+}
+
 test "a long list of candidates is cut short" with scenarios {
   (key, ending) = each(("-k gln", "), and 3 more"), ("-k gln -k zip", "), and at least 3 more"))
   with_tool(() => {
@@ -220,7 +248,8 @@ test "a decision that can't be followed is refused" with scenarios {
 test "decisions are refused once a file has changed" with scenarios {
   with_held_rows(() => {
     fill_in("first/held.csv", ["3"])
-    write_file("b.csv", by_gln_returned.replace("Sonne", "Mond"))
+    (path, text) = each(("a.csv", by_gln), ("b.csv", by_gln_returned))
+    write_file(path, text.replace("Sonne", "Stern"))
     expect run_command("a.csv b.csv -o out -d d.csv")
       == refusal("d.csv: row 2: {held.Mistake.other_inputs.message}")
   })
@@ -230,7 +259,7 @@ fn read_lines(path: Str) -> List<audit.Line> {
   audit.lines(read_file(path) else panic("{path} is missing"))
 }
 
-fn check_folder(folder: Str, tables: Tables, given: audit.Files, origins: [Origin]) {
+fn check_folder(folder: Str, summary: Str, tables: Tables, given: audit.Files, origins: [Origin]) {
   text = read_file("{folder}/restored.csv") else panic("restored.csv is missing")
   restored = csv.rows(text.trim_prefix("sep=,\n"), ',')
   expect restored[1..] == audit.restored_rows(tables, given, origins)
@@ -245,6 +274,16 @@ fn check_folder(folder: Str, tables: Tables, given: audit.Files, origins: [Origi
   held_rows = made_up.indexes(origins.size).filter(row => tables.origin(row) is :undecided)
   expect read_lines("{folder}/held.csv").map(line => (line["returned_row"], line["decision"]))
     == held_rows.map(row => ("{row + 2}", audit.decision(origins[row])))
+
+  matched = origins.count(origin => origin is :original(_))
+  added = origins.count(origin => origin is :new)
+  removed = edits.count(line => line["change"] == "row removed")
+  waiting = origins.count(origin => origin is :undecided)
+  edited = edits.count(line => line["change"] == "cell edited")
+  expect summary.contains(": {matched} matched, {added} added, {removed} removed, {waiting} held\n")
+  expect summary.contains(
+    "Cells: {edited} edited, {read_lines("{folder}/undone.csv").size} restored\n"
+  )
 }
 
 test "the four files agree with each other and the model, as rows are decided" (
@@ -264,7 +303,7 @@ test "the four files agree with each other and the model, as rows are decided" (
       outcome = run_command("a.csv b.csv {key} -o out{round}{decisions}")
       expect outcome.stderr == ""
         and outcome.exit_code == if origins.has(:undecided) { 1 } else { 0 }
-      check_folder("out{round}", tables, given, origins)
+      check_folder("out{round}", outcome.stdout, tables, given, origins)
       if outcome.exit_code == 0 { break }
 
       // Only the new decisions are filled in, so the earlier ones have to be carried over.

@@ -178,6 +178,7 @@ test "longer keys and the weighing of cells agree with a plain model" (seed: u64
     for row, origin in found.pairing.origins {
       expect origin == tables.origin(row)
       expect found.candidates(row) == tables.candidates(row)
+      expect found.suggestions.get(row) == tables.suggestion(row)
     }
 
     // A person can accept every suggestion.
