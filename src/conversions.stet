@@ -245,16 +245,7 @@ pub fn Catalog.forms(self, cell: Str) -> List<Text> {
     if @covers(text) and fits(cell, text) { result.has(text) }
   }
 
-  outcomes = @outcomes(cell)
-  prove every text: Text {
-    every conversion: Conversion {
-      if @covers(text) and explains(conversion, cell, text) {
-        outcomes.has(Outcome { conversion, text })
-      }
-    }
-  }
-
-  [Text(cell)] + outcomes.map(outcome => outcome.text)
+  [Text(cell)] + @outcomes(cell).map(outcome => outcome.text)
 }
 
 // Lists the conversions that turn `original` into `returned`.
@@ -263,14 +254,7 @@ pub fn Catalog.explanations(self, original: Str, returned: Str) -> List<Conversi
     if @covers(returned) and explains(conversion, original, returned) { result.has(conversion) }
   }
 
-  outcomes = @outcomes(original)
-  prove every conversion: Conversion {
-    if @covers(returned) and explains(conversion, original, returned) {
-      outcomes.has(Outcome { conversion, text: returned })
-    }
-  }
-
-  outcomes.filter(outcome => outcome.text == returned).map(outcome => outcome.conversion)
+  @outcomes(original).filter(outcome => outcome.text == returned).map(outcome => outcome.conversion)
 }
 
 spec fn has_garbled(outcomes: [Outcome], text: Str, rewrite: Rewrite?) -> Bool {

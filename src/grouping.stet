@@ -114,14 +114,6 @@ fn came_back(
 proof fn same_key_same_group(group: Group, both: Aligned, key: [Size], row: Size, other: Size) {
   require is_group_of(group, both, key, row), share_a_key(both, key, row, other)
   claim is_group_of(group, both, key, other)
-
-  prove every at in 0..both.originals.size {
-    has_key_of(both, key, row, at) == has_key_of(both, key, other, at)
-  }
-
-  prove every at in 0..both.originals.size {
-    could_be(both, key, row, at) == could_be(both, key, other, at)
-  }
 }
 
 fn group_of(
@@ -174,12 +166,9 @@ pub fn count_claimants(groups: [Group], original_count: Size) -> List<Int> {
   claim result.size == original_count and are_claimants(result, groups)
 
   var claimants = List.filled(original_count, 0)
-  for done, group in groups {
-    invariant claimants.size == original_count and are_claimants(claimants, groups[..done])
-
+  for group in groups {
     spec before = claimants
     for place, original in group.candidates {
-      invariant claimants.size == original_count
       invariant every at, count in claimants {
         count >= before[at] + Int(group.candidates[..place].has(at))
       }
@@ -198,9 +187,6 @@ pub proof fn plain_rows_stand_alone(both: Aligned, key: [Size], group: Group, ro
       group.rows == [row] and group.candidates == [at] and group.is_intact
     }
   } by {
-    prove every other in group.rows { other == row }
-    prove every other in group.candidates { other == at }
-    prove group.candidates.has(at)
     prove group.rows.size < 2 or group.rows[0] < group.rows[1]
     prove group.candidates.size < 2 or group.candidates[0] < group.candidates[1]
   }

@@ -106,9 +106,6 @@ fn match_by_key(key: [Size], evidence: Evidence, edit pairing: Pairing) -> List<
   claimants = grouping.count_claimants(groups, both.originals.size)
   var holds = List<Hold>()
   for done, group in groups {
-    invariant pairing.origins.size == both.returned.size
-      and pairing.partners.size == both.originals.size
-    invariant every row, origin in pairing.origins { is_sound(both, key, row, origin) }
     invariant every earlier in groups[..done] {
       every row in earlier.rows { is_dealt_with(both, key, row, pairing, holds) }
     }
@@ -313,8 +310,6 @@ fn settle_new_rows(holds: [Hold], edit pairing: Pairing) {
   }
 
   for row in 0..pairing.origins.size {
-    invariant pairing.partners == (old pairing).partners
-      and pairing.origins.size == (old pairing).origins.size
     invariant every each, origin in (old pairing).origins {
       pairing.origins[each]
         == if each < row and origin is :undecided and not held.has(each) { :new } else { origin }

@@ -127,13 +127,6 @@ fn Comparison.edits_to(self, at: Size, fate: Fate) -> List<Edit> {
   var edits = List<Edit>()
   match fate {
     :merged(row, cells) => for column, cell in cells {
-      invariant edits.size == cells[..column].count(each => each.verdict is :edited)
-      invariant every done, each in cells[..column] {
-        if each.verdict is :edited {
-          any line in edits { line.is_of_cell(@both, at, done, each) }
-        }
-      }
-
       if cell.verdict is not :edited { continue }
       edits.push(Edit {
         ..base,

@@ -122,9 +122,6 @@ fn merge_row(
   var cells = List<Cell>()
   for column, found in findings {
     invariant cells.size == column
-    invariant every done, cell in cells {
-      follows(cell, original[done], returned[done], findings[done])
-    }
 
     verdict = inference.judge(original[column], returned[column], found.took_place)
     cells.push(Cell {
@@ -140,7 +137,6 @@ fn merge_row(
       column_of(both, pairing.partners, column),
     )
   } by {
-    prove describes(findings[column], both, pairing.partners, column)
     judged_by_findings(
       cell,
       trip_of(both, at, row, column),
