@@ -245,7 +245,9 @@ pub fn Catalog.forms(self, cell: Str) -> List<Text> {
     if @covers(text) and fits(cell, text) { result.has(text) }
   }
 
-  [Text(cell)] + @outcomes(cell).map(outcome => outcome.text)
+  var texts: List<Text> = [cell]
+  for outcome in take @outcomes(cell) { texts.push(outcome.text) }
+  texts
 }
 
 // Lists the conversions that turn `original` into `returned`.
@@ -254,7 +256,8 @@ pub fn Catalog.explanations(self, original: Str, returned: Str) -> List<Conversi
     if @covers(returned) and explains(conversion, original, returned) { result.has(conversion) }
   }
 
-  @outcomes(original).filter(outcome => outcome.text == returned).map(outcome => outcome.conversion)
+  @outcomes(original)
+    .filter_map(outcome => if outcome.text == returned { outcome.conversion } else { none })
 }
 
 spec fn has_garbled(outcomes: [Outcome], text: Str, rewrite: Rewrite?) -> Bool {
