@@ -6,6 +6,8 @@
   columns only give a suggestion.
 - **Is a cell always restored when a conversion produces it?** The spec says "only when". An editor
   could have typed 815 for 0815, so the rest of the column decides (see below).
+- **Which originals may a held row be?** To be safe, any that an edit to its key could explain (see
+  below). With a GLN among several key columns, one held row can so put off every removal.
 - **Should a new row with lost digits go into the restored file?** It does, as it came back, with a
   warning in the list of edits. That alone doesn't change the exit code.
 
@@ -39,7 +41,10 @@ Rows
   differ from it, or if one cell of its key could be an unmatched row's, damaged. Otherwise it's new.
 - A held row's candidates are the unmatched rows that its key fits, and those that either of these
   two signs points to. held.csv shows the first five, and all of them stay until it's decided.
+- The suggestion is the candidate that the most cells fit alone, unless there's a tie, more cells
+  differ from it, or it would be suggested for two rows.
 - A decision can name any unmatched original row. A held.csv is refused if either file has changed.
+  A list of decisions that has no `inputs` column is taken on trust.
 - Sorting the rows is no edit. New rows go at the end, and a row with only empty cells is ignored.
 - Row numbers are those that a spreadsheet shows, so the header is row 1.
 

@@ -53,21 +53,47 @@ tabs or bars. An edit that the spreadsheet itself erased, such as to a GLN's las
 seen, so that cell gets its original back. NOTES.md has the finer rules.
 
 ## How sure it is
-**Proved,** of the rows that the program decides to write:
-- In a matched row, a cell that came back changed gets its original text only if a known conversion
-  of that text gives exactly what came back. Otherwise it's marked as an edit, and kept as it came.
-- The rows that were found to be new are all added, exactly as they came back, and no others are.
+The proofs begin with the two files as tables of cells, and end with the rows and the edits that the
+program decides to write. They cover the runs that finish, and they take the conversions as given.
+
+**Proved, of cells:**
+- In a matched row, a cell that came back changed gets its original text only if a conversion of
+  that text gives exactly what came back. Otherwise it's marked as an edit, and kept as it came.
+- If a known conversion does give that, the cell is restored. The one exception is a change that
+  could have been typed, and hit fewer than five cells of its column and spared more than it hit.
+- Each edited cell has a line in the list of edits, with its row, its column and its text before and
+  after. Each added or removed row has one too. Only changes to the columns add further lines.
+- Lining up the columns alters no cell, and drops no column that came back with a name or contents.
+
+**Proved, of rows:**
+- Without a decision, a row is matched only if its key is that original's, intact or converted, and
+  fits no other. No other returned row's key fits that original either. The exceptions are that an
+  intact key wins over damaged ones, and that 007 is no rival for 7 if both are back.
+- If that key is empty or has lost detail, either no other cell differs, or more cells fit that
+  original alone than differ.
+- A row is taken for new only if its key fits no original, and no cell of its key could be an
+  unmatched original's, damaged. Every other unmatched row is held.
+- While a row is held, no original is removed whose key could have come back as that row's, or has a
+  cell that could have been damaged into that row's. Nor is any other of its candidates.
+- A key that isn't empty, came back intact and can't be mistaken for another is always matched.
+- A held row is settled only by a decision, and just as that says. Each decision is followed or else
+  the run is refused, and none overrules a row that wasn't held.
 - No two returned rows are taken for the same original row, even by a person's decision.
-- An original row isn't removed while it's a candidate for a held row.
+- The rows that were found to be new are all added, exactly as they came back, and no others are.
 
 **Checked by the compiler:** apart from making the new folder, the program only reads files.
 
 **Only tested:**
-- Which rows are matched, new or held, and their candidates. Matching by key is compared with a
-  plain model.
-- The conversions, and inferring which took place. They're checked against examples and an imitation
-  spreadsheet, and not against a real Excel or LibreOffice.
-- Reading the files, and writing the restored file and the lists.
+- The conversions, which of them are known, and which could be typed or lose detail. They're checked
+  against examples and an imitation spreadsheet, and not against a real Excel or LibreOffice.
+- That a row with a damaged key is matched, or a new row added, whenever it should be, and that
+  valid decisions are accepted. The same goes for the suggestions, and for holding a row whose other
+  cells point to an unmatched original. These are compared with a plain model on generated tables,
+  with keys of up to three columns.
+- Writing the four files. On those tables, the original with the changes in edits.csv made has to be
+  restored.csv, and undone.csv has to list just the restored cells.
+- Reading the files, choosing the key, telling which column is which, and the warnings.
+- That a held.csv is refused once either file has changed.
 - That nothing is overwritten, and that the folder is whole or missing after a crash or a power cut.
 
 Both files are held in memory. 20,000 rows take under 2 seconds, and 500,000 rows (50 MB) take about
