@@ -6,8 +6,9 @@
   columns only give a suggestion.
 - **Is a cell always restored when a conversion produces it?** The spec says "only when". An editor
   could have typed 815 for 0815, so the rest of the column decides (see below).
-- **Which originals may a held row be?** To be safe, any that an edit to its key could explain (see
-  below). With a GLN among several key columns, one held row can so put off every removal.
+- **Which originals may a held row be?** To be safe, any that its key, one damaged cell of its key
+  or its other cells point to. So if the GLN is one of several key columns, a single held row can
+  put off every removal until it's decided.
 - **Should a new row with lost digits go into the restored file?** It does, as it came back, with a
   warning in the list of edits. That alone doesn't change the exit code.
 

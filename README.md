@@ -73,11 +73,12 @@ program decides to write. They cover the runs that finish, and they take the con
   original alone than differ.
 - A row is taken for new only if its key fits no original, and no cell of its key could be an
   unmatched original's, damaged. Every other unmatched row is held.
-- While a row is held, no original is removed whose key could have come back as that row's, or has a
-  cell that could have been damaged into that row's. Nor is any other of its candidates.
+- While a row is held, no original is removed whose key could have come back as that row's (again
+  apart from 007 for 7), or has a cell that could have been damaged into that row's. Nor is any
+  other of its candidates.
 - A key that isn't empty, came back intact and can't be mistaken for another is always matched.
 - A held row is settled only by a decision, and just as that says. Each decision is followed or else
-  the run is refused, and none overrules a row that wasn't held.
+  the list is refused, and none overrules a row that wasn't held.
 - No two returned rows are taken for the same original row, even by a person's decision.
 - The rows that were found to be new are all added, exactly as they came back, and no others are.
 
@@ -93,7 +94,7 @@ program decides to write. They cover the runs that finish, and they take the con
 - Writing the four files. On those tables, the original with the changes in edits.csv made has to be
   restored.csv, and undone.csv has to list just the restored cells.
 - Reading the files, choosing the key, telling which column is which, and the warnings.
-- That a held.csv is refused once either file has changed.
+- That the command passes on the decisions it's given, and refuses them once a file has changed.
 - That nothing is overwritten, and that the folder is whole or missing after a crash or a power cut.
 
 Both files are held in memory. 20,000 rows take under 2 seconds, and 500,000 rows (50 MB) take about
