@@ -48,3 +48,13 @@ test "a file can have been through spreadsheets in several languages" {
 }
 
 expect verdicts("") == ""
+
+test "nobody would type zeros over an identifier's last digits, or a day's serial number" {
+  column = each(
+    "7601001000011>7601000000000 7601001000028>7601001000028 7601001000035>7601001000035",
+    "1234567890123456>1234567890123450 2234567890123456>2234567890123456 "
+      + "3234567890123456>3234567890123456",
+    "3-5>46510 12.1>12.1 14.2>14.2",
+  )
+  expect verdicts(column) == "damaged intact intact"
+}
