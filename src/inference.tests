@@ -58,3 +58,26 @@ test "nobody would type zeros over an identifier's last digits, or a day's seria
   )
   expect verdicts(column) == "damaged intact intact"
 }
+
+// Leading zeros aside, which the rule for rare changes may take for an edit.
+fn numbers_in(cell: Str) -> List<Text> {
+  cell.split_in(ascii_set("-./")).map(part => Text(part.trim_start_chars("0")))
+}
+
+test "however rare a conversion is, no number in a code is lost to it" (
+  digits: List<u8>,
+  day: u8,
+  month: u8,
+) {
+  identifier = "076010010" + digits.first_items(16).map(digit => "{digit % 10}").join("")
+  house = "{day % 28 + 1}-{month % 12 + 1}"
+  for code in [identifier, house] {
+    kept = Trip { original: code, returned: code }
+    for returned in Catalog(["03.05.2027", "46510"]).forms(code) {
+      findings = infer([Trip { original: code, returned }, kept, kept])
+      if judge(code, returned, findings.took_place) is :edited {
+        expect numbers_in(code).all(number => numbers_in(returned).has(number))
+      }
+    }
+  }
+}
