@@ -25,8 +25,9 @@
 ## Other rules
 Cells
 - A change that someone could have typed (a dropped zero, a rewritten decimal, date, time or truth
-  value) is an edit if it hit fewer than five cells of its column and spared more than it hit. It
-  then gets a warning. Any other known conversion is always undone.
+  value) is an edit if it hit fewer than five cells of its column and spared more than it hit,
+  counting matched rows only. It then gets a warning. Any other known conversion is always undone,
+  including zeros for a long number's last digits, and a day's serial number such as 46510.
 - An edited cell isn't repaired in part, so garbled accents beside the edit stay, with a warning.
 - A change of case, or of the spaces around text, is an edit.
 - A year that a spreadsheet adds to a day and a month can be any from 2000 to 2099.

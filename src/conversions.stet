@@ -10,9 +10,11 @@ pub table Damage | description: Str                | could_be_typed: Bool | lose
   zeros_dropped  | "leading zeros or plus dropped" | true                 | false
   decimal        | "decimal rewritten"             | true                 | false
   rounded        | "digits rounded away"           | true                 | true
+  zeroed         | "last digits turned into zeros" | false                | true
   scientific     | "scientific notation"           | false                | true
   month_named    | "turned into a month's name"    | false                | false
   made_date      | "turned into a date"            | true                 | false
+  serial         | "turned into a day's number"    | false                | false
   made_time      | "turned into a time"            | false                | false
   date_format    | "date reformatted"              | true                 | false
   time_format    | "time reformatted"              | true                 | true
@@ -85,9 +87,11 @@ fn Rewrite.damage(self) -> Damage {
   match self {
     :number(:whole) => :zeros_dropped
     :number(:decimal(_) | :point_as_thousands) => :decimal
-    :number(:rounded(_) | :expanded(_) | :truncated) => :rounded
+    :number(:rounded(_)) => :rounded
+    :number(:expanded(_) | :truncated) => :zeroed
     :number(:scientific(_, _)) => :scientific
     :date(:month_named(_, _)) => :month_named
+    :date(:completed(_, :serial) | :first_of_month(:serial) | :date(:serial)) => :serial
     :date(:completed(_, _) | :first_of_month(_)) => :made_date
     :date(:half_day) => :made_time
     :date(:date(_)) => :date_format

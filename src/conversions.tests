@@ -6,7 +6,9 @@ fn damage(original: Str, returned: Str) -> Damage? {
 test "each kind of damage is known" {
   expect damage("0441234567", "441234567") == :zeros_dropped
   expect damage("12.50", "12,5") == :decimal
-  expect damage("80756000123456789012", "80756000123456700000") == :rounded
+  expect damage("80756000123456789012", "80756000123456700000") == :zeroed
+  expect damage("47.376887129", "47.37688713") == :rounded
+  expect damage("3-5", "46510") == :serial and damage("2024-03-01", "45352") == :serial
   expect damage("7601001234567", "7,601E+12") == :scientific
   expect damage("3-5", "03.mag") == :month_named
   expect damage("3-5", "03.05.2026") == :made_date

@@ -25,6 +25,7 @@ test "the rest gets one only where the column has such damage" {
     ("1.5", "1,5", "2,25"),
     ("7601001234567", "7601000000000", "7602000000000"),
     ("2024-03-01", "01.03.2024", "15.04.2025"),
+    ("3-5", "46510", "46542"),
     ("true", "WAHR", "FALSCH"),
   )
   expect warning("", cell, found(original, returned)) is not none
