@@ -32,3 +32,14 @@ test "empty columns with no name are no edit" {
 
 expect aligned("a,x,x\n1,2,3", "x,x,a\n2,3,1").returned[0].cells == ["1", "2", "3"]
 expect aligned("a,b\n1,2", "c,d\n1,2") fails NoColumnInCommon {}
+
+test "a column is found by its contents when a change beside it has shifted it" {
+  (original, returned) = each(
+    ("id,tel\n1,044", "note;id;phone\nx;1;44"),
+    ("id,fax,tel\n1,031,044", "id;phone\n1;44"),
+    ("id,tel,tel\n1,031,044", "id;tel\n1;44"),
+    (",id\n044,1", ";;id\n;44;1"),
+  )
+  both = aligned(original, returned)
+  expect both.returned[0].cells.find("44") is some(at) and both.originals[0].cells[at] == "044"
+}
