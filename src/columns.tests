@@ -1,3 +1,5 @@
+import random
+
 fn aligned(original: Str, returned: Str) -> Aligned {
   align(sheet.read(original), sheet.read(returned))
 }
@@ -42,4 +44,30 @@ test "a column is found by its contents when a change beside it has shifted it" 
   )
   both = aligned(original, returned)
   expect both.returned[0].cells.find("44") is some(at) and both.originals[0].cells[at] == "044"
+}
+
+test "whatever is renamed, added and removed at once, a column is compared with its own" (
+  seed: u64,
+) {
+  var rng = random.new(seed)
+  var names = "id", cells = "x", returned_names = "id", returned_cells = "x"
+  for at in 1..=6 {
+    is_shared = rng.below(3) == 0
+    name = if is_shared { "tel" } else { "c{at}" }
+    names.add(",{name}")
+    cells.add(",0{at}")
+    if rng.below(4) == 0 {
+      returned_names.add(";added{at}")
+      returned_cells.add(";new")
+    }
+
+    if rng.below(4) == 0 { continue }
+    returned_names.add(if not is_shared and rng.below(2) == 0 { ";renamed{at}" } else { ";{name}" })
+    returned_cells.add(";{at}")
+  }
+
+  both = aligned("{names}\n{cells}", "{returned_names}\n{returned_cells}")
+  for at, cell in both.returned[0].cells {
+    if cell is not "x" | "new" { expect both.originals[0].cells[at] == "0{cell}" }
+  }
 }
