@@ -53,6 +53,9 @@ Rows
 Columns and files
 - Columns are found by name, even a damaged one, and moving them is no edit. A new name in the place
   of a missing one is a rename. Added columns go at the end, and removed ones are left out.
+- If columns were added or removed beside a renamed one, or beside one that shares its name, the
+  contents tell which is which: more than half of its values have to fit, with no rival. Otherwise
+  a renamed column goes by its position, and those that share a name go in order.
 - With no edits, restored.csv is the original byte for byte, except that lines that end in a lone CR
   are given LF. If the columns have changed, cells are quoted only where they need it.
 - If the original's code page lacks a letter that was typed, restored.csv is in UTF-8 with a

@@ -1,6 +1,6 @@
 // Lines up the columns of the two files, which an editor may have moved, renamed, added or removed.
-import ./conversions { Catalog }
-import ./sheet { Row, Sheet, cell_text }
+import ./column_search
+import ./sheet { Row, Sheet, cell_text, is_blank_column }
 
 // A column of the restored file, and where it is in each of the two files.
 pub data Column { name: Text, in_original: Size?, in_returned: Size? }
@@ -27,13 +27,6 @@ spec fn are_taken_from(rows: [Row], file_rows: [Row], places: [Size?]) -> Bool {
         row.cells[column] == if place is some(from) { cell_text(file_rows, at, from) } else { "" }
       }
   }
-}
-
-spec fn is_blank_column(file: Sheet, at: Int) -> Bool {
-  opaque
-  file.header.cells.get(at) is some(name)
-    and name.is_empty()
-    and every row in 0..file.rows.size { cell_text(file.rows, row, at).is_empty() }
 }
 
 pub fn align(original: Sheet, returned: Sheet) -> Aligned {
@@ -66,23 +59,24 @@ pub fn align(original: Sheet, returned: Sheet) -> Aligned {
 
   names = original.header.cells
   returned_names = returned.header.cells
-  places = find_by_name(names, returned_names)
-  if places.all(place => place is none) { fail NoColumnInCommon {} }
+  named = column_search.find_by_name(original, returned)
+  if named.all(place => place is none) { fail NoColumnInCommon {} }
+  places = column_search.with_renamed(original, returned, named)
 
   var columns = List<Column>(), edits = List<ColumnEdit>()
   for at, name in names {
-    if places[at] is not none or is_padding(original, at) {
-      columns.push(Column { name, in_original: at, in_returned: places[at] })
-    } else if at < returned_names.size and not places.has(at) and not is_padding(returned, at) {
-      columns.push(Column { name: returned_names[at], in_original: at, in_returned: at })
-      edits.push(:renamed(name, returned_names[at]))
+    if named[at] is not none or original.is_padding(at) {
+      columns.push(Column { name, in_original: at, in_returned: named[at] })
+    } else if places[at] is some(place) {
+      columns.push(Column { name: returned_names[place], in_original: at, in_returned: place })
+      edits.push(:renamed(name, returned_names[place]))
     } else {
       edits.push(:removed(name))
     }
   }
 
   for at, name in returned_names {
-    if columns.any(column => column.in_returned == at) or is_padding(returned, at) { continue }
+    if columns.any(column => column.in_returned == at) or returned.is_padding(at) { continue }
     columns.push(Column { name, in_original: none, in_returned: at })
     edits.push(:added(name))
   }
@@ -93,42 +87,6 @@ pub fn align(original: Sheet, returned: Sheet) -> Aligned {
     columns,
     edits,
   }
-}
-
-// Returns where each of `names` is in the returned header, whether intact or damaged. Columns that
-// share a name are taken in order.
-fn find_by_name(names: [Text], returned_names: [Text]) -> List<Size?> {
-  var places = List<Size?>()
-  for name in names {
-    places.push(find_free(returned_names, places, each => each == name))
-  }
-
-  catalog = Catalog(returned_names)
-  for at, name in names {
-    if places[at] is not none { continue }
-
-    // A byte-order mark that's misread becomes part of the first name.
-    outcomes = catalog.outcomes(name) + catalog.outcomes("\u{feff}{name}")
-    places[at] =
-      find_free(returned_names, places, each => outcomes.any(outcome => outcome.text == each))
-  }
-
-  places
-}
-
-fn find_free(names: [Text], taken: [Size?], fits: fn(Str) -> Bool) -> Size? {
-  for at, name in names {
-    if fits(name) and not taken.has(at) { return at }
-  }
-
-  none
-}
-
-// A column with no name and no contents, as spreadsheets add and drop unasked.
-fn is_padding(file: Sheet, at: Size) -> Bool {
-  claim if result { is_blank_column(file, at) }
-
-  file.header.cells[at].is_empty() and file.rows.all(row => row.cells[at].is_empty())
 }
 
 fn rearrange(rows: [Row], places: [Size?]) -> List<Row> {

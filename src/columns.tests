@@ -71,3 +71,17 @@ test "whatever is renamed, added and removed at once, a column is compared with 
     if cell is not "x" | "new" { expect both.originals[0].cells[at] == "0{cell}" }
   }
 }
+
+test "contents don't overrule the order or the place unless they leave no doubt" {
+  expect aligned("id,x,x\n1,a,b", "id,x,x\n1,b,a").returned[0].cells == ["1", "b", "a"]
+  expect aligned("id,a,b\n1,x,x", "id,c,d\n1,,x").edits == [:renamed("a", "c"), :renamed("b", "d")]
+
+  // A new column somewhere else mustn't be given a removed one's digits.
+  expect aligned("gln,id\n7601001000011,1", "id,owner\n1,7.601E+12").edits
+    == [:removed("gln"), :added("owner")]
+}
+
+test "both files can be padded to a spreadsheet's full width" {
+  file = "id,name{",".repeat(16_382)}\n1,a"
+  expect aligned(file, file).edits.is_empty()
+}

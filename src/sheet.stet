@@ -95,3 +95,17 @@ fn Row.fit_to(edit self, width: Size) {
 }
 
 pub fn Sheet.column(self, name: Str) -> Size? { @header.cells.find_where(each => each == name) }
+
+pub spec fn is_blank_column(file: Sheet, at: Int) -> Bool {
+  opaque
+  file.header.cells.get(at) is some(name)
+    and name.is_empty()
+    and every row in 0..file.rows.size { cell_text(file.rows, row, at).is_empty() }
+}
+
+// A column with no name and no contents, as spreadsheets add and drop unasked.
+pub fn Sheet.is_padding(self, at: Size) -> Bool {
+  claim if result { is_blank_column(self, at) }
+
+  @header.cells[at].is_empty() and @rows.all(row => row.cells[at].is_empty())
+}

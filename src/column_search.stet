@@ -1,0 +1,110 @@
+// Finds each of the original's columns in the returned copy.
+import ./conversions { Catalog }
+import ./sheet { Sheet }
+
+// For each of the original's columns, where it is in the returned copy, if that's known.
+pub type Places = List<Size?>
+
+// Finds the columns whose names came back, whether intact or damaged.
+pub fn find_by_name(original: Sheet, returned: Sheet) -> Places {
+  names = original.header.cells
+  returned_names = returned.header.cells
+  var places = Places.filled(names.size, none)
+  returned_by_name = all_columns(returned).group_by(at => returned_names[at])
+  for name, sent in all_columns(original).group_by(at => names[at]) {
+    back = returned_by_name.get(name) else continue
+
+    // Columns that share a name are taken in order, but adding or removing one shifts the others.
+    if back.size != sent.size {
+      pair_by_contents(original, sent, returned, back, edit places)
+    }
+
+    free = not_taken(back, places)
+    for turn, at in sent.filter(each => places[each] is none) { places[at] = free.get(turn) }
+  }
+
+  catalog = Catalog(returned_names)
+  var unknown = not_taken(all_columns(returned), places)
+  for at, name in names {
+    if places[at] is not none { continue }
+
+    // A byte-order mark that's misread becomes part of the first name.
+    outcomes = catalog.outcomes(name) + catalog.outcomes("\u{feff}{name}")
+    found = unknown.find_where(place => outcomes.any(each => each.text == returned_names[place]))
+      else continue
+    places[at] = unknown.remove(found)
+  }
+
+  places
+}
+
+// Adds the columns that have a new name in the place of their old one.
+pub fn with_renamed(original: Sheet, returned: Sheet, named: Places) -> Places {
+  var places = named
+
+  // A place is told by the column before it that kept its name, since others may come and go.
+  taken = taken_places(named)
+  returned_gaps = gaps(all_columns(returned).map(at => if taken.has(at) { some(at) } else { none }))
+  for before, sent in gaps(named) {
+    back = returned_gaps.get(before) else continue
+    pair_by_contents(original, sent, returned, back, edit places)
+  }
+
+  for at in not_taken(all_columns(returned), places) {
+    if at >= places.size or original.is_padding(at) or returned.is_padding(at) { continue }
+    if places[at] is none { places[at] = at }
+  }
+
+  places
+}
+
+// Groups the columns that have no place by the nearest place before them.
+fn gaps(places: Places) -> Map<Size?, List<Size>> {
+  var found = Map<Size?, List<Size>>(), before: Size? = none
+  for at, place in places {
+    if place is none { found.get_or_insert(before, []).push(at) } else { before = place }
+  }
+
+  found
+}
+
+// Pairs one of the `sent` columns with one that came `back`, if it could have given more than half
+// of that one's values, and neither has another such partner.
+fn pair_by_contents(
+  original: Sheet,
+  sent: [Size],
+  returned: Sheet,
+  back: [Size],
+  edit places: Places,
+) {
+  contents =
+    back.map(place => (place, values(returned, place))).filter(((_, cells)) => not cells.is_empty())
+  catalog = Catalog(contents.flat_map(((_, cells)) => cells))
+  var pairs = List<(Size, Size)>()
+  for at in sent {
+    var forms = Set<Text>()
+    for cell in values(original, at) { forms.extend(catalog.forms(cell)) }
+    for (place, cells) in contents {
+      if cells.count(cell => forms.has(cell)) > cells.size / 2 { pairs.push((at, place)) }
+    }
+  }
+
+  for (at, place) in pairs {
+    has_rival = pairs.any(((other, other_place)) => (other == at) != (other_place == place))
+    if not has_rival { places[at] = place }
+  }
+}
+
+// The different texts in a column, apart from the empty one.
+fn values(file: Sheet, column: Size) -> List<Text> {
+  Set.of(file.rows.map(row => row.cells[column])).keys().filter(cell => not cell.is_empty())
+}
+
+fn all_columns(file: Sheet) -> List<Size> { List.filled_by(file.header.cells.size, at => at) }
+
+fn taken_places(places: Places) -> Set<Size> { Set.of(places.filter_map(place => place)) }
+
+fn not_taken(columns: [Size], places: Places) -> List<Size> {
+  taken = taken_places(places)
+  columns.filter(at => not taken.has(at))
+}
