@@ -85,3 +85,8 @@ test "both files can be padded to a spreadsheet's full width" {
   file = "id,name{",".repeat(16_382)}\n1,a"
   expect aligned(file, file).edits.is_empty()
 }
+
+test "a misread byte-order mark makes the first name's quotes part of it" {
+  both = aligned("\u{feff}\"id\",\"name\"\n1,a", "\"ï»¿\"\"id\"\"\";name\n1;a")
+  expect both.names() == "id,name" and both.edits.is_empty()
+}
