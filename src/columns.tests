@@ -1,4 +1,6 @@
+import csv
 import random
+import ./encoding { CodePage }
 
 fn aligned(original: Str, returned: Str) -> Aligned {
   align(sheet.read(original), sheet.read(returned))
@@ -89,4 +91,15 @@ test "both files can be padded to a spreadsheet's full width" {
 test "a misread byte-order mark makes the first name's quotes part of it" {
   both = aligned("\u{feff}\"id\",\"name\"\n1,a", "\"ï»¿\"\"id\"\"\";name\n1;a")
   expect both.names() == "id,name" and both.edits.is_empty()
+}
+
+test "however a misread mark is saved, and wherever its column goes, it's no edit" {
+  page = each(CodePage.all)
+  written = "\u{feff}" + each("Büro", "\"Büro\"")
+  var names: List<Text> = [page.decode(written), "name"], text = ""
+  if each(false, true) { names.reverse() }
+  csv.add_exact_row(edit text, names, ';')
+  saved: encoding.Encoding = each(:utf8_with_mark, :legacy(page))
+  returned = sheet.read(saved.encode(text) else panic("it was read in that page"))
+  expect align(sheet.read("{written},name"), returned).edits == []
 }
