@@ -28,10 +28,10 @@ pub fn find_by_name(original: Sheet, returned: Sheet) -> Places {
   for at, name in names {
     if places[at] is not none { continue }
 
-    // A byte-order mark that's misread becomes part of the first name.
-    outcomes = catalog.outcomes(name) + catalog.outcomes("\u{feff}{name}")
-    found = unknown.find_where(place => outcomes.any(each => each.text == returned_names[place]))
-      else continue
+    // A byte-order mark that's misread becomes part of the first name, and then so do its quotes.
+    spellings: List<Text> = [name, "\u{feff}{name}", "\u{feff}\"{name}\""]
+    forms = spellings.flat_map(spelling => catalog.forms(spelling))
+    found = unknown.find_where(place => forms.has(returned_names[place])) else continue
     places[at] = unknown.remove(found)
   }
 
