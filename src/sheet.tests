@@ -25,3 +25,5 @@ test "whatever is read has rows as wide as its header" (picks: List<u8>) {
   sheet = read(picks.map(pick => pieces[Int(pick) % pieces.size]).join("")) catch _ { return }
   expect sheet.rows.all(row => row.cells.size == sheet.header.cells.size)
 }
+
+expect cells("gln\r7,601E+12\r") == ["gln", "2:7,601E+12"]
