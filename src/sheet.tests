@@ -27,3 +27,11 @@ test "whatever is read has rows as wide as its header" (picks: List<u8>) {
 }
 
 expect cells("gln\r7,601E+12\r") == ["gln", "2:7,601E+12"]
+
+test "the line ending makes no difference to what's read" (picks: List<u8>, has_hint: Bool) {
+  pieces: List<Text> = ["a", "7,6", ",", ";", "\n", "\n"]
+  body = picks.first_items(12).map(pick => pieces[Int(pick) % pieces.size]).join("")
+  text = "{if has_hint { "sep=;\n" } else { "" }}id{body}"
+  expected = cells(text) catch _ { return }
+  for ending in ["\r\n", "\r"] { expect cells(text.replace("\n", ending)) == expected }
+}
