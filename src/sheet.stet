@@ -53,10 +53,11 @@ pub fn read(bytes: [u8]) -> Sheet {
 }
 
 // In any other file, `csv.repair` would quietly turn a stray CR into a space.
-fn has_mac_line_endings(text: Str) -> Bool { text.cut('\n').0.trim_suffix("\r").has('\r') }
+fn has_mac_line_endings(text: Str) -> Bool { text.cut_text("\r\n").0.cut('\n').0.has('\r') }
 
 // Returns the line that names the separator, which is empty if there's none, and the separator.
-fn find_separator(text: Str) -> (Text, csv.Separator) {
+fn find_separator(file: Str) -> (Text, csv.Separator) {
+  text = if has_mac_line_endings(file) { file.replace("\r", "\n") } else { Text(file) }
   for separator in [csv.Separator(','), ';', '\t', '|'] {
     for line_ending in ["\r\n", "\n"] {
       hint = "sep={Char(separator)}{line_ending}"

@@ -26,6 +26,7 @@ test "whatever is read has rows as wide as its header" (picks: List<u8>) {
   expect sheet.rows.all(row => row.cells.size == sheet.header.cells.size)
 }
 
+expect cells("id\r") == ["id"]
 expect cells("gln\r7,601E+12\r") == ["gln", "2:7,601E+12"]
 
 test "the line ending makes no difference to what's read" (picks: List<u8>, has_hint: Bool) {
