@@ -36,3 +36,9 @@ test "decoding loses nothing" (body: List<u8>, has_mark: Bool) {
   bytes = if has_mark { concat([byte_order_mark, body]) } else { body }
   if decode(bytes) is some(decoded) { expect decoded.encoding.encode(decoded.text) == bytes }
 }
+
+test "quotation marks and capitals aren't taken for another code page's accents" {
+  expect decode(concat([[0x84], "Stern", [0x93]]))?.text == "„Stern“"
+  expect decode(concat([[0x83], "cole"]))?.text == "École"
+  expect decode(concat(["Milo", [0x9a]]))?.text == "Miloš"
+}
