@@ -318,3 +318,25 @@ test "the four files agree with each other and the model, as rows are decided" (
     }
   })
 }
+
+const typed_words: List<Text> = [
+  "„Stern“", "“Stern”", "«Stern»", "« Étoile »", "l’Ours", "8–12", "bald…", "Stern™", "5 €", "N° 3",
+  "Ärzte", "Öl", "Über", "École", "Île", "ZÜRICH", "GENÈVE", "GENèVE", "Bären", "Löwen", "Zürich",
+  "Straße", "école", "Santé", "Genève", "à", "Château", "Hôpital", "François", "Forêt", "Noël",
+  "Benoît", "Cœur", "Città", "Gesù", "Forlì", "Niccolò", "García", "Miloš", "Šimek", "Žana",
+]
+
+test "what's typed in any code page is kept, or else the command says that it guessed" (
+  page: encoding.CodePage,
+  picks: List<u8>,
+) with scenarios {
+  words = picks.first_items(3).map(pick => typed_words[Int(pick) % typed_words.size])
+  text = "id,name\n1,{words.filter(word => page.encode(word) is not none).join(" ")}\n"
+  with_tool(() => {
+    write_file("a.csv", "id,name\n1,Adler\n")
+    write_file("b.csv", page.encode(text) else panic("it has these"))
+    printed = run_command("a.csv b.csv -o out").stdout
+    expect read_file("out/restored.csv") == text
+      or printed.lines().any(line => line.starts_with("b.csv") and line.contains(page.title))
+  })
+}
