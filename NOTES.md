@@ -58,6 +58,8 @@ Columns and files
   a renamed column goes by its position, and those that share a name go in order.
 - With no edits, restored.csv is the original byte for byte, except that lines that end in a lone CR
   are given LF. If the columns have changed, cells are quoted only where they need it.
+- A file that's valid UTF-8 is read as that. Otherwise its code page is the one in which the fewest
+  characters look odd, and the command says so if another would do as well.
 - If the original's code page lacks a letter that was typed, restored.csv is in UTF-8 with a
   byte-order mark, and the command says so.
 - A short row is filled with empty cells. A row with text beyond the header's width is refused.

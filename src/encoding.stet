@@ -1,4 +1,5 @@
 // The encodings in which spreadsheets read and save text files.
+import ./page_guess
 
 // The legacy code pages of Western Europe. Each has ASCII in its lower half.
 pub table CodePage | title: Str {
@@ -37,7 +38,7 @@ fn CodePage.upper_half(self) -> [Char] {
   }
 }
 
-fn CodePage.char_for(self, byte: u8) -> Char {
+pub fn CodePage.char_for(self, byte: u8) -> Char {
   if byte < 128 { Char(byte) } else { @upper_half()[byte - 128] }
 }
 
@@ -68,7 +69,8 @@ pub type Encoding =
   | legacy(CodePage)
   | legacy_with_mark(CodePage)  // The file begins with UTF-8's mark, but isn't in UTF-8.
 
-pub data Decoded { text: Text, encoding: Encoding }
+// `rivals` are other code pages that the file could just as well be in.
+pub data Decoded { text: Text, encoding: Encoding, rivals: List<CodePage> = [] }
 
 const byte_order_mark = "\u{feff}"
 
@@ -119,10 +121,11 @@ pub fn decode(bytes: [u8]) -> Decoded? {
     return Decoded { text, encoding: if has_mark { :utf8_with_mark } else { :utf8 } }
   }
 
-  page = likeliest_code_page(body)
+  page_guess.Guess { page, rivals } = page_guess.guess(body)
   Decoded {
     text: page.decode(body),
     encoding: if has_mark { :legacy_with_mark(page) } else { :legacy(page) },
+    rivals,
   }
 }
 
@@ -139,23 +142,4 @@ fn decode_utf16(bytes: [u8], order: ByteOrder) -> Decoded? {
   has_broken_surrogate = text.to_utf16() != units
   if has_broken_surrogate or text.has(0) { return none }
   Decoded { text, encoding: :utf16(order) }
-}
-
-const common_accents: List<Char> = "äöüéèàâôç".char_list()
-
-// Chooses the code page that yields the most German, French and Italian accents, and Windows-1252
-// in a tie. UTF-8 that was misread and saved again says nothing about the page, so it's left out.
-fn likeliest_code_page(bytes: [u8]) -> CodePage {
-  var strays = List<u8>(), at = 0
-  while at < bytes.size {
-    if bytes.decode_char(at) is some((_, size)) {
-      at += size
-    } else {
-      strays.push(bytes[at])
-      at += 1
-    }
-  }
-
-  CodePage.all.min_by(page => strays.count(byte => not common_accents.has(page.char_for(byte))))
-    else panic("there are code pages")
 }

@@ -40,5 +40,6 @@ test "decoding loses nothing" (body: List<u8>, has_mark: Bool) {
 test "quotation marks and capitals aren't taken for another code page's accents" {
   expect decode(concat([[0x84], "Stern", [0x93]]))?.text == "„Stern“"
   expect decode(concat([[0x83], "cole"]))?.text == "École"
+  expect decode(concat([[0x80], "rzte"]))?.text == "Ärzte"
   expect decode(concat(["Milo", [0x9a]]))?.text == "Miloš"
 }

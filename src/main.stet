@@ -90,6 +90,15 @@ fn save(folder: cli.File, files: [(Str, List<u8>)]) {
   }
 }
 
+fn print_encoding_doubt(file: cli.File, contents: Sheet) {
+  if contents.rival_pages.is_empty() { return }
+  rivals = contents.rival_pages.map(page => page.title).join(" or ")
+  Console.print(
+    "{file.text()} was read as {contents.encoding.title()}, but could be {rivals}. "
+      + "Check the accents in edits.csv, or save it as UTF-8."
+  )
+}
+
 fn run(options: Options) -> u8 {
   // Apart from making the one new folder, it only reads.
   claim never uses files except [
@@ -111,6 +120,8 @@ fn run(options: Options) -> u8 {
   ])
 
   for line in summary.lines(comparison) { Console.print(line) }
+  print_encoding_doubt(options.original, original)
+  print_encoding_doubt(options.returned, returned)
   if file.is_recoded {
     Console.print(
       "restored.csv is in UTF-8, since {original.encoding.title()} can't hold the edits"

@@ -340,3 +340,21 @@ test "what's typed in any code page is kept, or else the command says that it gu
       or printed.lines().any(line => line.starts_with("b.csv") and line.contains(page.title))
   })
 }
+
+test "everyday accents leave no doubt about the code page" with scenarios {
+  page = each(encoding.CodePage.all)
+  text = "id,name\n1,{each("Zürich", "Delémont", "Bären Löwen", "Genève Hôpital Città")}\n"
+  with_tool(() => {
+    write_file("a.csv", text)
+    write_file("b.csv", page.encode(text) else panic("it has these"))
+    expect run_command("a.csv b.csv -o out").stdout.ends_with("Cells: 0 edited, 0 restored\n")
+  })
+}
+
+test "a doubt about the original's code page is reported too" with scenarios {
+  with_tool(() => {
+    write_file("a.csv", concat(["id,name\n1,bald", [0x85]]))
+    expect run_command("a.csv b.csv -o out").stdout
+      .contains("a.csv was read as Windows-1252, but could be DOS 850.")
+  })
+}

@@ -1,6 +1,6 @@
 // Reads a CSV file as an export or a spreadsheet wrote it.
 import csv
-import ./encoding { Encoding }
+import ./encoding { CodePage, Encoding }
 
 // `number` is what a spreadsheet shows beside the row, so the header is usually 1.
 pub data Row { number: Size, cells: List<Text> }
@@ -18,6 +18,7 @@ pub data Sheet {
   header: Row,
   rows: List<Row>,
   encoding: Encoding,
+  rival_pages: List<CodePage>,  // The file could just as well be in one of these.
   separator: csv.Separator,
   separator_hint: Text,  // Excel's "sep=;" line, if the file begins with one.
   text: Text,            // All that follows the hint.
@@ -49,7 +50,15 @@ pub fn read(bytes: [u8]) -> Sheet {
 
   header = rows.remove(0)
   for edit row in rows { row.fit_to(header.cells.size) }
-  Sheet { header, rows, encoding: decoded.encoding, separator, separator_hint, text }
+  Sheet {
+    header,
+    rows,
+    encoding: decoded.encoding,
+    rival_pages: decoded.rivals,
+    separator,
+    separator_hint,
+    text,
+  }
 }
 
 // In any other file, `csv.repair` would quietly turn a stray CR into a space.
