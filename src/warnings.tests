@@ -42,3 +42,10 @@ test "an edit that could have been automatic is pointed out" {
   findings = inference.infer([Trip { original: "07", returned: "7" }, kept, kept])
   expect warning("07", "7", findings) is some(text) and text.starts_with("a spreadsheet could")
 }
+
+test "damage that stays beside an edit, or in a new row, gets a warning" {
+  expect warning("Zürich", "Z?rich Nord", nothing_found) == "may be damaged: accents replaced"
+  expect warning("Jurić", "Dr. JuriÄ‡", nothing_found) == "may be damaged: accents garbled"
+  expect warning("", "-240", found("+41-44-123-45-67", "-238"))
+    == "may be damaged: run as a formula"
+}
