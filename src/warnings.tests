@@ -1,3 +1,4 @@
+import ./accents
 import ./inference { Trip }
 
 const nothing_found = Findings { took_place: [], doubted: [] }
@@ -48,4 +49,34 @@ test "damage that stays beside an edit, or in a new row, gets a warning" {
   expect warning("Jurić", "Dr. JuriÄ‡", nothing_found) == "may be damaged: accents garbled"
   expect warning("", "-240", found("+41-44-123-45-67", "-238"))
     == "may be damaged: run as a formula"
+}
+
+test "every garbling gets a warning beside an edit, and in a new row of a column that has it" {
+  for garbling in accents.garblings {
+    for word in ["Zürich", "Delémont", "Città", "École", "Cœur", "l’Ours", "Jurić"] {
+      garbled = garbling.apply(word) else continue
+      expect warning(word, "{word} 2", nothing_found) is none
+      if garbled == word { continue }
+      expect warning(word, "{garbled} 2", nothing_found) is not none
+      expect warning("", garbled, found(word, garbled)) is not none
+    }
+  }
+}
+
+test "whatever loses detail gets a warning in a new row of a column that has it" {
+  original = each(
+    "7601001000011",
+    "80756000123456789012",
+    "47.376887129",
+    "+41-44-123-45-67",
+    "+plus",
+    "08:30:15",
+    "2024-03-01 08:30:15",
+    "Bär",
+  )
+  for outcome in conversions.Catalog([]).outcomes(original) {
+    if outcome.conversion.damage().loses_detail {
+      expect warning("", outcome.text, found(original, outcome.text)) is not none
+    }
+  }
 }
