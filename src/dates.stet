@@ -184,6 +184,12 @@ pub fn is_day_first(cell: Str) -> Bool {
     )
 }
 
+// Whether the cell is a time without seconds, alone or after a date.
+pub fn is_time_in_minutes(cell: Str) -> Bool {
+  Change.time(:minutes).apply(cell) == cell
+    or Format.all.any(format => Change.date_and_time(format, :minutes).apply(cell) == cell)
+}
+
 // Whether the cell is a month's name with two digits before or after it, such as 03. Mai.
 pub fn has_month_name(cell: Str) -> Bool {
   name = cell.trim_chars(ascii_set("0123456789.- "))

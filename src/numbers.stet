@@ -118,6 +118,11 @@ fn group_thousands(number: Number) -> Text { number.plain(:point).with_commas().
 
 pub fn is_number(cell: Str) -> Bool { read(cell) is not none }
 
+// Whether the cell is a decimal that's as long as a rounded one.
+pub fn fills_general_format(cell: Str) -> Bool {
+  read(cell)?.fraction is not none and cell.trim_prefix("-").size == general_width
+}
+
 // Returns none if the change doesn't happen to such a cell.
 pub fn Change.apply(self, cell: Str) -> Text? {
   written = try read(cell)

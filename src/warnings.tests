@@ -1,4 +1,3 @@
-import ./accents
 import ./inference { Trip }
 
 const nothing_found = Findings { took_place: [], doubted: [] }
@@ -34,7 +33,19 @@ test "the rest gets one only where the column has such damage" {
 }
 
 test "ordinary text gets none" {
-  cell = each("", "Zürich", "031 123 45 67", "0311234567", "Maienfeld", "Mai", "12a", "12E3")
+  cell = each(
+    "",
+    "Zürich",
+    "031 123 45 67",
+    "0311234567",
+    "Maienfeld",
+    "Mai",
+    "12a",
+    "12E3",
+    "-5",
+    "offen?",
+    "CAFFÈ",
+  )
   expect warning("", cell, found("044", "44")) is none
 }
 
