@@ -71,6 +71,10 @@ test "a new row doesn't inherit the digits of a removed row" {
   expect matches(",Bahnhof 1,x", ",Sonne 1,x") == "unconfirmed[0] 1"
 }
 
+test "lost digits don't vouch for the row that would get them" {
+  expect matches("007,7612345000011,Bahnhof,Bern", "7,7.61235E+12,Sonne,Thun") == "unconfirmed[0]"
+}
+
 test "an edit doesn't stop a match that the other cells bear out" {
   expect matches("7612345000011,Bahnhof,031,Bern", "7.61235E+12,Sonne,31,Bern") == "0"
   expect matches("007,Bahnhof", "7,Sonne") == "0"
