@@ -2,7 +2,7 @@
 // an original one.
 import ./columns { Aligned }
 import ./conversions { Conversion, explains }
-import ./evidence { cell_fits, cell_may_fit, count_clues, count_differences }
+import ./evidence { cell_fits, cell_may_fit, count_differences, fits_alone }
 import ./sheet { cell_text }
 
 // Whether the returned `row` has the very key of the original row `at`.
@@ -77,6 +77,20 @@ spec fn has_vague_key(both: Aligned, key: [Size], row: Int, at: Int) -> Bool {
   has_empty_key(both, key, row) or any column in key {
     has_lost_detail(cell_text(both.originals, at, column), cell_text(both.returned, row, column))
   }
+}
+
+// A cell that has lost detail could be a new row's too, so it bears nothing out.
+pub spec fn bears_out(both: Aligned, row: Int, column: Int, at: Int) -> Bool {
+  opaque
+  fits_alone(both, row, column, at)
+    and not has_lost_detail(
+      cell_text(both.originals, at, column),
+      cell_text(both.returned, row, column),
+    )
+}
+
+pub spec fn count_clues(both: Aligned, row: Int, at: Int) -> Int {
+  range_list(0, both.columns.size).count(column => bears_out(both, row, column, at))
 }
 
 // The less a key says, the more the other cells have to agree, or a new row could get old digits.
