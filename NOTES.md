@@ -40,7 +40,7 @@ Rows
 - A key that's empty or has lost detail, as 7.61235E+12 has, could be a new row's. It matches only if
   no other cell differs, or if more cells fit that row alone than differ. Otherwise the row is held.
 - Any other damaged key, such as 7 for 007, is held if two or more cells differ and none fits that
-  row alone.
+  row alone. Here and above, a cell that has lost detail doesn't count as fitting a row alone.
 - A row whose key fits no original is held if more of its cells fit one unmatched row alone than
   differ from it, or if one cell of its key could be an unmatched row's, damaged. Otherwise it's new.
 - A held row's candidates are the unmatched rows that its key fits, and those that either of these

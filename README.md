@@ -70,7 +70,8 @@ program decides to write. They cover the runs that finish, and they take the con
   fits no other. No other returned row's key fits that original either. The exceptions are that an
   intact key wins over damaged ones, and that 007 is no rival for 7 if both are back.
 - If that key is empty or has lost detail, either no other cell differs, or more cells fit that
-  original alone than differ.
+  original alone than differ. With any other damaged key, at most one cell differs, or one fits that
+  original alone. A cell that has lost detail never counts as fitting it alone.
 - A row is taken for new only if its key fits no original, and no cell of its key could be an
   unmatched original's, damaged. Every other unmatched row is held.
 - While a row is held, no original is removed whose key could have come back as that row's (again

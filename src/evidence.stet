@@ -153,21 +153,14 @@ pub spec fn count_differences(both: Aligned, row: Int, at: Int) -> Int {
   range_list(0, both.columns.size).count(column => differs(both, row, column, at))
 }
 
-pub spec fn count_clues(both: Aligned, row: Int, at: Int) -> Int {
-  range_list(0, both.columns.size).count(column => fits_alone(both, row, column, at))
-}
-
 pub fn Evidence.likeness(self, row: Size, original: Size, key: [Size]) -> Likeness {
-  // It never makes a row seem more alike than it is.
+  // No difference is overlooked.
   claim result.differences >= count_differences(@both, row, original)
-  claim result.clues <= count_clues(@both, row, original)
 
   var likeness = Likeness {}
   for column, place in @both.columns {
     invariant likeness.differences
       >= range_list(0, column).count(done => differs(@both, row, done, original))
-    invariant likeness.clues
-      <= range_list(0, column).count(done => fits_alone(@both, row, done, original))
 
     if place.in_original is none { continue }
     if not @has_source(row, column, original) {
@@ -181,7 +174,7 @@ pub fn Evidence.likeness(self, row: Size, original: Size, key: [Size]) -> Likene
 }
 
 // A damaged key is what's in question, so it's no clue.
-fn Evidence.points_to(self, row: Size, column: Size, key: [Size]) -> Size? {
+pub fn Evidence.points_to(self, row: Size, column: Size, key: [Size]) -> Size? {
   claim if result is some(at) { fits_alone(@both, row, column, at) }
 
   cell = @both.returned[row].cells[column]

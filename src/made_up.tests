@@ -105,12 +105,18 @@ fn Tables.differences(self, row: Size, at: Size) -> Int {
   indexes(@width).count(column => not @fits(row, at, column))
 }
 
+fn Tables.is_clue(self, row: Size, at: Size, column: Size) -> Bool {
+  indexes(@originals.size).filter(each => @fits(row, each, column)) == [at]
+    and not @returned[row][column].is_empty()
+    and not (@key.has(column) and @is_damaged(row, at, column))
+}
+
 fn Tables.clues(self, row: Size, at: Size) -> Int {
-  indexes(@width).count(
-    column => indexes(@originals.size).filter(each => @fits(row, each, column)) == [at]
-      and not @returned[row][column].is_empty()
-      and not (@key.has(column) and @is_damaged(row, at, column))
-  )
+  indexes(@width).count(column => @is_clue(row, at, column))
+}
+
+fn Tables.has_lost_detail(self, row: Size, at: Size, column: Size) -> Bool {
+  sample(@originals[at][column]).loses_detail.has(@returned[row][column])
 }
 
 fn Tables.rivals(self, row: Size) -> List<Size> {
@@ -127,9 +133,11 @@ fn Tables.partner(self, row: Size) -> Size? {
   claimants = indexes(@returned.size)
     .count(other => if is_intact { @has_key_of(other, at) } else { @key_fits(other, at) })
   is_vague = @key.all(column => @returned[row][column].is_empty())
-    or @key.any(column => sample(@originals[at][column]).loses_detail.has(@returned[row][column]))
+    or @key.any(column => @has_lost_detail(row, at, column))
 
-  (clues, differences) = (@clues(row, at), @differences(row, at))
+  clues = indexes(@width)
+    .count(column => @is_clue(row, at, column) and not @has_lost_detail(row, at, column))
+  differences = @differences(row, at)
   if claimants > 1 { return none }
   if is_vague and differences > 0 and clues <= differences { return none }
   if not is_intact and differences >= 2 and clues == 0 { return none }

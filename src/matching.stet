@@ -5,8 +5,8 @@ import ./evidence { Evidence }
 import ./grouping { key_of }
 import ./pairing { Origin, Pairing }
 import ./row_rules {
-  could_be, could_be_in_part, has_lost_detail, is_beyond_doubt, is_borne_out, is_damaged_from,
-  is_plainly,
+  bears_out, could_be, could_be_in_part, count_clues, has_lost_detail, is_beyond_doubt,
+  is_borne_out, is_damaged_from, is_plainly,
 }
 import ./sheet { cell_text }
 
@@ -177,15 +177,37 @@ fn key_state(original: [Text], returned: [Text]) -> KeyState {
   if returned.all(cell => cell.is_empty()) { return :vague }
   if returned == original { return :intact }
 
-  catalog = Catalog(returned)
   for at, cell in returned {
-    if catalog.explanations(original[at], cell)
-        .any(conversion => conversion.damage().loses_detail) {
-      return :vague
-    }
+    if may_have_lost_detail(original[at], cell) { return :vague }
   }
 
   :disguised
+}
+
+fn may_have_lost_detail(original: Str, returned: Str) -> Bool {
+  claim if has_lost_detail(original, returned) { result }
+
+  returned != original
+    and Catalog([Text(returned)])
+      .explanations(original, returned)
+      .any(conversion => conversion.damage().loses_detail)
+}
+
+// Counts the cells that point to the original, apart from those that a new row could share.
+fn count_firm_clues(row: Size, original: Size, key: [Size], evidence: Evidence) -> Int {
+  claim result <= count_clues(evidence.both, row, original)
+
+  both = evidence.both
+  var clues = 0
+  for column in 0..both.columns.size {
+    invariant clues <= range_list(0, column).count(done => bears_out(both, row, done, original))
+
+    if evidence.points_to(row, column, key) != original { continue }
+    sent = both.originals[original].cells[column]
+    if not may_have_lost_detail(sent, both.returned[row].cells[column]) { clues += 1 }
+  }
+
+  clues
 }
 
 // An editor may have removed a row and added another whose damaged key looks the same. A match
@@ -195,11 +217,11 @@ fn is_confirmed(row: Size, original: Size, key: [Size], evidence: Evidence) -> B
   claim if is_plainly(evidence.both, key, row, original) { result }
 
   both = evidence.both
-  likeness = evidence.likeness(row, original, key)
+  differences = evidence.likeness(row, original, key).differences
   match key_state(key_of(both.originals[original], key), key_of(both.returned[row], key)) {
     :intact => true
-    :disguised => likeness.differences <= 1 or likeness.clues > 0
-    :vague => likeness.differences == 0 or likeness.clues > likeness.differences
+    :disguised => differences <= 1 or count_firm_clues(row, original, key, evidence) > 0
+    :vague => differences == 0 or count_firm_clues(row, original, key, evidence) > differences
   }
 }
 
