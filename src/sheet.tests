@@ -36,3 +36,8 @@ test "the line ending makes no difference to what's read" (picks: List<u8>, has_
   expected = cells(text) catch _ { return }
   for ending in ["\r\n", "\r"] { expect cells(text.replace("\n", ending)) == expected }
 }
+
+test "commas in cells of several lines don't outvote the header" {
+  row = "1;\"a, \"\"b\"\";\nc\";d, e\r\n"
+  expect read("id;hours;note\r\n{row}{row}").separator == ';'
+}
