@@ -41,3 +41,15 @@ test "commas in cells of several lines don't outvote the header" {
   row = "1;\"a, \"\"b\"\";\nc\";d, e\r\n"
   expect read("id;hours;note\r\n{row}{row}").separator == ';'
 }
+
+test "a table reads back as it was written, whatever its cells hold" (picks: List<(u8, u8, u8)>) {
+  pieces: List<Text> = ["", "a", "d, e", "a, \"b\";\nc", "x | y", "8;9\n1,2\n3|4", "\t", "\"\n,"]
+  rows = picks.first_items(8)
+    .map(((a, b, c)) => [Text("1")] + [a, b, c].map(pick => pieces[Int(pick) % pieces.size]))
+  for separator in [csv.Separator(','), ';', '\t', '|'] {
+    var text = ""
+    csv.add_exact_row(edit text, ["id", "a", "b", "c"], separator)
+    for row in rows { csv.add_exact_row(edit text, row, separator) }
+    expect read(text).rows.map(row => row.cells) == rows
+  }
+}
