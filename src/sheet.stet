@@ -64,15 +64,22 @@ pub fn read(bytes: [u8]) -> Sheet {
 // In any other file, `csv.repair` would quietly turn a stray CR into a space.
 fn has_mac_line_endings(text: Str) -> Bool { text.cut_text("\r\n").0.cut('\n').0.has('\r') }
 
+const separators: List<csv.Separator> = [',', ';', '\t', '|']
+
 // Returns the line that names the separator, which is empty if there's none, and the separator.
 fn find_separator(file: Str) -> (Text, csv.Separator) {
   text = if has_mac_line_endings(file) { file.replace("\r", "\n") } else { Text(file) }
-  for separator in [csv.Separator(','), ';', '\t', '|'] {
+  for separator in separators {
     for line_ending in ["\r\n", "\n"] {
       hint = "sep={Char(separator)}{line_ending}"
       if text.starts_with(hint) { return (hint, separator) }
     }
   }
+
+  // The library's guess allows for a title above the header, so the rows could outvote it.
+  var possible = separators.filter(separator => splits_header(text, separator))
+  if possible.size > 1 { possible.retain(separator => splits_a_row(text, separator)) }
+  if possible is [only] { return ("", only) }
 
   // In a file of one column, a spreadsheet that uses semicolons leaves decimal commas unquoted.
   guess = csv.guess_separator(text)
@@ -80,6 +87,13 @@ fn find_separator(file: Str) -> (Text, csv.Separator) {
   ("", if has_one_column and splits_a_row(text, ',') { ';' } else { guess })
 }
 
+fn splits_header(text: Str, separator: csv.Separator) -> Bool {
+  var reader = csv.reader(text, separator)
+  has_header = reader.next() catch _ { return false }
+  has_header and reader.row.size > 1
+}
+
+// Whether all of the text is CSV with this separator, and some row has several cells.
 fn splits_a_row(text: Str, separator: csv.Separator) -> Bool {
   // Text that isn't CSV is reported when it's read.
   rows = csv.rows(text, separator) catch _ { return false }

@@ -39,7 +39,7 @@ test "the line ending makes no difference to what's read" (picks: List<u8>, has_
 
 test "commas in cells of several lines don't outvote the header" {
   row = "1;\"a, \"\"b\"\";\nc\";d, e\r\n"
-  expect read("id;hours;note\r\n{row}{row}").separator == ';'
+  expect read("id;{each("hours", "days, hours")};note\r\n{row}{row}").separator == ';'
 }
 
 test "a table reads back as it was written, whatever its cells hold" (picks: List<(u8, u8, u8)>) {
