@@ -1,11 +1,25 @@
 # Notes
 
 ## Open questions about the spec
+- **Can a key be used again, or the rows renumbered?** An intact key is trusted even if every other
+  cell differs. So a new pharmacy under an old id is an edited row, and its 7.601E+12 gets the old
+  one's GLN. The alternative is to hold such a row, which would hold heavily edited rows too.
+- **Can a column be replaced by another in its place?** That counts as a rename, so lost digits in
+  the new column are restored from the old one. The alternative is to have the user name renames.
+- **Is the returned copy always the whole directory?** Whatever it lacks is removed and listed, with
+  exit code 0, even if it was cut short. A row that a spreadsheet saved as one cell is likewise a
+  removal and a new row. The alternative is to refuse short rows, or very many removals.
+- **May a list of decisions lack the `inputs` column?** It may, so that one can be written by hand.
+  But if a file has changed since, rows then get each other's GLNs. It could be required instead.
+- **Will a program read edits.csv?** It's made for people. It names a column only by its name, which
+  two may share, and joins a row's cells with " | ", which a cell may contain.
 - **May other columns settle keys that have become indistinguishable?** Every Swiss GLN turns into
   7.601E+12, so a whole directory can be held. The spec says that a person decides, so the other
   columns only give a suggestion.
 - **Is a cell always restored when a conversion produces it?** The spec says "only when". An editor
-  could have typed 815 for 0815, so the rest of the column decides (see below).
+  could have typed 815 for 0815, so the rest of the column decides (see below). That can err both
+  ways: 4-6 as 04.06.2027 can be kept as an edit, with a warning, and a correction of DelÈmont to
+  Delémont is undone, since mixing up code pages does the same.
 - **Which originals may a held row be?** To be safe, any that its key, one damaged cell of its key
   or its other cells point to. So if the GLN is one of several key columns, a single held row can
   put off every removal until it's decided.

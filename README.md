@@ -31,7 +31,8 @@ Every Swiss GLN comes back as 7.601E+12, so this holds all four rows:
 
 Until a row is decided, the originals that it may be stay unchanged in restored.csv. Open held.csv,
 and in its `decision` column write the row's number in the original, `new`, or `drop` to leave it
-out. The `suggestion` column has the row that the other cells point to. Save it, and run again:
+out. An original is removed once no row is or may be it, so `drop` can remove one. The `suggestion`
+column has the row that the other cells point to. Save it, and run again:
 
     tmp/undamage examples/export.csv examples/returned.csv --key gln --decisions tmp/first/held.csv --out tmp/second
 
@@ -49,8 +50,12 @@ Rows that you leave blank stay held. Each new held.csv includes the decisions so
 | Accents and line breaks | ü → Ã¼, √º, � or ?; CR LF → LF |
 
 Either file can be in UTF-8, UTF-16, Windows-1252, Mac Roman or DOS 850, with commas, semicolons,
-tabs or bars. An edit that the spreadsheet itself erased, such as to a GLN's last digit, can't be
-seen, so that cell gets its original back. NOTES.md has the finer rules.
+tabs or bars. A code page has to be guessed, and a file with few accents may leave a doubt, which
+the command then prints. Saving as UTF-8 avoids that.
+
+An edit that the spreadsheet itself erased, such as to a GLN's last digit, can't be seen, so that
+cell gets its original back. For the same reason, don't give a new row an old row's key. NOTES.md
+has the finer rules.
 
 ## How sure it is
 The proofs begin with the two files as tables of cells, and end with the rows and the edits that the
@@ -60,7 +65,8 @@ program decides to write. They cover the runs that finish, and they take the con
 - In a matched row, a cell that came back changed gets its original text only if a conversion of
   that text gives exactly what came back. Otherwise it's marked as an edit, and kept as it came.
 - If a known conversion does give that, the cell is restored. The one exception is a change that
-  could have been typed, and hit fewer than five cells of its column and spared more than it hit.
+  could have been typed, and hit fewer than five cells of its column and spared more than it hit,
+  counting matched rows only.
 - Each edited cell has a line in the list of edits, with its row, its column and its text before and
   after. Each added or removed row has one too. Only changes to the columns add further lines.
 - Lining up the columns alters no cell, and drops no column that came back with a name or contents.
@@ -94,8 +100,12 @@ program decides to write. They cover the runs that finish, and they take the con
   with keys of up to three columns.
 - Writing the four files. On those tables, the original with the changes in edits.csv made has to be
   restored.csv, and undone.csv has to list just the restored cells.
-- Reading the files, choosing the key, telling which column is which, and the warnings.
-- That the command passes on the decisions it's given, and refuses them once a file has changed.
+- Reading the files, guessing their code pages and separators, choosing the key, telling which
+  column is which, and the warnings.
+- That a conversion which restores a cell is among those listed above. The proof would allow a
+  variant too, such as one that adds the year 1950.
+- That the command gives each proved step the last one's result, passes on the decisions it's given,
+  and refuses a held.csv once a file has changed.
 - That nothing is overwritten, and that the folder is whole or missing after a crash or a power cut.
 
 Both files are held in memory. 20,000 rows take under 2 seconds, and 500,000 rows (50 MB) take about
