@@ -358,3 +358,85 @@ test "a doubt about the original's code page is reported too" with scenarios {
       .contains("a.csv was read as Windows-1252, but could be DOS 850.")
   })
 }
+
+const directory = """
+  id,gln,name,city,phone
+  1,7601001000011,Adler,Bern,0311112233
+  2,7601001000028,Rigi,Luzern,0412223344
+  3,7601001000035,Post,Chur,0813334455
+
+  """
+
+fn with_files(sent: Str, back: Str, scene: fn()) {
+  scenarios.run(main, autostart: false, files: [("a.csv", sent), ("b.csv", back)], scene)
+}
+
+const advice_on_held_rows = """
+  The held rows are in held.csv, and their originals are unchanged in restored.csv.
+  Fill in its decision column and run again with --decisions, or choose another --key.
+
+  """
+
+test "a new pharmacy under an old id is held, and doesn't get the old one's GLN" with scenarios {
+  back = """
+    id;gln;name;city;phone
+    1;7.601E+12;Adler;Bern;311112233
+    2;7.601E+12;Rigi;Zug;041 555 66 77
+    3;7.601E+12;Stern;Basel;614445566
+    4;;Sonne;Biel;032 111 22 33
+
+    """
+  cells = """
+    Cells: 5 edited, 3 restored
+      gln: scientific notation in 2 cells (7601001000011 -> 7.601E+12)
+      phone: leading zeros or plus dropped in 1 cell (0311112233 -> 311112233)
+
+    """
+  with_files(directory + "4,,Linde,Thun,033 222 11 00\n", back, () => {
+    expect run_command("a.csv b.csv -o first") == CommandResult {
+      exit_code: 1,
+      stdout: "Rows, by id: 3 matched, 0 added, 0 removed, 1 held\n{cells}{advice_on_held_rows}",
+    }
+
+    expect read_file("first/restored.csv")?.lines()[3] == "3,7601001000035,Post,Chur,0813334455"
+    expect read_list("first/held.csv")[1][5..7]
+      == ["row 4 (3)", "its key is intact, but too much else differs to rule out another row"]
+
+    write_file("d.csv", "returned_row,decision,inputs\n4,new,files-3f25b8689b69\n")
+    expect run_command("a.csv b.csv -o second -d d.csv") == CommandResult {
+      stdout: "Rows, by id: 3 matched, 1 added, 1 removed, 0 held\n{cells}"
+        + "Check 1 edit with a warning in edits.csv.\n",
+    }
+
+    expect read_file("second/restored.csv")?.lines()[4] == "3,7.601E+12,Stern,Basel,614445566"
+  })
+}
+
+test "renumbered rows are held, and their other cells suggest who they are" with scenarios {
+  back = """
+    id;gln;name;city;phone
+    1;7.601E+12;Rigi;Luzern;412223344
+    2;7.601E+12;Post;Chur;813334455
+
+    """
+  with_files(directory, back, () => {
+    expect run_command("a.csv b.csv -o first") == CommandResult {
+      exit_code: 1,
+      stdout: "Rows, by id: 0 matched, 0 added, 0 removed, 2 held\nCells: 0 edited, 0 restored\n"
+        + advice_on_held_rows,
+    }
+
+    expect read_file("first/restored.csv") == directory
+    expect read_list("first/held.csv")[1..].map(row => "{row[2]}: {row[5]}")
+      == ["3: row 2 (1), row 3 (2)", "4: row 3 (2), row 4 (3)"]
+
+    fill_in("first/held.csv", ["3", "4"])
+    expect run_command("a.csv b.csv -o second -d d.csv").exit_code == 0
+    expect read_file("second/restored.csv") == """
+      id,gln,name,city,phone
+      1,7601001000028,Rigi,Luzern,0412223344
+      2,7601001000035,Post,Chur,0813334455
+
+      """
+  })
+}

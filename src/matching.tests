@@ -75,6 +75,11 @@ test "lost digits don't vouch for the row that would get them" {
   expect matches("007,7612345000011,Bahnhof,Bern", "7,7.61235E+12,Sonne,Thun") == "unconfirmed[0]"
 }
 
+test "nor does the intact part of a damaged key" {
+  expect matches("3,01,7601001000035,Post,Chur", "3,1,7.601E+12,Stern,Basel", [0, 1])
+    == "unconfirmed[0]"
+}
+
 test "an edit doesn't stop a match that the other cells bear out" {
   expect matches("7612345000011,Bahnhof,031,Bern", "7.61235E+12,Sonne,31,Bern") == "0"
   expect matches("007,Bahnhof", "7,Sonne") == "0"
