@@ -13,7 +13,7 @@ import ./matching
 import ./reports { Comparison }
 import ./restore
 import ./restored_file
-import ./row_rules { could_be, could_be_in_part, is_beyond_doubt }
+import ./row_rules { could_be, could_be_in_part, is_beyond_doubt, looks_like_another }
 import ./sheet { Sheet }
 import ./summary
 
@@ -61,6 +61,13 @@ fn compare(original: Sheet, returned: Sheet, inputs: Str, options: Options) -> C
   claim if succeeds and options.decisions is none {
     every at, fate in result.restored.fates {
       if fate is :merged(row, _) { is_beyond_doubt(result.both, result.key, row, at) }
+    }
+  }
+
+  // Or give an original's lost digits to a row that looks like another pharmacy, whatever its key.
+  claim if succeeds and options.decisions is none {
+    every at, fate in result.restored.fates {
+      if fate is :merged(row, _) { not looks_like_another(result.both, result.key, row, at) }
     }
   }
 

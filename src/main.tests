@@ -440,3 +440,29 @@ test "renumbered rows are held, and their other cells suggest who they are" with
       """
   })
 }
+
+test "however the ids are dealt out again, no pharmacy gets another's GLN" (
+  seed: u64,
+  is_padded: Bool,
+) with scenarios {
+  var rng = random.new(seed), numbers = made_up.indexes(8)
+  rng.shuffle(edit numbers)
+  zero = if is_padded { "0" } else { "" }
+  sent =
+    List.filled_by(1 + rng.below(6), at => "{zero}{at},01,760100100000{at},Name {at},Town {at}")
+  branch = ["01", "1"][rng.below(2)]
+  gln = ["7.601E+12", "7601000000000"][rng.below(2)]
+  back = List.filled_by(
+    1 + rng.below(8),
+    at => "{at},{branch},{gln},Name {numbers[at]},Town {numbers[at]}",
+  )
+  key = ["-k id", "-k id -k branch", "-k id -k gln"][rng.below(3)]
+  header = "id,branch,gln,name,town\n"
+  with_files(header + sent.join("\n"), header + back.join("\n"), () => {
+    expect run_command("a.csv b.csv {key} -o out").stderr == ""
+    restored = read_file("out/restored.csv") else panic("restored.csv is missing")
+    for row in csv.rows(restored, ',')[1..] {
+      expect row[2] == gln or row[2] == "760100100000{row[3].trim_prefix("Name ")}"
+    }
+  })
+}

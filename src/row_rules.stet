@@ -105,6 +105,19 @@ pub spec fn is_borne_out(both: Aligned, key: [Size], row: Int, at: Int) -> Bool 
   }
 }
 
+// The row would get lost detail back from `at`, but has little in common with it apart from a key,
+// which can be used again.
+pub spec fn looks_like_another(both: Aligned, key: [Size], row: Int, at: Int) -> Bool {
+  opaque
+  (any column in 0..both.columns.size {
+    has_lost_detail(cell_text(both.originals, at, column), cell_text(both.returned, row, column))
+  })
+    and count_differences(both, row, at) >= 2
+    and every column in 0..both.columns.size {
+      key.has(column) or not bears_out(both, row, column, at)
+    }
+}
+
 // The key came back intact, and nothing else in either file can be mistaken for it.
 pub spec fn is_plainly(both: Aligned, key: [Size], row: Int, at: Int) -> Bool {
   opaque
