@@ -1,9 +1,9 @@
 # Notes
 
 ## Open questions about the spec
-- **Can a key be used again, or the rows renumbered?** An intact key is trusted even if every other
-  cell differs. So a new pharmacy under an old id is an edited row, and its 7.601E+12 gets the old
-  one's GLN. The alternative is to hold such a row, which would hold heavily edited rows too.
+- **Is one cell enough to vouch for an intact key?** It is, so that a pharmacy that moves and keeps
+  its name stays matched. But a new pharmacy then gets the old one's GLN if it takes over both its id
+  and one cell that no other original has, such as a small town. The alternative is to hold both.
 - **Can a column be replaced by another in its place?** That counts as a rename, so lost digits in
   the new column are restored from the old one. The alternative is to have the user name renames.
 - **Is the returned copy always the whole directory?** Whatever it lacks is removed and listed, with
@@ -35,6 +35,7 @@
    until then the original rows stay as they were.
 5. No two returned rows are taken for the same original row.
 6. My files are never overwritten, and I never get half a result.
+7. A row that looks like another pharmacy never gets an old row's lost digits unless I decide so.
 
 ## Other rules
 Cells
@@ -55,6 +56,9 @@ Rows
   no other cell differs, or if more cells fit that row alone than differ. Otherwise the row is held.
 - Any other damaged key, such as 7 for 007, is held if two or more cells differ and none fits that
   row alone. Here and above, a cell that has lost detail doesn't count as fitting a row alone.
+- Whatever its key, even an intact one, a row looks like another pharmacy and is held if one of its
+  cells is the original's with detail lost, two or more cells differ, and no cell outside the key
+  fits that original alone. Again a cell that has lost detail doesn't count, and nor does an empty one.
 - A row whose key fits no original is held if more of its cells fit one unmatched row alone than
   differ from it, or if one cell of its key could be an unmatched row's, damaged. Otherwise it's new.
 - A held row's candidates are the unmatched rows that its key fits, and those that either of these

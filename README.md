@@ -54,8 +54,12 @@ tabs or bars. A code page has to be guessed, and a file with few accents may lea
 the command then prints. Saving as UTF-8 avoids that.
 
 An edit that the spreadsheet itself erased, such as to a GLN's last digit, can't be seen, so that
-cell gets its original back. For the same reason, don't give a new row an old row's key. NOTES.md
-has the finer rules.
+cell gets its original back. NOTES.md has the finer rules.
+
+## Limits
+- Don't give a new row an old row's id. It's held if it would get lost detail back and little else
+  agrees. But a reused id with only one cell changed is an edit, and gets the old row's GLN. So is
+  one that keeps a cell which only the old row had, such as its town.
 
 ## How sure it is
 The proofs begin with the two files as tables of cells, and end with the rows and the edits that the
@@ -78,12 +82,16 @@ program decides to write. They cover the runs that finish, and they take the con
 - If that key is empty or has lost detail, either no other cell differs, or more cells fit that
   original alone than differ. With any other damaged key, at most one cell differs, or one fits that
   original alone. A cell that has lost detail never counts as fitting it alone.
+- Without a decision, no row is matched that looks like another pharmacy, whatever its key. That's a
+  row in which one cell is the original's with detail lost, two or more cells differ, and no cell
+  outside the key fits that original alone.
 - A row is taken for new only if its key fits no original, and no cell of its key could be an
   unmatched original's, damaged. Every other unmatched row is held.
 - While a row is held, no original is removed whose key could have come back as that row's (again
   apart from 007 for 7), or has a cell that could have been damaged into that row's. Nor is any
   other of its candidates.
-- A key that isn't empty, came back intact and can't be mistaken for another is always matched.
+- A key that isn't empty, came back intact and can't be mistaken for another is matched, unless
+  its row looks like another pharmacy.
 - A held row is settled only by a decision, and just as that says. Each decision is followed or else
   the list is refused, and none overrules a row that wasn't held.
 - No two returned rows are taken for the same original row, even by a person's decision.

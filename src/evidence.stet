@@ -149,18 +149,47 @@ pub spec fn fits_alone(both: Aligned, row: Int, column: Int, at: Int) -> Bool {
     }
 }
 
+// This holds whether or not unlisted values of Conversion count.
+pub spec fn surely_fits_alone(both: Aligned, row: Int, column: Int, at: Int) -> Bool {
+  opaque
+  not cell_text(both.returned, row, column).is_empty()
+    and 0 <= at < both.originals.size
+    and cell_fits(both, row, column, at)
+    and every other in 0..both.originals.size {
+      other == at or not cell_may_fit(both, row, column, other)
+    }
+}
+
+spec fn may_differ(both: Aligned, row: Int, column: Int, at: Int) -> Bool {
+  opaque
+  0 <= column < both.columns.size
+    and both.columns[column].in_original is not none
+    and not cell_fits(both, row, column, at)
+}
+
+pub spec fn count_possible_differences(both: Aligned, row: Int, at: Int) -> Int {
+  range_list(0, both.columns.size).count(column => may_differ(both, row, column, at))
+}
+
 pub spec fn count_differences(both: Aligned, row: Int, at: Int) -> Int {
   range_list(0, both.columns.size).count(column => differs(both, row, column, at))
 }
 
 pub fn Evidence.likeness(self, row: Size, original: Size, key: [Size]) -> Likeness {
-  // No difference is overlooked.
+  // No difference is overlooked, or made up.
   claim result.differences >= count_differences(@both, row, original)
+  claim if original < @both.originals.size {
+    result.differences <= count_possible_differences(@both, row, original)
+  }
 
   var likeness = Likeness {}
   for column, place in @both.columns {
     invariant likeness.differences
       >= range_list(0, column).count(done => differs(@both, row, done, original))
+    invariant if original < @both.originals.size {
+      likeness.differences
+        <= range_list(0, column).count(done => may_differ(@both, row, done, original))
+    }
 
     if place.in_original is none { continue }
     if not @has_source(row, column, original) {
@@ -176,6 +205,9 @@ pub fn Evidence.likeness(self, row: Size, original: Size, key: [Size]) -> Likene
 // A damaged key is what's in question, so it's no clue.
 pub fn Evidence.points_to(self, row: Size, column: Size, key: [Size]) -> Size? {
   claim if result is some(at) { fits_alone(@both, row, column, at) }
+  claim every at in 0..@both.originals.size {
+    if not key.has(column) and surely_fits_alone(@both, row, column, at) { result == at }
+  }
 
   cell = @both.returned[row].cells[column]
   [original] = @sources(row, column) else return none

@@ -141,7 +141,17 @@ fn Tables.partner(self, row: Size) -> Size? {
   if claimants > 1 { return none }
   if is_vague and differences > 0 and clues <= differences { return none }
   if not is_intact and differences >= 2 and clues == 0 { return none }
-  at
+  if @looks_like_another(row, at) { none } else { at }
+}
+
+fn Tables.looks_like_another(self, row: Size, at: Size) -> Bool {
+  indexes(@width).any(column => @has_lost_detail(row, at, column))
+    and @differences(row, at) >= 2
+    and not indexes(@width).any(
+      column => not @key.has(column)
+        and @is_clue(row, at, column)
+        and not @has_lost_detail(row, at, column)
+    )
 }
 
 // The unmatched original rows that a row may be, by its key or despite an edit to it.

@@ -447,16 +447,25 @@ test "however the ids are dealt out again, no pharmacy gets another's GLN" (
 ) with scenarios {
   var rng = random.new(seed), numbers = made_up.indexes(8)
   rng.shuffle(edit numbers)
-  zero = if is_padded { "0" } else { "" }
-  sent =
-    List.filled_by(1 + rng.below(6), at => "{zero}{at},01,760100100000{at},Name {at},Town {at}")
-  branch = ["01", "1"][rng.below(2)]
+  key = ["-k id", "-k id -k branch", "-k id -k gln"][rng.below(3)]
   gln = ["7.601E+12", "7601000000000"][rng.below(2)]
+  zero = if is_padded { "0" } else { "" }
+
+  // Outside the key, these pharmacies share nothing but what's left of their GLNs.
+  (branch, branch_back) = if key.contains("branch") {
+    ("01", ["01", "1"][rng.below(2)])
+  } else {
+    ("", "")
+  }
+
+  sent = List.filled_by(
+    1 + rng.below(6),
+    at => "{zero}{at},{branch},760100100000{at},Name {at},Town {at}",
+  )
   back = List.filled_by(
     1 + rng.below(8),
-    at => "{at},{branch},{gln},Name {numbers[at]},Town {numbers[at]}",
+    at => "{at},{branch_back},{gln},Name {numbers[at]},Town {numbers[at]}",
   )
-  key = ["-k id", "-k id -k branch", "-k id -k gln"][rng.below(3)]
   header = "id,branch,gln,name,town\n"
   with_files(header + sent.join("\n"), header + back.join("\n"), () => {
     expect run_command("a.csv b.csv {key} -o out").stderr == ""

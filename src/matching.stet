@@ -1,18 +1,20 @@
 // Matches the returned rows to the original ones by their keys, and holds those that are in doubt.
 import ./columns { Aligned }
 import ./conversions { Catalog }
-import ./evidence { Evidence }
+import ./evidence { Evidence, count_possible_differences }
 import ./grouping { key_of }
 import ./pairing { Origin, Pairing }
 import ./row_rules {
   bears_out, could_be, could_be_in_part, count_clues, has_lost_detail, is_beyond_doubt,
-  is_borne_out, is_damaged_from, is_plainly,
+  is_borne_out, is_damaged_from, is_plainly, looks_like_another, may_look_like_another,
+  may_lose_detail, must_match, surely_bears_out,
 }
 import ./sheet { cell_text }
 
 pub table Reason | description: Str {
   same_key       | "its key can't be told apart from another row's"
   unconfirmed    | "its key is damaged or empty, and too much else differs to rule out a new row"
+  key_reused     | "its key is intact, but too much else differs to rule out another row"
   key_changed    | "no original row has its key, but it may be one that didn't come back"
 }
 
@@ -39,7 +41,9 @@ pub fn match_rows(both: Aligned, key: [Size]) -> Matching {
   // A match is never a guess.
   claim every row, origin in result.pairing.origins {
     if origin is :original(at) {
-      is_beyond_doubt(both, key, row, at) and is_borne_out(both, key, row, at)
+      is_beyond_doubt(both, key, row, at)
+        and is_borne_out(both, key, row, at)
+        and not looks_like_another(both, key, row, at)
     }
   }
 
@@ -71,7 +75,7 @@ pub fn match_rows(both: Aligned, key: [Size]) -> Matching {
   // It doesn't just hold every row.
   claim every row, origin in result.pairing.origins {
     every at in 0..both.originals.size {
-      if is_plainly(both, key, row, at) { origin == :original(at) }
+      if must_match(both, key, row, at) { origin == :original(at) }
     }
   }
 
@@ -123,10 +127,10 @@ fn match_by_key(key: [Size], evidence: Evidence, edit pairing: Pairing) -> List<
     if group.candidates.is_empty() { continue }
     if group.sole_match(claimants) is some((row, original)) {
       proof grouping.sole_match_is_beyond_doubt(both, key, groups, claimants, done, row, original)
-      if is_confirmed(row, original, key, evidence) {
-        pairing.settle(row, :original(original))
+      if reason_to_hold(row, original, key, evidence) is some(reason) {
+        holds.push(Hold { rows: [row], candidates: [original], reason })
       } else {
-        holds.push(Hold { rows: [row], candidates: [original], reason: :unconfirmed })
+        pairing.settle(row, :original(original))
       }
     } else {
       holds.push(Hold { rows: group.rows, candidates: group.candidates, reason: :same_key })
@@ -143,7 +147,8 @@ spec fn is_sound(both: Aligned, key: [Size], row: Int, origin: Origin) -> Bool {
   origin is :undecided
     or (origin is :original(at)
       and is_beyond_doubt(both, key, row, at)
-      and is_borne_out(both, key, row, at))
+      and is_borne_out(both, key, row, at)
+      and not looks_like_another(both, key, row, at))
 }
 
 spec fn is_dealt_with(
@@ -154,7 +159,7 @@ spec fn is_dealt_with(
   holds: [Hold],
 ) -> Bool {
   row < pairing.origins.size and every at, partner in pairing.partners {
-    (if is_plainly(both, key, row, at) { pairing.origins[row] == :original(at) })
+    (if must_match(both, key, row, at) { pairing.origins[row] == :original(at) })
       and if pairing.origins[row] is :undecided and could_be(both, key, row, at) {
         any hold in holds {
           hold.rows.has(row) and (partner is not none or hold.candidates.has(at))
@@ -186,6 +191,7 @@ fn key_state(original: [Text], returned: [Text]) -> KeyState {
 
 fn may_have_lost_detail(original: Str, returned: Str) -> Bool {
   claim if has_lost_detail(original, returned) { result }
+  claim if result { may_lose_detail(original, returned) }
 
   returned != original
     and Catalog([Text(returned)])
@@ -193,7 +199,19 @@ fn may_have_lost_detail(original: Str, returned: Str) -> Bool {
       .any(conversion => conversion.damage().loses_detail)
 }
 
-// Counts the cells that point to the original, apart from those that a new row could share.
+fn cell_may_have_lost_detail(both: Aligned, row: Size, column: Size, original: Size) -> Bool {
+  may_have_lost_detail(both.originals[original].cells[column], both.returned[row].cells[column])
+}
+
+// Whether the cell points to the original, and isn't one that a new row could share.
+fn is_firm_clue(row: Size, column: Size, original: Size, key: [Size], evidence: Evidence) -> Bool {
+  claim if result { bears_out(evidence.both, row, column, original) }
+  claim if not key.has(column) and surely_bears_out(evidence.both, row, column, original) { result }
+
+  evidence.points_to(row, column, key) == original
+    and not cell_may_have_lost_detail(evidence.both, row, column, original)
+}
+
 fn count_firm_clues(row: Size, original: Size, key: [Size], evidence: Evidence) -> Int {
   claim result <= count_clues(evidence.both, row, original)
 
@@ -202,27 +220,59 @@ fn count_firm_clues(row: Size, original: Size, key: [Size], evidence: Evidence) 
   for column in 0..both.columns.size {
     invariant clues <= range_list(0, column).count(done => bears_out(both, row, done, original))
 
-    if evidence.points_to(row, column, key) != original { continue }
-    sent = both.originals[original].cells[column]
-    if not may_have_lost_detail(sent, both.returned[row].cells[column]) { clues += 1 }
+    if is_firm_clue(row, column, original, key, evidence) { clues += 1 }
   }
 
   clues
 }
 
-// An editor may have removed a row and added another whose damaged key looks the same. A match
-// would give the new row the old one's digits, so the less a key says, the more has to agree.
-fn is_confirmed(row: Size, original: Size, key: [Size], evidence: Evidence) -> Bool {
-  claim if result { is_borne_out(evidence.both, key, row, original) }
-  claim if is_plainly(evidence.both, key, row, original) { result }
+// Whether a match would give the row lost detail, with only its key to vouch for that.
+fn rests_on_key(row: Size, original: Size, key: [Size], evidence: Evidence) -> Bool {
+  claim if looks_like_another(evidence.both, key, row, original) { result }
+  claim if result and count_possible_differences(evidence.both, row, original) >= 2 {
+    may_look_like_another(evidence.both, key, row, original)
+  }
+
+  both = evidence.both
+  for column in 0..both.columns.size {
+    invariant every done in 0..column {
+      key.has(done) or not surely_bears_out(both, row, done, original)
+    }
+
+    if not key.has(column) and is_firm_clue(row, column, original, key, evidence) { return false }
+  }
+
+  for column in 0..both.columns.size {
+    if cell_may_have_lost_detail(both, row, column, original) { return true }
+  }
+
+  false
+}
+
+// An editor may have removed a row and added another whose key looks the same, or is the same. A
+// match would give the new row the old one's digits, so the less a key says, the more has to agree.
+fn reason_to_hold(row: Size, original: Size, key: [Size], evidence: Evidence) -> Reason? {
+  claim if result is none {
+    is_borne_out(evidence.both, key, row, original)
+      and not looks_like_another(evidence.both, key, row, original)
+  }
+
+  claim if must_match(evidence.both, key, row, original) { result is none }
 
   both = evidence.both
   differences = evidence.likeness(row, original, key).differences
-  match key_state(key_of(both.originals[original], key), key_of(both.returned[row], key)) {
+  state = key_state(key_of(both.originals[original], key), key_of(both.returned[row], key))
+  if differences >= 2 and rests_on_key(row, original, key, evidence) {
+    return if state is :intact { :key_reused } else { :unconfirmed }
+  }
+
+  is_confirmed = match state {
     :intact => true
     :disguised => differences <= 1 or count_firm_clues(row, original, key, evidence) > 0
     :vague => differences == 0 or count_firm_clues(row, original, key, evidence) > differences
   }
+
+  if is_confirmed { none } else { :unconfirmed }
 }
 
 // Holds each row whose other cells point to an unmatched original row. If its key fits that row

@@ -80,6 +80,19 @@ test "nor does the intact part of a damaged key" {
     == "unconfirmed[0]"
 }
 
+test "an intact key is held just if detail was lost, two cells differ and no other cell vouches" {
+  sent = "3,7612345000011,Post,Chur,081,GR, 4,x,Rigi,Zug,041,GR,y"
+  expect matches(sent, "3,7.61235E+12,Stern,Basel,61,GR,") == "key_reused[0]"
+  expect matches(sent, "3,7612345000011,Stern,Basel,61,GR,") == "0"
+  expect matches(sent, "3,7.61235E+12,Stern,Basel,81,GR,") == "0"
+  expect matches(sent, "3,7.7E+12,Stern,Basel,61,GR,") == "0"
+  expect matches("3,7612345000011,Post", "3,7.61235E+12,Stern") == "0"
+  expect matches("3,01,7612345000011,Post,Chur", "3,1,7.61235E+12,Stern,Basel") == "0"
+  expect matches("3,Bär,Chur,081", "3,B?r,Basel,61") == "key_reused[0]"
+  expect matches("3,a,7612345000011,Post,Chur", "3,a,7.61235E+12,Stern,Basel", [0, 1])
+    == "key_reused[0]"
+}
+
 test "an edit doesn't stop a match that the other cells bear out" {
   expect matches("7612345000011,Bahnhof,031,Bern", "7.61235E+12,Sonne,31,Bern") == "0"
   expect matches("007,Bahnhof", "7,Sonne") == "0"

@@ -2,7 +2,10 @@
 // an original one.
 import ./columns { Aligned }
 import ./conversions { Conversion, explains }
-import ./evidence { cell_fits, cell_may_fit, count_differences, fits_alone }
+import ./evidence {
+  cell_fits, cell_may_fit, count_differences, count_possible_differences, fits_alone,
+  surely_fits_alone,
+}
 import ./sheet { cell_text }
 
 // Whether the returned `row` has the very key of the original row `at`.
@@ -73,6 +76,14 @@ pub spec fn has_lost_detail(original: Str, returned: Str) -> Bool {
   }
 }
 
+// The same, but any value of Conversion will do, as in `may_fit`.
+pub spec fn may_lose_detail(original: Str, returned: Str) -> Bool {
+  opaque
+  returned != original and any conversion: Conversion {
+    conversion.apply(original) == returned and conversion.damage().loses_detail
+  }
+}
+
 spec fn has_vague_key(both: Aligned, key: [Size], row: Int, at: Int) -> Bool {
   has_empty_key(both, key, row) or any column in key {
     has_lost_detail(cell_text(both.originals, at, column), cell_text(both.returned, row, column))
@@ -84,6 +95,15 @@ pub spec fn bears_out(both: Aligned, row: Int, column: Int, at: Int) -> Bool {
   opaque
   fits_alone(both, row, column, at)
     and not has_lost_detail(
+      cell_text(both.originals, at, column),
+      cell_text(both.returned, row, column),
+    )
+}
+
+pub spec fn surely_bears_out(both: Aligned, row: Int, column: Int, at: Int) -> Bool {
+  opaque
+  surely_fits_alone(both, row, column, at)
+    and not may_lose_detail(
       cell_text(both.originals, at, column),
       cell_text(both.returned, row, column),
     )
@@ -118,6 +138,18 @@ pub spec fn looks_like_another(both: Aligned, key: [Size], row: Int, at: Int) ->
     }
 }
 
+// The same, but it also holds if that depends on whether unlisted values of Conversion count.
+pub spec fn may_look_like_another(both: Aligned, key: [Size], row: Int, at: Int) -> Bool {
+  opaque
+  (any column in 0..both.columns.size {
+    may_lose_detail(cell_text(both.originals, at, column), cell_text(both.returned, row, column))
+  })
+    and count_possible_differences(both, row, at) >= 2
+    and every column in 0..both.columns.size {
+      key.has(column) or not surely_bears_out(both, row, column, at)
+    }
+}
+
 // The key came back intact, and nothing else in either file can be mistaken for it.
 pub spec fn is_plainly(both: Aligned, key: [Size], row: Int, at: Int) -> Bool {
   opaque
@@ -129,4 +161,8 @@ pub spec fn is_plainly(both: Aligned, key: [Size], row: Int, at: Int) -> Bool {
     and every other in 0..both.returned.size {
       other == row or not has_key_of(both, key, other, at)
     }
+}
+
+pub spec fn must_match(both: Aligned, key: [Size], row: Int, at: Int) -> Bool {
+  is_plainly(both, key, row, at) and not may_look_like_another(both, key, row, at)
 }
