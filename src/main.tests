@@ -475,3 +475,19 @@ test "however the ids are dealt out again, no pharmacy gets another's GLN" (
     }
   })
 }
+
+test "decisions without the inputs column are refused" with scenarios {
+  sorted = """
+    id;gln;name;city;phone
+    2;7.601E+12;Rigi;Luzern;412223344
+    1;7.601E+12;Adler;Bern;311112233
+
+    """
+  with_files(directory, sorted, () => {
+    write_file("d.csv", "returned_row,decision\n{each("2,2\n3,3\n", "2,\n", "")}")
+    expect run_command("a.csv b.csv -k gln -d d.csv -o out") == refusal(
+      "d.csv: row 1: it needs the columns returned_row, decision and inputs, as held.csv has"
+    )
+    expect read_file("out/restored.csv") is none
+  })
+}
