@@ -149,8 +149,7 @@ pub fn decide(decisions: Sheet, both: Aligned, inputs: Str, edit pairing: Pairin
   // A held row is only settled by a decision for these files, and just as that says.
   claim every row, origin in pairing.origins {
     origin == (old pairing).origins[row] or any line in decisions.rows {
-      says(decisions, line, both, row, origin)
-        and (cell_in(decisions, line, inputs_column) else inputs) == inputs
+      says(decisions, line, both, row, origin) and cell_in(decisions, line, inputs_column) == inputs
     }
   }
 
