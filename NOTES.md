@@ -9,8 +9,6 @@
 - **Is the returned copy always the whole directory?** Whatever it lacks is removed and listed, with
   exit code 0, even if it was cut short. A row that a spreadsheet saved as one cell is likewise a
   removal and a new row. The alternative is to refuse short rows, or very many removals.
-- **May a list of decisions lack the `inputs` column?** It may, so that one can be written by hand.
-  But if a file has changed since, rows then get each other's GLNs. It could be required instead.
 - **Will a program read edits.csv?** It's made for people. It names a column only by its name, which
   two may share, and joins a row's cells with " | ", which a cell may contain.
 - **May other columns settle keys that have become indistinguishable?** Every Swiss GLN turns into
@@ -36,6 +34,7 @@
 5. No two returned rows are taken for the same original row.
 6. My files are never overwritten, and I never get half a result.
 7. A row that looks like another pharmacy never gets an old row's lost digits unless I decide so.
+8. A decision is only followed for the two files that it was made for.
 
 ## Other rules
 Cells
@@ -65,8 +64,7 @@ Rows
   two signs points to. held.csv shows the first five, and all of them stay until it's decided.
 - The suggestion is the candidate that the most cells fit alone, unless there's a tie, more cells
   differ from it, or it would be suggested for two rows.
-- A decision can name any unmatched original row. A held.csv is refused if either file has changed.
-  A list of decisions that has no `inputs` column is taken on trust.
+- A decision can name any unmatched original row.
 - Sorting the rows is no edit. New rows go at the end, and a row with only empty cells is ignored.
 - Row numbers are those that a spreadsheet shows, so the header is row 1.
 

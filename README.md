@@ -36,7 +36,9 @@ column has the row that the other cells point to. Save it, and run again:
 
     tmp/undamage examples/export.csv examples/returned.csv --key gln --decisions tmp/first/held.csv --out tmp/second
 
-Rows that you leave blank stay held. Each new held.csv includes the decisions so far.
+Rows that you leave blank stay held. Each new held.csv includes the decisions so far. Its `inputs`
+column ties them to the two files, so a list is refused if it lacks that column, or if either file
+has changed. A list that you write by hand needs `returned_row`, `decision` and `inputs`.
 
 ## The conversions that it knows
 | Kind | Examples |
@@ -92,8 +94,8 @@ program decides to write. They cover the runs that finish, and they take the con
   other of its candidates.
 - A key that isn't empty, came back intact and can't be mistaken for another is matched, unless
   its row looks like another pharmacy.
-- A held row is settled only by a decision, and just as that says. Each decision is followed or else
-  the list is refused, and none overrules a row that wasn't held.
+- A held row is settled only by a decision whose `inputs` is this run's, and just as that says. Each
+  decision is followed or else the list is refused, and none overrules a row that wasn't held.
 - No two returned rows are taken for the same original row, even by a person's decision.
 - The rows that were found to be new are all added, exactly as they came back, and no others are.
 
@@ -113,7 +115,7 @@ program decides to write. They cover the runs that finish, and they take the con
 - That a conversion which restores a cell is among those listed above. The proof would allow a
   variant too, such as one that adds the year 1950.
 - That the command gives each proved step the last one's result, passes on the decisions it's given,
-  and refuses a held.csv once a file has changed.
+  and works out another `inputs` once a file has changed.
 - That nothing is overwritten, and that the folder is whole or missing after a crash or a power cut.
 
 Both files are held in memory. 20,000 rows take under 2 seconds, and 500,000 rows (50 MB) take about

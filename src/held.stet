@@ -98,7 +98,7 @@ fn decision_text(both: Aligned, origin: Origin) -> Text {
 }
 
 pub table Mistake | message: Str {
-  no_columns      | "it needs the columns returned_row and decision, as held.csv has"
+  no_columns      | "it needs the columns returned_row, decision and inputs, as held.csv has"
   other_inputs    | "this was decided for other files, or they have changed since"
   not_held        | "returned_row isn't a held row, or it has been decided already"
   no_such_choice  | "a decision is the number of a row in the original, \"new\" or \"drop\""
@@ -162,16 +162,15 @@ pub fn decide(decisions: Sheet, both: Aligned, inputs: Str, edit pairing: Pairin
     }
   }
 
-  (some(row_at), some(decision_at)) = (
+  (some(row_at), some(decision_at), some(inputs_at)) = (
     decisions.column(row_column),
     decisions.column(decision_column),
+    decisions.column(inputs_column),
   ) else fail BadDecision { row: decisions.header.number, mistake: :no_columns }
   for line in decisions.rows {
     choice = line.cells[decision_at].trim()
     if choice.is_empty() { continue }
-    if decisions.column(inputs_column) is some(at) and line.cells[at] != inputs {
-      fail mistake_in(line, :other_inputs)
-    }
+    if line.cells[inputs_at] != inputs { fail mistake_in(line, :other_inputs) }
 
     row = find_row(both.returned, line.cells[row_at].trim()) else fail mistake_in(line, :not_held)
     if pairing.origins[row] is not :undecided { fail mistake_in(line, :not_held) }

@@ -237,7 +237,9 @@ test "a decision that can't be followed is refused" with scenarios {
     ("2;yes", 2, :no_such_choice),
   )
   with_held_rows(() => {
-    write_file("d.csv", "returned_row;decision\n{decisions}")
+    inputs = read_list("first/held.csv")[1][7]
+    lines = decisions.lines().map(line => "{line};{inputs}\n")
+    write_file("d.csv", "returned_row;decision;inputs\n{lines.join("")}")
     expect run_command("a.csv b.csv -o out -d d.csv")
       == refusal("d.csv: row {row}: {mistake.message}")
     expect run_command("a.csv b.csv -o out -d a.csv")
