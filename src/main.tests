@@ -493,3 +493,26 @@ test "decisions without the inputs column are refused" with scenarios {
     expect read_file("out/restored.csv") is none
   })
 }
+
+test "a renamed column that got lost detail back is pointed out" with scenarios {
+  back = """
+    id;owner_gln;name;town;phone
+    1;7.601E+12;Adler;Bern;311112233
+    2;7.601E+12;Rigi;Luzern;412223344
+    3;7.601E+12;Post;Chur;813334455
+
+    """
+  with_files(directory, back, () => {
+    expect run_command("a.csv b.csv -o out") == CommandResult {
+      stdout: """
+        Rows, by id: 3 matched, 0 added, 0 removed, 0 held
+        Columns added, removed or renamed: 2
+        Cells: 0 edited, 6 restored
+          owner_gln: scientific notation in 3 cells (7601001000011 -> 7.601E+12)
+          phone: leading zeros or plus dropped in 3 cells (0311112233 -> 311112233)
+        Check that owner_gln is gln renamed: it got lost detail back.
+
+        """,
+    }
+  })
+}
