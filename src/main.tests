@@ -516,3 +516,46 @@ test "a renamed column that got lost detail back is pointed out" with scenarios 
     }
   })
 }
+
+// A cell as it's sent and as it comes back, and whether restoring it adds anything.
+table Change | sent: Str       | back: Str       | gains_detail: Bool {
+  intact     | "Bern"          | "Bern"          | false
+  padded     | "031"           | "31"            | false
+  garbled    | "Bär"           | "BÃ¤r"          | false
+  edited     | "7601001000011" | "7.7E+12"       | false
+  scientific | "7601001000011" | "7.601E+12"     | true
+  zeroed     | "7612345000011" | "7612350000000" | true
+  rounded    | "47.376887129"  | "47.37688713"   | true
+  seconds    | "08:30:15"      | "08:30"         | true
+  formula    | "+plus"         | "#NOM?"         | true
+  accent     | "Zürich"        | "Z?rich"        | true
+}
+
+// New names are few, so that two columns often share one.
+type NewName = kept | owner | other
+
+test "just the renamed columns that gain detail are pointed out, in order, after the conversions" (
+  drawn: List<(Change, NewName)>,
+) with scenarios {
+  var sent_names = "id,name", back_names = "id,name", sent = "1,Adler", back = "1,Adler"
+  var notices = List<Text>()
+  for at, (change, new_name) in drawn.first_items(6) {
+    name = if new_name is :kept { "c{at}" } else { Text(new_name.name) }
+    sent_names.add(",c{at},after{at}")
+    back_names.add(",{name},after{at}")
+    sent.add(",{change.sent},")
+    back.add(",{change.back},")
+    if new_name is not :kept and change.gains_detail {
+      notices.push("Check that {name} is c{at} renamed: it got lost detail back.")
+    }
+  }
+
+  // The new row gets a warning, whose line has to come last.
+  with_files("{sent_names}\n{sent}\n", "{back_names}\n{back}\n2,BÃ¤ren\n", () => {
+    lines = run_command("a.csv b.csv -o out").stdout.lines()
+    last_count = lines.find_last_where(line => line.starts_with("  ") or line.starts_with("Cells:"))
+      else panic("the cells are always counted")
+    expect lines[last_count + 1..lines.size - 1].join("\n") == notices.join("\n")
+    expect lines[lines.size - 1].ends_with("with a warning in edits.csv.")
+  })
+}
