@@ -4,8 +4,6 @@
 - **Is one cell enough to vouch for an intact key?** It is, so that a pharmacy that moves and keeps
   its name stays matched. But a new pharmacy then gets the old one's GLN if it takes over both its id
   and one cell that no other original has, such as a small town. The alternative is to hold both.
-- **Can a column be replaced by another in its place?** That counts as a rename, so lost digits in
-  the new column are restored from the old one. The alternative is to have the user name renames.
 - **Is the returned copy always the whole directory?** Whatever it lacks is removed and listed, with
   exit code 0, even if it was cut short. A row that a spreadsheet saved as one cell is likewise a
   removal and a new row. The alternative is to refuse short rows, or very many removals.

@@ -62,6 +62,8 @@ cell gets its original back. NOTES.md has the finer rules.
 - Don't give a new row an old row's id. It's held if it would get lost detail back and little else
   agrees. But a reused id with only one cell changed is an edit, and gets the old row's GLN. So is
   one that keeps a cell which only the old row had, such as its town.
+- A column that's replaced by another in its place looks like a rename, and gets the old one's lost
+  digits. So the command asks you to check each renamed column that got lost detail back.
 
 ## How sure it is
 The proofs begin with the two files as tables of cells, and end with the rows and the edits that the
@@ -111,7 +113,7 @@ program decides to write. They cover the runs that finish, and they take the con
 - Writing the four files. On those tables, the original with the changes in edits.csv made has to be
   restored.csv, and undone.csv has to list just the restored cells.
 - Reading the files, guessing their code pages and separators, choosing the key, telling which
-  column is which, and the warnings.
+  column is which, the warnings, and the lines that ask you to check a rename.
 - That a conversion which restores a cell is among those listed above. The proof would allow a
   variant too, such as one that adds the year 1950.
 - That the command gives each proved step the last one's result, passes on the decisions it's given,

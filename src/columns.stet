@@ -3,7 +3,7 @@ import ./column_search
 import ./sheet { Row, Sheet, cell_text, is_blank_column }
 
 // A column of the restored file, and where it is in each of the two files.
-pub data Column { name: Text, in_original: Size?, in_returned: Size? }
+pub data Column { name: Text, in_original: Size?, in_returned: Size?, renamed_from: Text? = none }
 
 pub type ColumnEdit = added(Text) | removed(Text) | renamed(from: Text, to: Text)
 
@@ -68,7 +68,13 @@ pub fn align(original: Sheet, returned: Sheet) -> Aligned {
     if named[at] is not none or original.is_padding(at) {
       columns.push(Column { name, in_original: at, in_returned: named[at] })
     } else if places[at] is some(place) {
-      columns.push(Column { name: returned_names[place], in_original: at, in_returned: place })
+      columns.push(Column {
+        name: returned_names[place],
+        in_original: at,
+        in_returned: place,
+        renamed_from: name,
+      })
+
       edits.push(:renamed(name, returned_names[place]))
     } else {
       edits.push(:removed(name))

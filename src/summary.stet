@@ -23,6 +23,7 @@ pub fn lines(comparison: Comparison) -> List<Text> {
   restored = count_cells(comparison, verdict => verdict is :damaged(_))
   all.push("Cells: {edited} edited, {restored} restored")
   for column in 0..comparison.both.columns.size { all.append(damage_lines(comparison, column)) }
+  all.append(rename_lines(comparison))
 
   warned = comparison.warning_count()
   if warned > 0 {
@@ -66,4 +67,22 @@ fn damage_lines(comparison: Comparison, column: Size) -> List<Text> {
       tally,
     ) => "  {name}: {damage.description} in {tally.count.with_noun("cell", "cells")} ({tally.example})"
   )
+}
+
+// A column that took another's place looks like a rename, and would get that one's lost detail.
+fn rename_lines(comparison: Comparison) -> List<Text> {
+  var all = List<Text>()
+  for at, column in comparison.both.columns {
+    old_name = column.renamed_from else continue
+    got_detail_back = comparison.restored.fates.any(
+      fate => fate is :merged(_, cells)
+        and cells[at].verdict is :damaged(conversion)
+        and conversion.damage().loses_detail
+    )
+    if got_detail_back {
+      all.push("Check that {column.name} is {old_name} renamed: it got lost detail back.")
+    }
+  }
+
+  all
 }
