@@ -559,3 +559,12 @@ test "just the renamed columns that gain detail are pointed out, in order, after
     expect lines[lines.size - 1].ends_with("with a warning in edits.csv.")
   })
 }
+
+test "a copy with a row that was saved as one cell is refused" with scenarios {
+  sent = "id,name,town\n01,\"A, B\",Zürich\n02,C,Bern\n"
+  back = "id,name,town\n\"01,\"\"A, B\"\",Zürich\"\n02,C,Bern\n"
+  with_files(sent, back, () => {
+    expect run_command("a.csv b.csv -o out") == refusal("b.csv: row 2 was saved as one cell")
+    expect read_file("out/restored.csv") is none
+  })
+}
