@@ -114,6 +114,9 @@ fn run(options: Options) -> u8 {
     file_trees.TreeWriter.add_file,
   ]
 
+  // A run that's refused writes nothing.
+  claim if fails Failure.bad_input(_) { file_trees.save_tree_with never called }
+
   original = read_sheet(options.original)
   returned = read_sheet(options.returned)
   inputs = held.fingerprint(original, returned)

@@ -568,3 +568,29 @@ test "a copy with a row that was saved as one cell is refused" with scenarios {
     expect read_file("out/restored.csv") is none
   })
 }
+
+test "whichever rows are saved as one cell, the first is named and no pharmacy is lost" (
+  drawn: List<(u8, u8, Bool)>,
+  choice: u8,
+) with scenarios {
+  pieces: List<Text> = ["", "a", "A, B", "x;y", "\"q\"", "Zürich", "8\n9", "\t|"]
+  separator = [csv.Separator(','), ';', '\t', '|'][choice % 4]
+  var sent: made_up.Table = [["id", "name", "town"]]
+  var back = copy sent, first: Int? = none
+  for at, (name, town, is_one_cell) in drawn.first_items(5) {
+    row: List<Text> = ["0{at}", pieces[Int(name) % pieces.size], pieces[Int(town) % pieces.size]]
+    sent.push(row)
+    back.push(if is_one_cell { [audit.text([row], separator).trim_suffix("\r\n")] } else { row })
+    if is_one_cell and first is none { first = back.size }
+  }
+
+  with_files(audit.text(sent, ','), audit.text(back, separator), () => {
+    outcome = run_command("a.csv b.csv -o out")
+    if first is some(number) {
+      expect outcome == refusal("b.csv: row {number} was saved as one cell")
+      expect read_file("out/restored.csv") is none
+    } else {
+      expect read_file("out/restored.csv") == audit.text(sent, ',')
+    }
+  })
+}
