@@ -4,9 +4,6 @@
 - **Is one cell enough to vouch for an intact key?** It is, so that a pharmacy that moves and keeps
   its name stays matched. But a new pharmacy then gets the old one's GLN if it takes over both its id
   and one cell that no other original has, such as a small town. The alternative is to hold both.
-- **Is the returned copy always the whole directory?** Whatever it lacks is removed and listed, with
-  exit code 0, even if it was cut short. A row that a spreadsheet saved as one cell is likewise a
-  removal and a new row. The alternative is to refuse short rows, or very many removals.
 - **Will a program read edits.csv?** It's made for people. It names a column only by its name, which
   two may share, and joins a row's cells with " | ", which a cell may contain.
 - **May other columns settle keys that have become indistinguishable?** Every Swiss GLN turns into
@@ -33,6 +30,7 @@
 6. My files are never overwritten, and I never get half a result.
 7. A row that looks like another pharmacy never gets an old row's lost digits unless I decide so.
 8. A decision is only followed for the two files that it was made for.
+9. A refused run writes nothing.
 
 ## Other rules
 Cells
@@ -79,4 +77,7 @@ Columns and files
 - If the original's code page lacks a letter that was typed, restored.csv is in UTF-8 with a
   byte-order mark, and the command says so.
 - A short row is filled with empty cells. A row with text beyond the header's width is refused.
+- The copy is refused if a row was saved as one cell: it has text in its first cell alone, which is a
+  row exactly as wide as the header when it's read with the copy's separator. That doesn't apply to
+  a header of one column, or if an original row has that text in that column, wherever it was moved.
 - The lists are in UTF-8 with a byte-order mark, and have the returned copy's separator.

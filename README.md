@@ -59,6 +59,7 @@ An edit that the spreadsheet itself erased, such as to a GLN's last digit, can't
 cell gets its original back. NOTES.md has the finer rules.
 
 ## Limits
+- The copy must be the whole directory. Any row that it lacks is removed, with exit code 0.
 - Don't give a new row an old row's id. It's held if it would get lost detail back and little else
   agrees. But a reused id with only one cell changed is an edit, and gets the old row's GLN. So is
   one that keeps a cell which only the old row had, such as its town.
@@ -101,6 +102,8 @@ program decides to write. They cover the runs that finish, and they take the con
 - No two returned rows are taken for the same original row, even by a person's decision.
 - The rows that were found to be new are all added, exactly as they came back, and no others are.
 
+**Proved, of the command:** a run whose input is refused writes nothing.
+
 **Checked by the compiler:** apart from making the new folder, the program only reads files.
 
 **Only tested:**
@@ -112,8 +115,9 @@ program decides to write. They cover the runs that finish, and they take the con
   with keys of up to three columns.
 - Writing the four files. On those tables, the original with the changes in edits.csv made has to be
   restored.csv, and undone.csv has to list just the restored cells.
-- Reading the files, guessing their code pages and separators, choosing the key, telling which
-  column is which, the warnings, and the lines that ask you to check a rename.
+- Reading the files, guessing their code pages and separators, refusing a row that was saved as one
+  cell, choosing the key, telling which column is which, the warnings, and the lines that ask you to
+  check a rename.
 - That a conversion which restores a cell is among those listed above. The proof would allow a
   variant too, such as one that adds the year 1950.
 - That the command gives each proved step the last one's result, passes on the decisions it's given,

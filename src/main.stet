@@ -16,6 +16,7 @@ import ./restored_file
 import ./row_rules { could_be, could_be_in_part, is_beyond_doubt, looks_like_another }
 import ./sheet { Sheet }
 import ./summary
+import ./unsplit
 
 // Compares a CSV file with the copy that came back from a spreadsheet, undoes the spreadsheet's
 // automatic changes and keeps the deliberate edits. Exits with 1 if rows are held for a person to
@@ -73,6 +74,10 @@ fn compare(original: Sheet, returned: Sheet, inputs: Str, options: Options) -> C
 
   both = columns.align(original, returned) catch _ {
     fail Failure.bad_input("the two files have no column name in common")
+  }
+
+  if unsplit.first_row(returned, both) is some(number) {
+    fail Failure.bad_input("{options.returned.text()}: row {number} was saved as one cell")
   }
 
   chosen = key.choose(original, both, options.key) catch e { fail Failure.bad_input(e.message()) }

@@ -1,0 +1,34 @@
+fn found(original: Str, returned: Str) -> Size? {
+  back = sheet.read(returned)
+  first_row(back, columns.align(sheet.read(original), back))
+}
+
+const sent = "id,name,town\n1,Adler,Bern\n"
+
+test "the row has the number that a spreadsheet shows, with or without empty cells after it" {
+  expect found(sent, "id,name,town\n1,Adler,Bern\n\n\"2,Post,\"{each("", ",,")}\n") == 4
+}
+
+test "any other row is left alone" {
+  row = each(
+    "2",
+    "\"2,Post\"",
+    "\"2,Post,Chur,GR\"",
+    "\"2;Post;Chur\"",
+    "\"2,Post,Chur\",x",
+    ",\"2,Post,Chur\"",
+    "\"2,\"\"Post,Chur\"",
+    "\"2,Post,Chur\n3,Rigi,Zug\"",
+  )
+  expect found(sent, "id,name,town\n{row}\n") is none
+}
+
+test "so is every row of a file with one column" {
+  expect found("name\nAdler\n", "name\nPost\n") is none
+}
+
+test "a text that was sent out is left alone in its own column, wherever that is now" {
+  expect found("name,town\n\"A, B\",\n", "{each("name", "title")},town\n\"A, B\",\n") is none
+  expect found("town,name\n,\"A, B\"\n", "name,town\n\"A, B\",\n") is none
+  expect found("town,name\n\"A, B\",\n", "name,town\n\"A, B\",\n") == 2
+}
