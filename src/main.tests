@@ -594,3 +594,27 @@ test "whichever rows are saved as one cell, the first is named and no pharmacy i
     }
   })
 }
+
+test "a coordinate that was rounded or cut to 15 digits is restored" with scenarios {
+  sent = """
+    id,lat
+    1,47.376887123456789
+    2,46.94809123456789
+    3,46.20439071234567
+    4,47.559598612345004
+
+    """
+  back = "id;lat\n1;47.3768871234568\n2;46,9480912345678\n3;46.2044\n4;47.559598612345\n"
+  with_files(sent, back, () => {
+    expect run_command("a.csv b.csv -o out") == CommandResult {
+      stdout: """
+        Rows, by id: 4 matched, 0 added, 0 removed, 0 held
+        Cells: 1 edited, 3 restored
+          lat: digits rounded away in 3 cells (47.376887123456789 -> 47.3768871234568)
+
+        """,
+    }
+
+    expect read_file("out/restored.csv") == sent.replace("46.20439071234567", "46.2044")
+  })
+}
