@@ -1,3 +1,5 @@
+import random
+
 fn damage(original: Str, returned: Str) -> Damage? {
   outcomes = Catalog([Text(returned)]).outcomes(original)
   (try outcomes.first_where(outcome => outcome.text == returned)).conversion.damage()
@@ -126,4 +128,40 @@ test "damage that makes two different values the same is known to lose detail" {
   )
   expect damage(one, returned)?.loses_detail == true
     and damage(other, returned)?.loses_detail == true
+}
+
+// Writes a count of units in the last of so many decimal `places`, as a spreadsheet would.
+fn decimal_text(units: Int, places: Int, mark: Str) -> Text {
+  digits = units.zero_pad(places + 1)
+  point = digits.size - places
+  "{digits[..point]}.{digits[point..]}".without_trailing_zeros().replace(".", mark)
+}
+
+test "a decimal of any size is known at 15 digits, as integer arithmetic rounds or cuts it" (
+  seed: u64,
+) {
+  var rng = random.new(seed)
+  for _ in 0..10 {
+    // These are the 15 digits that a spreadsheet keeps, and the two after them.
+    var kept = 1 + rng.below(9)
+    common = [0, 9][rng.below(2)]
+    for _ in 1..15 {
+      kept = kept * 10 + if rng.below(4) == 0 { rng.below(10) } else { common }
+    }
+
+    rest = [0, 1, 49, 50, 99][rng.below(5)]
+    places = 1 + rng.below(20)
+    sign = ["", "-"][rng.below(2)]
+    original = sign + decimal_text(kept * 100 + rest, places + 2, ".")
+    if not original.has('.') { continue }
+
+    for units in [kept, (kept * 100 + rest + 50) / 100] {
+      for mark in [".", ","] {
+        returned = sign + decimal_text(units, places, mark)
+        if returned == original { continue }
+        kinds = Catalog([]).explanations(original, returned).map(each => each.damage())
+        expect Set.of(kinds) == Set.of([if rest == 0 { Damage.decimal } else { :rounded }])
+      }
+    }
+  }
 }

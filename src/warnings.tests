@@ -79,6 +79,8 @@ test "whatever loses detail gets a warning in a new row of a column that has it"
     "7601001000011",
     "80756000123456789012",
     "47.376887129",
+    "47.376887123456789",
+    "-0.0012345678901234567",
     "+41-44-123-45-67",
     "+plus",
     "08:30:15",
