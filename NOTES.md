@@ -40,7 +40,8 @@ Cells
   including zeros for a long number's last digits, and a day's serial number such as 46510.
 - An edited cell isn't repaired in part, so garbled accents beside the edit stay, with a warning.
 - In a new row, damage that looks like ordinary text, as -238 or L?we does, gets a warning only if
-  such damage was undone elsewhere in its column.
+  such damage was undone elsewhere in its column. A decimal only looks rounded if it has 11
+  characters or 15 significant digits.
 - A change of case, or of the spaces around text, is an edit.
 - A year that a spreadsheet adds to a day and a month can be any from 2000 to 2099.
 

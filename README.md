@@ -46,6 +46,7 @@ has changed. A list that you write by hand needs `returned_row`, `decision` and 
 | Zeros and plus signs | 0441234567 → 441234567, +41441234567 → 41441234567 |
 | Long numbers | 7601001234567 → 7.601E+12, 7,60E+12 or 7601000000000; digits after the 15th → 0; 12E3 → 1.20E+04 |
 | Decimals | 12.50 → 12,5; 47.376887129 → 47.37688713; 47.376887 → 47.376.887 |
+| Long decimals | 47.376887123456789 → 47.3768871234568 or 47,3768871234567, rounded or cut to 15 digits |
 | House numbers | 3-5 → 03. Mai, 03-mai, 03.mag, 03.05.2027 or 46510; 12/14 → déc.14 or 01.12.2014; 3 a → 3:00 AM |
 | Dates and times | 2024-03-01 → 01.03.2024, 01/03/24 or 45352; 8:00 → 08:00:00 |
 | Truth values and formulas | true → WAHR, VRAI or VERO; +41-44-123-45-67 → -238; +plus → #NOM? |

@@ -87,7 +87,7 @@ fn Rewrite.damage(self) -> Damage {
   match self {
     :number(:whole) => :zeros_dropped
     :number(:decimal(_) | :point_as_thousands) => :decimal
-    :number(:rounded(_)) => :rounded
+    :number(:rounded(_) | :rounded_to_precision(_) | :cut_to_precision(_)) => :rounded
     :number(:expanded(_) | :truncated) => :zeroed
     :number(:scientific(_, _)) => :scientific
     :date(:month_named(_, _)) => :month_named

@@ -78,6 +78,7 @@ test "every example in README.md is known" {
     ("12E3", "1.20E+04"),
     ("12.50", "12,5"),
     ("47.376887129", "47.37688713"),
+    ("47.376887123456789", "47.3768871234568|47,3768871234567"),
     ("47.376887", "47.376.887"),
     ("3-5", "03. Mai|03-mai|03.mag|03.05.2027|46510"),
     ("12/14", "déc.14|01.12.2014"),
@@ -118,6 +119,8 @@ test "damage that makes two different values the same is known to lose detail" {
     ("7601001000011", "7601001000028", "7601000000000"),
     ("80756000123456789012", "80756000123456789099", "80756000123456700000"),
     ("47.376887129", "47.376887131", "47.37688713"),
+    ("47.376887123456789", "47.376887123456791", "47.3768871234568"),
+    ("47.376887123456789", "47.376887123456791", "47,3768871234567"),
     ("08:30:15", "08:30:45", "08:30"),
     ("2024-03-01 08:30:15", "2024-03-01 08:30:45", "01.03.2024 08:30"),
     ("+plus", "+minus", "#NOM?"),

@@ -22,6 +22,8 @@ pub type Change =
   | whole                              // 0441234567 becomes 441234567.
   | decimal(DecimalMark)               // 12.50 becomes 12,5.
   | rounded(DecimalMark)               // 47.376887129 becomes 47.37688713.
+  | rounded_to_precision(DecimalMark)  // 47.376887123456789 becomes 47.3768871234568.
+  | cut_to_precision(DecimalMark)      // Or it becomes 47.3768871234567.
   | point_as_thousands                 // 47.376887 becomes 47.376.887.
   | scientific(Notation, DecimalMark)  // 7601001234567 becomes 7.601E+12.
   | expanded(Notation)                 // 7.601E+12 is then spelled out, as 7601000000000.
@@ -33,7 +35,12 @@ fn list_changes() -> List<Change> {
   var all: List<Change> = [:whole, :point_as_thousands, :truncated]
   all.extend([:expanded(:general), :expanded(:two_places)])
   for mark in DecimalMark.all {
-    all.extend([:decimal(mark), :rounded(mark)])
+    all.extend([
+      :decimal(mark),
+      :rounded(mark),
+      :rounded_to_precision(mark),
+      :cut_to_precision(mark),
+    ])
     for notation in Notation.all { all.push(:scientific(notation, mark)) }
   }
 
@@ -93,6 +100,10 @@ fn Number.rounded(self, count: Size) -> Number {
   Number(@is_negative, "{kept[..kept.size - 1]}{Char(last + 1)}", @point)
 }
 
+fn Number.cut(self, count: Size) -> Number {
+  Number(@is_negative, @digits.first_bytes(count), @point)
+}
+
 fn Number.sign(self) -> Str {
   if @is_negative { "-" } else { "" }
 }
@@ -119,8 +130,10 @@ fn group_thousands(number: Number) -> Text { number.plain(:point).with_commas().
 pub fn is_number(cell: Str) -> Bool { read(cell) is not none }
 
 // Whether the cell is a decimal that's as long as a rounded one.
-pub fn fills_general_format(cell: Str) -> Bool {
-  read(cell)?.fraction is not none and cell.trim_prefix("-").size == general_width
+pub fn looks_rounded(cell: Str) -> Bool {
+  read(cell) is some(written)
+    and written.fraction is not none
+    and (cell.trim_prefix("-").size == general_width or written.value().digits.size == precision)
 }
 
 // Returns none if the change doesn't happen to such a cell.
@@ -138,6 +151,10 @@ pub fn Change.apply(self, cell: Str) -> Text? {
       if count >= number.digits.size { return none }
       number.rounded(count).plain(mark)
     }
+    :rounded_to_precision(mark) if is_decimal and number.digits.size > precision =>
+      number.rounded(precision).plain(mark)
+    :cut_to_precision(mark) if is_decimal and number.digits.size > precision =>
+      number.cut(precision).plain(mark)
     :point_as_thousands if is_decimal and cell.has('.') => {
       fraction = try written.fraction
       digits = written.whole + fraction
@@ -148,8 +165,7 @@ pub fn Change.apply(self, cell: Str) -> Text? {
       number.scientific(notation, mark)
     :expanded(notation) if is_whole and number.point > general_width =>
       number.rounded(notation.digits).plain(:point)
-    :truncated if is_whole and number.point > precision =>
-      Number(number.is_negative, number.digits.first_bytes(precision), number.point).plain(:point)
+    :truncated if is_whole and number.point > precision => number.cut(precision).plain(:point)
     else => none
   }
 }

@@ -58,7 +58,7 @@ fn looks_like(damage: Damage, cell: Str) -> Bool {
   match damage {
     :zeros_dropped => is_whole and not cell.starts_with("0")
     :decimal => cell.count(".") > 1 or (cell.has(',') and numbers.is_number(cell))
-    :rounded => numbers.fills_general_format(cell)
+    :rounded => numbers.looks_rounded(cell)
     :zeroed => is_whole and cell.size >= 12 and cell.ends_with("0")
     :scientific => numbers.is_number(cell) and (cell.contains("E+") or cell.contains("E-"))
     :month_named => dates.has_month_name(cell)
