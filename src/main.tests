@@ -618,3 +618,19 @@ test "a coordinate that was rounded or cut to 15 digits is restored" with scenar
     expect read_file("out/restored.csv") == sent.replace("46.20439071234567", "46.2044")
   })
 }
+
+test "a corrected accent is kept if the column's other accents came back intact" with scenarios {
+  sent = "id,town\n1,DelÈmont\n2,Zürich\n3,Bülach\n"
+  with_files(sent, "id;town\n1;Delémont\n2;Zürich\n3;Bülach\n", () => {
+    expect run_command("a.csv b.csv -o out") == CommandResult {
+      stdout: """
+        Rows, by id: 3 matched, 0 added, 0 removed, 0 held
+        Cells: 1 edited, 0 restored
+        Check 1 edit with a warning in edits.csv.
+
+        """,
+    }
+
+    expect read_file("out/restored.csv") == sent.replace("È", "é")
+  })
+}
