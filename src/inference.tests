@@ -1,3 +1,5 @@
+import ./accents
+
 // Takes a column such as "007>7 08>08", and names the verdict on each cell.
 fn verdicts(column: Str) -> Text {
   trips = column.words().map(word => Trip {
@@ -78,6 +80,30 @@ test "however rare a conversion is, no number in a code is lost to it" (
       if judge(code, returned, findings.took_place) is :edited {
         expect numbers_in(code).all(number => numbers_in(returned).has(number))
       }
+    }
+  }
+}
+
+test "mending any garbled word is an edit in a column whose other accents are intact" {
+  for garbling in accents.garblings {
+    for word in ["Zürich", "Delémont", "Città", "École", "Bären", "Genève", "l’Ours", "Jurić"] {
+      garbled = garbling.apply(word) else continue
+      if garbled == word { continue }
+      kept = ["Bülach", "Neuchâtel"].map(town => Trip { original: town, returned: town })
+      findings = infer([Trip { original: garbled, returned: word }] + kept)
+      expect judge(garbled, word, findings.took_place) is :edited
+    }
+  }
+}
+
+test "the five-cell rule decides a mix-up of code pages, and any other garbling is undone" {
+  for garbling in accents.garblings {
+    word = if garbling is :saved_in(_) { "Jurić" } else { "Delémont" }
+    garbled = garbling.apply(word) else panic("every code page has é")
+    for (hits, spared, is_rare) in [(1, 1, false), (1, 2, true), (4, 9, true), (5, 9, false)] {
+      column = "{word}>{garbled} ".repeat(hits) + "{word}>{word} ".repeat(spared)
+      is_edit = is_rare and garbling is :swapped(_, _)
+      expect verdicts(column).count(if is_edit { "edited" } else { "damaged" }) == hits
     }
   }
 }
