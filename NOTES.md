@@ -9,10 +9,6 @@
 - **May other columns settle keys that have become indistinguishable?** Every Swiss GLN turns into
   7.601E+12, so a whole directory can be held. The spec says that a person decides, so the other
   columns only give a suggestion.
-- **Is a cell always restored when a conversion produces it?** The spec says "only when". An editor
-  could have typed 815 for 0815, so the rest of the column decides (see below). That can err both
-  ways: 4-6 as 04.06.2027 can be kept as an edit, with a warning, and a correction of DelÈmont to
-  Delémont is undone, since mixing up code pages does the same.
 - **Which originals may a held row be?** To be safe, any that its key, one damaged cell of its key
   or its other cells point to. So if the GLN is one of several key columns, a single held row can
   put off every removal until it's decided.
@@ -35,9 +31,10 @@
 ## Other rules
 Cells
 - A change that someone could have typed (a dropped zero, a rewritten decimal, date, time or truth
-  value) is an edit if it hit fewer than five cells of its column and spared more than it hit,
-  counting matched rows only. It then gets a warning. Any other known conversion is always undone,
-  including zeros for a long number's last digits, and a day's serial number such as 46510.
+  value, or a mix-up of two code pages) is an edit if it hit fewer than five cells of its column and
+  spared more than it hit, counting matched rows only. It then gets a warning. Any other known
+  conversion is always undone, including zeros for a long number's last digits, a day's serial number
+  such as 46510, other garbling, and a mix-up on top of another conversion, as in 01. M‰r for 1-3.
 - An edited cell isn't repaired in part, so garbled accents beside the edit stay, with a warning.
 - In a new row, damage that looks like ordinary text, as -238 or L?we does, gets a warning only if
   such damage was undone elsewhere in its column. A decimal only looks rounded if it has 11

@@ -50,7 +50,7 @@ has changed. A list that you write by hand needs `returned_row`, `decision` and 
 | House numbers | 3-5 → 03. Mai, 03-mai, 03.mag, 03.05.2027 or 46510; 12/14 → déc.14 or 01.12.2014; 3 a → 3:00 AM |
 | Dates and times | 2024-03-01 → 01.03.2024, 01/03/24 or 45352; 8:00 → 08:00:00 |
 | Truth values and formulas | true → WAHR, VRAI or VERO; +41-44-123-45-67 → -238; +plus → #NOM? |
-| Accents and line breaks | ü → Ã¼, √º, � or ?; CR LF → LF |
+| Accents and line breaks | ü → Ã¼, √º, � or ?; é → È; CR LF → LF |
 
 Either file can be in UTF-8, UTF-16, Windows-1252, Mac Roman or DOS 850, with commas, semicolons,
 tabs or bars. A code page has to be guessed, and a file with few accents may leave a doubt, which

@@ -4,7 +4,7 @@ import ./dates
 import ./numbers
 
 // The kinds of damage, as they're reported.
-// - `could_be_typed`: an editor might make the same change on purpose.
+// - `could_be_typed`: an editor might make any such change on purpose.
 // - `loses_detail`: cells that mean different things can come back the same.
 pub table Damage | description: Str                | could_be_typed: Bool | loses_detail: Bool {
   zeros_dropped  | "leading zeros or plus dropped" | true                 | false
@@ -126,6 +126,11 @@ pub fn Conversion.damage(self) -> Damage {
     :rewritten(rewrite) => rewrite.damage()
     :garbled(garbling) | :both(_, garbling) => garbling_damage(garbling)
   }
+}
+
+// A mix-up of two code pages swaps one letter for another, as an editor does to correct it.
+pub fn Conversion.could_be_typed(self) -> Bool {
+  @damage().could_be_typed or self is :garbled(:swapped(_, _))
 }
 
 const number_rewrites: List<Rewrite> = numbers.changes.map(change => Rewrite.number(change))

@@ -86,6 +86,7 @@ test "every example in README.md is known" {
     ("8:00", "08:00:00"),
     ("true", "WAHR|VRAI|VERO"),
     ("+plus", "#NOM?"),
+    ("é", "È"),
     ("ü", "Ã¼|√º|\u{fffd}|?"),
   )
   for returned in all_returned.split('|') { expect damage(original, returned) is not none }
@@ -108,7 +109,7 @@ test "no conversion is missing from the lists, but for those left out on purpose
   }
 }
 
-test "only a zero, a decimal, a date, a time or a truth value could have been typed" {
+test "of the rewrites, only a zero, a decimal, a date, a time or a truth value could be typed" {
   expect Damage.all.filter(kind => kind.could_be_typed)
     == [:zeros_dropped, :decimal, :rounded, :made_date, :date_format, :time_format, :translated]
 }

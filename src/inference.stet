@@ -25,7 +25,7 @@ pub spec fn counts_as_edit(conversion: Conversion, trips: [Trip]) -> Bool {
       and conversion.apply(trip.original) is some(text)
       and text != trip.original
   )
-  conversion.damage().could_be_typed and hits < 5 and spared > hits
+  conversion.could_be_typed() and hits < 5 and spared > hits
 }
 
 // A spreadsheet converts every cell that it can, and an editor changes a few. So a change that
@@ -33,7 +33,7 @@ pub spec fn counts_as_edit(conversion: Conversion, trips: [Trip]) -> Bool {
 fn seems_deliberate(conversion: Conversion, trips: [Trip]) -> Bool {
   claim result == counts_as_edit(conversion, trips)
 
-  if not conversion.damage().could_be_typed { return false }
+  if not conversion.could_be_typed() { return false }
   hits = trips.count(trip => trip.was_hit(conversion))
   hits < many_hits and hits < trips.count(trip => trip.escaped(conversion))
 }

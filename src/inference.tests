@@ -43,6 +43,7 @@ test "damage is found when only one editor's share of the rows has it" {
 test "what nobody would type is damage, however rare it is" {
   expect verdicts("Bär>BÃ¤r Zür>Zür Gär>Gär") == "damaged intact intact"
   expect verdicts("3-5>03.mai 4-6>4-6 5-7>5-7") == "damaged intact intact"
+  expect verdicts("1-2>01.fÈvr 3-2>3-2 5-2>5-2") == "damaged intact intact"
 }
 
 test "a file can have been through spreadsheets in several languages" {

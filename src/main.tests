@@ -634,3 +634,10 @@ test "a corrected accent is kept if the column's other accents came back intact"
     expect read_file("out/restored.csv") == sent.replace("È", "é")
   })
 }
+
+test "a mix-up of code pages is reported together with other garbling" with scenarios {
+  with_files("id,town\n1,Delémont\n2,Zürich\n", "id;town\n1;DelÈmont\n2;ZÃ¼rich\n", () => {
+    expect run_command("a.csv b.csv -o out").stdout
+      .ends_with("2 restored\n  town: accents garbled in 2 cells (Delémont -> DelÈmont)\n")
+  })
+}
