@@ -4,16 +4,6 @@
 - **Is one cell enough to vouch for an intact key?** It is, so that a pharmacy that moves and keeps
   its name stays matched. But a new pharmacy then gets the old one's GLN if it takes over both its id
   and one cell that no other original has, such as a small town. The alternative is to hold both.
-- **Will a program read edits.csv?** It's made for people. It names a column only by its name, which
-  two may share, and joins a row's cells with " | ", which a cell may contain.
-- **May other columns settle keys that have become indistinguishable?** Every Swiss GLN turns into
-  7.601E+12, so a whole directory can be held. The spec says that a person decides, so the other
-  columns only give a suggestion.
-- **Which originals may a held row be?** To be safe, any that its key, one damaged cell of its key
-  or its other cells point to. So if the GLN is one of several key columns, a single held row can
-  put off every removal until it's decided.
-- **Should a new row with lost digits go into the restored file?** It does, as it came back, with a
-  warning in the list of edits. That alone doesn't change the exit code.
 
 ## Rules that must always hold
 1. A cell gets its original text back only when a known conversion of that text gives exactly what
@@ -39,12 +29,15 @@ Cells
 - In a new row, damage that looks like ordinary text, as -238 or L?we does, gets a warning only if
   such damage was undone elsewhere in its column. A decimal only looks rounded if it has 11
   characters or 15 significant digits.
+- A new row with lost digits goes into restored.csv as it came back, with a warning. That alone
+  doesn't change the exit code.
 - A change of case, or of the spaces around text, is an edit.
 - A year that a spreadsheet adds to a day and a month can be any from 2000 to 2099.
 
 Rows
 - A row is held if its key fits several original rows, or if another returned row fits the same
   one. A key that came back intact wins over damaged ones, and 007 is no rival for 7 if both are back.
+  The other columns never settle such a row, and only give a suggestion.
 - A key that's empty or has lost detail, as 7.61235E+12 has, could be a new row's. It matches only if
   no other cell differs, or if more cells fit that row alone than differ. Otherwise the row is held.
 - Any other damaged key, such as 7 for 007, is held if two or more cells differ and none fits that
@@ -55,7 +48,8 @@ Rows
 - A row whose key fits no original is held if more of its cells fit one unmatched row alone than
   differ from it, or if one cell of its key could be an unmatched row's, damaged. Otherwise it's new.
 - A held row's candidates are the unmatched rows that its key fits, and those that either of these
-  two signs points to. held.csv shows the first five, and all of them stay until it's decided.
+  two signs points to. held.csv shows the first five, and all of them stay until it's decided. So
+  if the GLN is one of several key columns, a single held row can put off every removal.
 - The suggestion is the candidate that the most cells fit alone, unless there's a tie, more cells
   differ from it, or it would be suggested for two rows.
 - A decision can name any unmatched original row.
@@ -70,8 +64,8 @@ Columns and files
   a renamed column goes by its position, and those that share a name go in order.
 - With no edits, restored.csv is the original byte for byte, except that lines that end in a lone CR
   are given LF. If the columns have changed, cells are quoted only where they need it.
-- A file that's valid UTF-8 is read as that. Otherwise its code page is the one in which the fewest
-  characters look odd, and the command says so if another would do as well.
+- The code page of a file that isn't valid UTF-8 is the one in which the fewest characters look odd,
+  and the command says so if another would do as well.
 - If the original's code page lacks a letter that was typed, restored.csv is in UTF-8 with a
   byte-order mark, and the command says so.
 - A short row is filled with empty cells. A row with text beyond the header's width is refused.

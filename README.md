@@ -66,6 +66,10 @@ cell gets its original back. NOTES.md has the finer rules.
   one that keeps a cell which only the old row had, such as its town.
 - A column that's replaced by another in its place looks like a rename, and gets the old one's lost
   digits. So the command asks you to check each renamed column that got lost detail back.
+- A column that's both moved and renamed counts as removed and added, so it keeps its damage.
+- A file that's valid UTF-8 is always read as that, even if it was saved in a code page.
+- edits.csv is for people, not programs. It names a column only by its name, which two may share, and
+  joins a row's cells with " | ", which a cell may contain.
 
 ## How sure it is
 The proofs begin with the two files as tables of cells, and end with the rows and the edits that the
