@@ -134,3 +134,15 @@ check("decided", expected, edits)
 run(1, "--key", "gln", "--key", "city", "--out", "long")
 check("long", [HEADER] + originals, 0)
 assert [row[:3] for row in read("long/held.csv", ";")[1:]] == [row[:3] for row in held]
+
+# Each pharmacy gets the next one's id. All are held, and the suggestions give each its own GLN.
+ids = [row[0] for row in originals]
+renumbered = [[new_id, *row[1:]] for new_id, row in zip(ids[1:] + ids[:1], originals)]
+returned = [[row[0], *(damage(cell, "de") for cell in row[1:])] for row in renumbered]
+write("returned.csv", [HEADER] + returned, ";")
+run(1, "--out", "renumbered")
+check("renumbered", [HEADER] + originals, 0)
+header, *held = read("renumbered/held.csv", ";")
+write("decisions.csv", [header] + [[row[0], row[2], *row[2:]] for row in held], ";")
+run(0, "--decisions", "decisions.csv", "--out", "settled")
+check("settled", [HEADER] + renumbered, ROWS)
