@@ -2,8 +2,8 @@
 
 ## Open questions about the spec
 - **Is one cell enough to vouch for an intact key?** It is, so that a pharmacy that moves and keeps
-  its name stays matched. But a new pharmacy then gets the old one's GLN if it takes over both its id
-  and one cell that no other original has, such as a small town. The alternative is to hold both.
+  its name stays matched. But a new pharmacy then gets the old one's GLN if it takes over both its
+  id and one cell that no other original has, such as a small town. The alternative is to hold both.
 
 ## Rules that must always hold
 1. A cell gets its original text back only when a known conversion of that text gives exactly what
@@ -23,8 +23,9 @@ Cells
 - A change that someone could have typed (a dropped zero, a rewritten decimal, date, time or truth
   value, or a mix-up of two code pages) is an edit if it hit fewer than five cells of its column and
   spared more than it hit, counting matched rows only. It then gets a warning. Any other known
-  conversion is always undone, including zeros for a long number's last digits, a day's serial number
-  such as 46510, other garbling, and a mix-up on top of another conversion, as in 01. M‰r for 1-3.
+  conversion is always undone, including zeros for a long number's last digits, a day's serial
+  number such as 46510, other garbling, and a mix-up on top of another conversion, as in 01. M‰r for
+  1-3.
 - An edited cell isn't repaired in part, so garbled accents beside the edit stay, with a warning.
 - In a new row, damage that looks like ordinary text, as -238 or L?we does, gets a warning only if
   such damage was undone elsewhere in its column. A decimal only looks rounded if it has 11
@@ -35,18 +36,21 @@ Cells
 - A year that a spreadsheet adds to a day and a month can be any from 2000 to 2099.
 
 Rows
-- A row is held if its key fits several original rows, or if another returned row fits the same
-  one. A key that came back intact wins over damaged ones, and 007 is no rival for 7 if both are back.
+- A row is held if its key fits several original rows, or if another returned row fits the same one.
+  A key that came back intact wins over damaged ones, and 007 is no rival for 7 if both are back.
   The other columns never settle such a row, and only give a suggestion.
-- A key that's empty or has lost detail, as 7.61235E+12 has, could be a new row's. It matches only if
-  no other cell differs, or if more cells fit that row alone than differ. Otherwise the row is held.
+- A key that's empty or has lost detail, as 7.61235E+12 has, could be a new row's. It matches only
+  if no other cell differs, or if more cells fit that row alone than differ. Otherwise the row is
+  held.
 - Any other damaged key, such as 7 for 007, is held if two or more cells differ and none fits that
   row alone. Here and above, a cell that has lost detail doesn't count as fitting a row alone.
 - Whatever its key, even an intact one, a row looks like another pharmacy and is held if one of its
   cells is the original's with detail lost, two or more cells differ, and no cell outside the key
-  fits that original alone. Again a cell that has lost detail doesn't count, and nor does an empty one.
+  fits that original alone. Again a cell that has lost detail doesn't count, and nor does an empty
+  one.
 - A row whose key fits no original is held if more of its cells fit one unmatched row alone than
-  differ from it, or if one cell of its key could be an unmatched row's, damaged. Otherwise it's new.
+  differ from it, or if one cell of its key could be an unmatched row's, damaged. Otherwise it's
+  new.
 - A held row's candidates are the unmatched rows that its key fits, and those that either of these
   two signs points to. held.csv shows the first five, and all of them stay until it's decided. So
   if the GLN is one of several key columns, a single held row can put off every removal.
@@ -69,7 +73,8 @@ Columns and files
 - If the original's code page lacks a letter that was typed, restored.csv is in UTF-8 with a
   byte-order mark, and the command says so.
 - A short row is filled with empty cells. A row with text beyond the header's width is refused.
-- The copy is refused if a row was saved as one cell: it has text in its first cell alone, which is a
-  row exactly as wide as the header when it's read with the copy's separator. That doesn't apply to
-  a header of one column, or if an original row has that text in that column, wherever it was moved.
+- The copy is refused if a row was saved as one cell: it has text in its first cell alone, which is
+  a row exactly as wide as the header when it's read with the copy's separator. That doesn't apply
+  to a header of one column, or if an original row has that text in that column, wherever it was
+  moved.
 - The lists are in UTF-8 with a byte-order mark, and have the returned copy's separator.

@@ -68,8 +68,8 @@ cell gets its original back. NOTES.md has the finer rules.
   digits. So the command asks you to check each renamed column that got lost detail back.
 - A column that's both moved and renamed counts as removed and added, so it keeps its damage.
 - A file that's valid UTF-8 is always read as that, even if it was saved in a code page.
-- edits.csv is for people, not programs. It names a column only by its name, which two may share, and
-  joins a row's cells with " | ", which a cell may contain.
+- edits.csv is for people, not programs. It names a column only by its name, which two may share,
+  and joins a row's cells with " | ", which a cell may contain.
 
 ## How sure it is
 The proofs begin with the two files as tables of cells, and end with the rows and the edits that the
@@ -124,7 +124,8 @@ program decides to write. They cover the runs that finish, and they take the con
   cell, choosing the key, telling which column is which, the warnings, and the lines that ask you to
   check a rename.
 - That a conversion which restores a cell is among those listed above. The proof would allow a
-  variant too, such as one that adds the year 1950.
+  variant too, such as one that adds the year 1950. Likewise, it would let such a variant make a row
+  look like another pharmacy, and so be held.
 - That the command gives each proved step the last one's result, passes on the decisions it's given,
   and works out another `inputs` once a file has changed.
 - That nothing is overwritten, and that the folder is whole or missing after a crash or a power cut.
