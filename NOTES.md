@@ -1,15 +1,14 @@
 # Notes
 
 ## Open questions about the spec
-- **Is one cell enough to vouch for an intact key?** It is, so that a pharmacy that moves and keeps
-  its name stays matched. But a new pharmacy then gets the old one's GLN if it takes over both its
-  id and one cell that no other original has, such as a small town. The alternative is to hold both.
+None.
 
 ## Rules that must always hold
 1. A cell gets its original text back only when a known conversion of that text gives exactly what
-   was returned.
-2. Every other change that an editor made is kept as it came back, and is in the list of edits.
-3. A new row is never given digits that didn't come back with it.
+   was returned, or when I repair it to that.
+2. Every other change that an editor made is kept as it came back unless I repair it, and is in the
+   list of edits.
+3. A new row is never given digits that didn't come back with it, except by my repair.
 4. Rows that can't be told apart by their keys are never guessed at. They wait for a person, and
    until then the original rows stay as they were.
 5. No two returned rows are taken for the same original row.
@@ -17,6 +16,10 @@
 7. A row that looks like another pharmacy never gets an old row's lost digits unless I decide so.
 8. A decision is only followed for the two files that it was made for.
 9. A refused run writes nothing.
+10. A repair changes only the cell that it names, to exactly my text. No suggestion reaches
+    restored.csv by itself.
+11. A suggestion never invents a digit, other than leading zeros.
+12. Repairs are followed only for the two files that they were made for, and all or none.
 
 ## Other rules
 Cells
@@ -26,12 +29,13 @@ Cells
   conversion is always undone, including zeros for a long number's last digits, a day's serial
   number such as 46510, other garbling, and a mix-up on top of another conversion, as in 01. M‰r for
   1-3.
-- An edited cell isn't repaired in part, so garbled accents beside the edit stay, with a warning.
+- An edited cell isn't restored in part, so garbled accents beside the edit stay, with a warning,
+  until I repair it.
 - In a new row, damage that looks like ordinary text, as -238 or L?we does, gets a warning only if
   such damage was undone elsewhere in its column. A decimal only looks rounded if it has 11
   characters or 15 significant digits.
-- A new row with lost digits goes into restored.csv as it came back, with a warning. That alone
-  doesn't change the exit code.
+- A new row with lost digits goes into restored.csv as it came back, with a warning, until I repair
+  it. That alone doesn't change the exit code.
 - A change of case, or of the spaces around text, is an edit.
 - A year that a spreadsheet adds to a day and a month can be any from 2000 to 2099.
 
@@ -47,7 +51,7 @@ Rows
 - Whatever its key, even an intact one, a row looks like another pharmacy and is held if one of its
   cells is the original's with detail lost, two or more cells differ, and no cell outside the key
   fits that original alone. Again a cell that has lost detail doesn't count, and nor does an empty
-  one.
+  one. One such cell does vouch for an intact key.
 - A row whose key fits no original is held if more of its cells fit one unmatched row alone than
   differ from it, or if one cell of its key could be an unmatched row's, damaged. Otherwise it's
   new.
@@ -59,6 +63,27 @@ Rows
 - A decision can name any unmatched original row.
 - Sorting the rows is no edit. New rows go at the end, and a row with only empty cells is ignored.
 - Row numbers are those that a spreadsheet shows, so the header is row 1.
+
+Repairs
+- repairs.csv has a line for each edited cell or new row's cell that gets a warning or has a repair,
+  by the copy's rows and then its columns. A held row has none. A line's warning and suggestion are
+  about the cell as it came back, so they stay once it's repaired.
+- Only these are suggested, each only where that damage was undone in the same column. If they give
+  different texts, none is.
+  - Digits alone get the zeros or plus that more than half had lost, of the column's unedited cells
+    that came back as that many digits. Those have to have lost the same, so 0 and 00 don't add up.
+  - A real day-first date with a four-digit year is written like 2027-01-09, if such dates were
+    restored.
+  - A decimal comma becomes a point, if points became commas. Scientific notation gets no
+    suggestion, since it would still be damaged.
+  - Each letter of UTF-8 that was misread in a code page, once or twice, is put right. Everyday
+    characters stay if they'd give a letter outside the Latin alphabets, as ’é would in Mac Roman.
+- Repairs apply after decisions, and never change how rows are matched or other cells are judged.
+- A cell that's repaired to its original text counts as neither edited nor restored.
+- The list is refused if a repair changes a key so that two rows of restored.csv share it. That's
+  judged once all repairs are made, so two keys can be swapped. Held rows' originals count, and
+  removed rows don't.
+- Text in brackets is written to repairs.csv as it is, and never gets a ', so it can be passed on.
 
 Columns and files
 - Columns are found by name, even a damaged one, and moving them is no edit. A new name in the place
