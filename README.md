@@ -8,7 +8,7 @@ Build it with `stet build -o tmp/undamage`, and then:
 
     tmp/undamage examples/export.csv examples/returned.csv --out tmp/result
 
-It prints which conversions it found in each column, and makes a new folder with four files:
+It prints which conversions it found in each column, and makes a new folder with five files:
 
 | File | What it holds |
 |-|-|
@@ -16,8 +16,9 @@ It prints which conversions it found in each column, and makes a new folder with
 | edits.csv | Each edited cell, and each added or removed row or column. One that still looks damaged has a warning |
 | undone.csv | Each cell that was restored, and what had happened to it |
 | held.csv | The rows that a person has to decide |
+| repairs.csv | The edited cells and new rows' cells that may still be damaged |
 
-The three lists are meant for a spreadsheet, so a value that it could damage again begins with `'`.
+The four lists are meant for a spreadsheet, so a value that it could damage again begins with `'`.
 The command exits with 0 when it's done, 1 if rows are held, 2 if the input can't be used, and 3 if
 the folder exists already or can't be saved.
 

@@ -10,6 +10,7 @@ import ./encoding
 import ./held
 import ./key
 import ./matching
+import ./repair_list
 import ./reports { Comparison }
 import ./restore
 import ./restored_file
@@ -127,11 +128,13 @@ fn run(options: Options) -> u8 {
   inputs = held.fingerprint(original, returned)
   comparison = compare(original, returned, inputs, options)
   file = restored_file.write(original, comparison.both, comparison.restored)
+  to_repair = repair_list.lines(comparison)
   save(options.out, [
     ("restored.csv", file.bytes),
     ("edits.csv", encoding.utf8_with_mark(comparison.edits_list())),
     ("undone.csv", encoding.utf8_with_mark(comparison.undone_list())),
     ("held.csv", encoding.utf8_with_mark(held.list(comparison, inputs))),
+    ("repairs.csv", encoding.utf8_with_mark(repair_list.text(comparison, to_repair, inputs))),
   ])
 
   for line in summary.lines(comparison) { Console.print(line) }

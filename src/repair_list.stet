@@ -1,0 +1,88 @@
+// The list of the edited and new cells that may still be damaged, for a person to mend.
+import ./address { address }
+import ./reports { Comparison }
+import ./warnings
+
+pub data Line {
+  cell: Text,
+  came_back_as: Text,
+  before: Text,
+  key: Text,
+  column: Text,
+  warning: Text,
+}
+
+// The lines go by the returned copy's rows, and then its columns.
+pub fn lines(comparison: Comparison) -> List<Line> {
+  both = comparison.both
+  var columns = List<(Size, Size)>()
+  for column, each in both.columns {
+    if each.in_returned is some(in_returned) { columns.push((in_returned, column)) }
+  }
+
+  columns.sort()
+  var all = List<Line>()
+  for row, returned in both.returned {
+    original = match comparison.matching.pairing.origins[row] {
+      :original(at) => both.originals.get(at)
+      :new => none
+      :undecided | :dropped => continue
+    }
+
+    for (in_returned, column) in columns {
+      if not is_typed(comparison, row, column) { continue }
+      before = if original is some(sent) { sent.cells[column][..] } else { "" }
+      cell = returned.cells[column]
+      warning = warnings.warning(before, cell, comparison.restored.findings[column]) else continue
+      all.push(Line {
+        cell: address(in_returned, returned.number),
+        came_back_as: cell,
+        before,
+        key: comparison.key_text(original else returned),
+        column: both.columns[column].name,
+        warning,
+      })
+    }
+  }
+
+  all
+}
+
+// Whether the returned row's cell was edited, or is in a new row.
+fn is_typed(comparison: Comparison, row: Size, column: Size) -> Bool {
+  match comparison.matching.pairing.origins[row] {
+    :original(at) =>
+      comparison.restored.fates[at] is :merged(_, cells) and cells[column].verdict is :edited
+    :new => true
+    :undecided | :dropped => false
+  }
+}
+
+pub fn text(comparison: Comparison, lines: [Line], inputs: Str) -> Text {
+  var writer = comparison.start_list([
+    ("cell", :general),
+    ("repair", :general),
+    ("suggestion", :general),
+    ("came_back_as", :codes),
+    ("before", :codes),
+    ("key", :codes),
+    ("column", :words),
+    ("warning", :general),
+    ("inputs", :general),
+  ])
+  for line in lines {
+    writer.write_row([
+      line.cell,
+      "",
+      "",
+      line.came_back_as,
+      line.before,
+      line.key,
+      line.column,
+      line.warning,
+      Text(inputs),
+    ])
+  }
+
+  writer.take_text()
+}

@@ -1,0 +1,40 @@
+import csv
+import ./columns
+import ./key
+import ./matching
+import ./restore
+import ./sheet
+
+fn compare(original_text: Str, returned_text: Str) -> Comparison {
+  original = sheet.read(original_text)
+  returned = sheet.read(returned_text)
+  both = columns.align(original, returned)
+  chosen = key.choose(original, both, [])
+  found = matching.match_rows(both, chosen)
+  restored = restore.restore(both, found)
+  Comparison { both, key: chosen, matching: found, restored, separator: returned.separator }
+}
+
+fn listed(original: Str, returned: Str) -> List<Text> {
+  comparison = compare(original, returned)
+  csv.rows(text(comparison, lines(comparison), "files-1"), ';').map(cells => cells.join(";"))
+}
+
+test "cells with a warning are listed by their places in the returned copy" {
+  expect listed(
+    "id,city,phone\n01,Zürich,044\n02,Bern,031",
+    "phone;;id;town;city\n81;;3;Chur;\n;;;;\n32;;2;;Bern\n44;;1;03. Mai;ZÃ¼rich Nord",
+  )
+    == [
+      "cell;repair;suggestion;came_back_as;before;key;column;warning;inputs",
+      "A2;;;81;;3;phone;may be damaged: leading zeros or plus dropped;files-1",
+      "C2;;;3;;3;id;may be damaged: leading zeros or plus dropped;files-1",
+      "A4;;;32;'031;'02;phone;may be damaged: leading zeros or plus dropped;files-1",
+      "D5;;;'03. Mai;;'01;town;may be damaged: turned into a month's name;files-1",
+      "E5;;;ZÃ¼rich Nord;Zürich;'01;city;may be damaged: accents garbled;files-1",
+    ]
+}
+
+test "a held row has no lines" {
+  expect listed("id,house\n07,1\n007,2", "id;house\n7;03. Mai").size == 1
+}
