@@ -184,6 +184,17 @@ pub fn is_day_first(cell: Str) -> Bool {
     )
 }
 
+// Whether the cell is a date such as 2027-05-03.
+pub fn is_iso(cell: Str) -> Bool { Change.date(:iso).apply(cell) == cell }
+
+// Turns 03.05.2027 into 2027-05-03. A year of two digits gives none, since it lacks the century.
+pub fn day_first_as_iso(cell: Str) -> Text? {
+  (day, month, some(year)) = try fields(cell) else return none
+  Format.iso.show(
+    try Date.of(try read_field(year, 4, 4), try read_field(month, 1, 2), try read_field(day, 1, 2))
+  )
+}
+
 // Whether the cell is a time without seconds, alone or after a date.
 pub fn is_time_in_minutes(cell: Str) -> Bool {
   Change.time(:minutes).apply(cell) == cell

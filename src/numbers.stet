@@ -54,7 +54,7 @@ const max_exponent = 308  // A number beyond this stays text.
 // The parts of a number as it was written.
 type Written { is_negative: Bool, whole: Str, fraction: Str?, exponent: Int? }
 
-fn is_digits(text: Str) -> Bool {
+pub fn is_digits(text: Str) -> Bool {
   not text.is_empty() and text.bytes.all(byte => byte.is_digit())
 }
 
@@ -128,6 +128,13 @@ fn Number.scientific(self, notation: Notation, mark: DecimalMark) -> Text {
 fn group_thousands(number: Number) -> Text { number.plain(:point).with_commas().replace(",", ".") }
 
 pub fn is_number(cell: Str) -> Bool { read(cell) is not none }
+
+// Returns none unless the cell is a decimal without an exponent.
+pub fn decimal_mark(cell: Str) -> DecimalMark? {
+  written = try read(cell)
+  if written.fraction is none or written.exponent is not none { return none }
+  if cell.has(',') { :comma } else { :point }
+}
 
 // Whether the cell is a decimal that's as long as a rounded one.
 pub fn looks_rounded(cell: Str) -> Bool {

@@ -1,10 +1,13 @@
 // The list of the edited and new cells that may still be damaged, for a person to mend.
 import ./address { address }
+import ./inference { Trip }
 import ./reports { Comparison }
+import ./suggestions { Precedents }
 import ./warnings
 
 pub data Line {
   cell: Text,
+  suggestion: Text?,
   came_back_as: Text,
   before: Text,
   key: Text,
@@ -21,7 +24,7 @@ pub fn lines(comparison: Comparison) -> List<Line> {
   }
 
   columns.sort()
-  var all = List<Line>()
+  var all = List<Line>(), precedents = Map<Size, Precedents>()
   for row, returned in both.returned {
     original = match comparison.matching.pairing.origins[row] {
       :original(at) => both.originals.get(at)
@@ -36,6 +39,9 @@ pub fn lines(comparison: Comparison) -> List<Line> {
       warning = warnings.warning(before, cell, comparison.restored.findings[column]) else continue
       all.push(Line {
         cell: address(in_returned, returned.number),
+        suggestion: precedents
+          .get_or_insert_by(column, () => precedents_in(comparison, column))
+          .suggest(cell),
         came_back_as: cell,
         before,
         key: comparison.key_text(original else returned),
@@ -58,6 +64,22 @@ fn is_typed(comparison: Comparison, row: Size, column: Size) -> Bool {
   }
 }
 
+fn precedents_in(comparison: Comparison, column: Size) -> Precedents {
+  both = comparison.both
+  var unedited = List<Trip>()
+  for at, fate in comparison.restored.fates {
+    if fate is :merged(row, cells) and cells[column].verdict is :intact | :damaged(_) {
+      unedited.push(Trip {
+        original: both.originals[at].cells[column],
+        returned: both.returned[row].cells[column],
+      })
+    }
+  }
+
+  Precedents(unedited)
+}
+
+// The brackets around a suggestion keep a spreadsheet from damaging it.
 pub fn text(comparison: Comparison, lines: [Line], inputs: Str) -> Text {
   var writer = comparison.start_list([
     ("cell", :general),
@@ -74,7 +96,7 @@ pub fn text(comparison: Comparison, lines: [Line], inputs: Str) -> Text {
     writer.write_row([
       line.cell,
       "",
-      "",
+      line.suggestion.map(suggestion => "[{suggestion}]") else "",
       line.came_back_as,
       line.before,
       line.key,

@@ -1,0 +1,64 @@
+// Suggests a repair for an edited or new cell, going by the damage that was undone in its column.
+// There's no original to check it against, so a suggestion is only ever shown.
+import ./dates
+import ./inference { Trip }
+import ./numbers
+
+// What a column's unedited cells show to have happened to it.
+pub type Precedents {
+  lost_prefixes: Map<Size, Text>,  // By the number of digits that came back.
+  has_iso_dates: Bool,
+  has_points: Bool,
+}
+
+// `unedited` has the column's cells that came back intact or were restored.
+pub fn Precedents.new(unedited: [Trip]) -> Precedents {
+  restored = unedited.filter(trip => trip.returned != trip.original)
+  Precedents {
+    lost_prefixes: usual_prefixes(unedited),
+    has_iso_dates: restored.any(trip => dates.is_iso(trip.original)),
+    has_points: restored.any(
+      trip => numbers.decimal_mark(trip.original) is some(:point)
+        and numbers.decimal_mark(trip.returned) is some(:comma)
+    ),
+  }
+}
+
+// The zeros or plus that a cell lost, if it came back as digits alone.
+fn lost_prefix(trip: Trip) -> Str? {
+  prefix = try trip.original.trim_chars(" ").strip_suffix(trip.returned)
+  is_zeros = prefix.trim_prefix("+").bytes.all(byte => byte == '0')
+  if is_zeros and not prefix.is_empty() { prefix } else { none }
+}
+
+// For each number of digits, finds what more than half of the cells that came back so had lost.
+fn usual_prefixes(unedited: [Trip]) -> Map<Size, Text> {
+  var totals = Map<Size, Int>(), losses = Map<(Size, Text), Int>()
+  for trip in unedited {
+    if not numbers.is_digits(trip.returned) { continue }
+    totals.increment(trip.returned.size)
+    if lost_prefix(trip) is some(prefix) { losses.increment((trip.returned.size, Text(prefix))) }
+  }
+
+  var usual = Map<Size, Text>()
+  for (size, prefix), count in losses {
+    if count > totals[size] - count { usual[size] = prefix }
+  }
+
+  usual
+}
+
+// Returns none if no damage fits the cell, or if several kinds give different texts.
+pub fn Precedents.suggest(self, cell: Str) -> Text? {
+  var texts = List<Text>()
+  if numbers.is_digits(cell) and @lost_prefixes.get(cell.size) is some(prefix) {
+    texts.push_unique(prefix + cell)
+  }
+
+  if @has_iso_dates and dates.day_first_as_iso(cell) is some(date) { texts.push_unique(date) }
+  if @has_points and numbers.decimal_mark(cell) is some(:comma) {
+    texts.push_unique(cell.replace(",", "."))
+  }
+
+  if texts is [only] { only } else { none }
+}
