@@ -77,7 +77,8 @@ Repairs
   - A decimal comma becomes a point, if points became commas. Scientific notation gets no
     suggestion, since it would still be damaged.
   - Each letter of UTF-8 that was misread in a code page, once or twice, is put right. Everyday
-    characters stay if they'd give a letter outside the Latin alphabets, as ’é would in Mac Roman.
+    characters stay if they'd give an unlikely letter, as ’é would in Mac Roman, and so does what
+    another code page garbled.
 - Repairs apply after decisions, and never change how rows are matched or other cells are judged.
 - A cell that's repaired to its original text counts as neither edited nor restored.
 - The list is refused if a repair changes a key so that two rows of restored.csv share it. That's

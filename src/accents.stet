@@ -1,5 +1,6 @@
 // What happens to accents when a file is opened or saved in the wrong encoding.
 import ./encoding { CodePage }
+import ./page_guess
 
 pub type Garbling =
   | misread(CodePage)        // UTF-8 is read in this code page, so ü becomes Ã¼.
@@ -50,6 +51,45 @@ pub fn Garbling.apply(self, text: Str) -> Text? {
     :saved_in(page) => replace_lacking(text, '?', char => page.byte_for(char) is not none)
     :saved_in_ascii => replace_accents(text, '?')
   }
+}
+
+// Puts right each letter of UTF-8 that was misread in the code page, once or twice, and leaves
+// those that were typed afterwards.
+pub fn mend(text: Str, page: CodePage) -> Text { mend_once(mend_once(text, page), page) }
+
+const never_in_utf8: u8 = 0xff
+
+fn mend_once(text: Str, page: CodePage) -> Text {
+  chars = text.char_list()
+  bytes = chars.map(char => page.byte_for(char) else never_in_utf8)
+  var mended = "", at = 0
+  while at < chars.size {
+    if bytes.decode_char(at) is some((letter, size))
+        and stands_for(chars[at..at + size], letter, page) {
+      mended.push_char(letter)
+      at += size
+    } else {
+      mended.push_char(chars[at])
+      at += 1
+    }
+  }
+
+  mended
+}
+
+// Other text can be UTF-8 by chance. In Mac Roman, the ’é of l’école is an Armenian letter, and the
+// Ã¶ that Windows-1252 makes of ö is a rare accent.
+fn stands_for(run: [Char], letter: Char, page: CodePage) -> Bool {
+  is_likely = is_latin_or_sign(letter) or page.byte_for(letter) is not none
+  is_likely or not (run[0] == 'Ã' or run.all(page_guess.is_everyday))
+}
+
+table is_latin_or_sign(char: Char) -> Bool {
+  '\u{0}'..='ſ' or 'Ș'..='ț' => true  // The letters of Europe.
+  '\u{300}'..='\u{30c}'      => true  // Accents that are stored apart from their letters.
+  'Ḁ'..='ỹ'                  => true  // Vietnamese letters, among others.
+  '\u{2000}'..='\u{2bff}'    => true  // Punctuation and symbols.
+  else                       => false
 }
 
 test "accents are garbled" {

@@ -55,6 +55,15 @@ const marks_in_words: List<Char> = "’´–\u{a0}".char_list()
 const marks_beside_words: List<Char> = "„“”‘«»…°".char_list()
 const marks_after_words: List<Char> = "€™®".char_list()
 
+// Whether an editor of a Swiss directory might well type this accent or mark.
+pub fn is_everyday(char: Char) -> Bool {
+  small_letters.has(char)
+    or capitals.has(char)
+    or marks_in_words.has(char)
+    or marks_beside_words.has(char)
+    or marks_after_words.has(char)
+}
+
 // Whether a Swiss directory would hardly have this character, or not between such neighbors.
 fn Stray.is_odd_in(self, page: CodePage) -> Bool {
   char = page.char_for(@byte)

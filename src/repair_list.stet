@@ -76,7 +76,7 @@ fn precedents_in(comparison: Comparison, column: Size) -> Precedents {
     }
   }
 
-  Precedents(unedited)
+  Precedents(unedited, comparison.restored.findings[column].took_place)
 }
 
 // The brackets around a suggestion keep a spreadsheet from damaging it.

@@ -1,6 +1,9 @@
 // Suggests a repair for an edited or new cell, going by the damage that was undone in its column.
 // There's no original to check it against, so a suggestion is only ever shown.
+import ./accents
+import ./conversions { Conversion }
 import ./dates
+import ./encoding { CodePage }
 import ./inference { Trip }
 import ./numbers
 
@@ -9,10 +12,11 @@ pub type Precedents {
   lost_prefixes: Map<Size, Text>,  // By the number of digits that came back.
   has_iso_dates: Bool,
   has_points: Bool,
+  misread_in: List<CodePage>,
 }
 
 // `unedited` has the column's cells that came back intact or were restored.
-pub fn Precedents.new(unedited: [Trip]) -> Precedents {
+pub fn Precedents.new(unedited: [Trip], took_place: [Conversion]) -> Precedents {
   restored = unedited.filter(trip => trip.returned != trip.original)
   Precedents {
     lost_prefixes: usual_prefixes(unedited),
@@ -21,7 +25,13 @@ pub fn Precedents.new(unedited: [Trip]) -> Precedents {
       trip => numbers.decimal_mark(trip.original) is some(:point)
         and numbers.decimal_mark(trip.returned) is some(:comma)
     ),
+    misread_in: took_place.filter_map(misreading_page),
   }
+}
+
+fn misreading_page(conversion: Conversion) -> CodePage? {
+  (:garbled(garbling) | :both(_, garbling)) = conversion else return none
+  if garbling is :misread(page) | :misread_twice(page) { page } else { none }
 }
 
 // The zeros or plus that a cell lost, if it came back as digits alone.
@@ -58,6 +68,11 @@ pub fn Precedents.suggest(self, cell: Str) -> Text? {
   if @has_iso_dates and dates.day_first_as_iso(cell) is some(date) { texts.push_unique(date) }
   if @has_points and numbers.decimal_mark(cell) is some(:comma) {
     texts.push_unique(cell.replace(",", "."))
+  }
+
+  for page in @misread_in {
+    mended = accents.mend(cell, page)
+    if mended != cell { texts.push_unique(mended) }
   }
 
   if texts is [only] { only } else { none }

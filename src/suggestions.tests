@@ -5,7 +5,7 @@ fn suggestion(column: Str, cell: Str) -> Text? {
     returned: word.cut('>').1 else panic("each word has a >"),
   })
 
-  Precedents(trips).suggest(cell)
+  Precedents(trips, inference.infer(trips).took_place).suggest(cell)
 }
 
 test "digits get back what most cells of their length had lost" {
@@ -54,4 +54,41 @@ test "a decimal comma becomes a point where points became commas" {
   expect suggestion(column, "-0,50") == "-0.50"
   expect suggestion(column, each("47.5596", "47", "1,2,3", "Bern, 3", "7,601E+12")) is none
   expect suggestion(each("12.50>12.5", "12.0>12", "1,50>1,5", "1,5>1.5"), "47,5596") is none
+}
+
+test "garbled letters are put right in the code page that the column was misread in" {
+  column = each("Bären>BÃ¤ren", "Bären>BÃƒÂ¤ren", "1-3>01.MÃ¤r")
+  expect suggestion(column, each("LÃ¶wen Zürich", "LÃƒÂ¶wen ZÃ¼rich")) == "Löwen Zürich"
+  expect suggestion(column, each("Löwen", "L√∂wen", "L?wen", "SÃO PAULO")) is none
+  expect suggestion(each("Bären>Bären", "Bären>B?ren", "Delémont>DelÈmont"), "LÃ¶wen") is none
+}
+
+test "two code pages that give different texts give no suggestion" {
+  column = "Bären>BÃ¤ren Bären>B√§ren"
+  expect suggestion(column, each("LÃ¶wen", "L√∂wen")) == "Löwen"
+  expect suggestion(column, "LÃ¶wen Z√ºrich") is none
+}
+
+// The runs of digits, without their leading zeros, and sorted since a date's are turned around.
+fn numbers_in(text: Str) -> List<Text> {
+  spaced = text.char_list().map(char => if char is '0'..='9' { "{char}" } else { " " }).join("")
+  spaced.words().map(digits => Text(digits.trim_start_chars("0"))).sorted()
+}
+
+const pieces: List<Text> = [
+  "", "0", "1", "09", "12", "31", "27", "2027", "1999", ".", "/", "-", ",", " ", "+", "E", "Ã¶",
+  "Â", "√∂",
+]
+
+test "a suggestion has just the cell's numbers, apart from leading zeros" (
+  picks: (u8, u8, u8, u8, u8),
+  separator: u8,
+) {
+  column = "001>1 +12>12 0123>123 +001234>1234 2019-04-01>01.04.19 1.5>1,5 ä>Ã¤ ä>√§"
+  (a, b, c, d, e) = picks
+  parts = [a, b, c, d, e].map(pick => pieces[Int(pick) % pieces.size])
+  for count in 1..=parts.size {
+    cell = parts[..count].join(["", ".", "/", ","][separator % 4])
+    if suggestion(column, cell) is some(text) { expect numbers_in(text) == numbers_in(cell) }
+  }
 }
