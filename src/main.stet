@@ -137,7 +137,7 @@ fn run(options: Options) -> u8 {
     ("repairs.csv", encoding.utf8_with_mark(repair_list.text(comparison, to_repair, inputs))),
   ])
 
-  for line in summary.lines(comparison) { Console.print(line) }
+  for line in summary.lines(comparison, to_repair) { Console.print(line) }
   print_encoding_doubt(options.original, original)
   print_encoding_doubt(options.returned, returned)
   if file.is_recoded {

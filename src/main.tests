@@ -28,6 +28,11 @@ fn with_tool(scene: fn()) {
   scenarios.run(main, autostart: false, files: [("a.csv", original), ("b.csv", returned)], scene)
 }
 
+fn open_cells(cells: Str, suggested: Int) -> Text {
+  "Open in repairs.csv: {cells}, {suggested} with a suggestion. "
+    + "Fill in its repair column and run again with --repairs.\n"
+}
+
 test "damage is undone, and edits are kept" with scenarios {
   with_tool(() => {
     expect run_command("a.csv b.csv --out out") == CommandResult {
@@ -40,7 +45,8 @@ test "damage is undone, and edits are kept" with scenarios {
           phone: leading zeros or plus dropped in 2 cells (0441234567 -> 441234567)
         Check 1 edit with a warning in edits.csv.
 
-        """,
+        """
+        + open_cells("1 cell", 1),
     }
 
     expect read_file("out/restored.csv") == """
@@ -407,7 +413,8 @@ test "a new pharmacy under an old id is held, and doesn't get the old one's GLN"
     write_file("d.csv", "returned_row,decision,inputs\n4,new,files-3f25b8689b69\n")
     expect run_command("a.csv b.csv -o second -d d.csv") == CommandResult {
       stdout: "Rows, by id: 3 matched, 1 added, 1 removed, 0 held\n{cells}"
-        + "Check 1 edit with a warning in edits.csv.\n",
+        + "Check 1 edit with a warning in edits.csv.\n"
+        + open_cells("2 cells", 1),
     }
 
     expect read_file("second/restored.csv")?.lines()[4] == "3,7.601E+12,Stern,Basel,614445566"
@@ -550,13 +557,14 @@ test "just the renamed columns that gain detail are pointed out, in order, after
     }
   }
 
-  // The new row gets a warning, whose line has to come last.
+  // The new row gets a warning, whose two lines have to come last.
   with_files("{sent_names}\n{sent}\n", "{back_names}\n{back}\n2,BÃ¤ren\n", () => {
     lines = run_command("a.csv b.csv -o out").stdout.lines()
     last_count = lines.find_last_where(line => line.starts_with("  ") or line.starts_with("Cells:"))
       else panic("the cells are always counted")
-    expect lines[last_count + 1..lines.size - 1].join("\n") == notices.join("\n")
-    expect lines[lines.size - 1].ends_with("with a warning in edits.csv.")
+    expect lines[last_count + 1..lines.size - 2].join("\n") == notices.join("\n")
+    expect lines[lines.size - 2].ends_with("with a warning in edits.csv.")
+    expect lines[lines.size - 1].starts_with("Open in repairs.csv: ")
   })
 }
 
@@ -628,7 +636,8 @@ test "a corrected accent is kept if the column's other accents came back intact"
         Cells: 1 edited, 0 restored
         Check 1 edit with a warning in edits.csv.
 
-        """,
+        """
+        + open_cells("1 cell", 0),
     }
 
     expect read_file("out/restored.csv") == sent.replace("È", "é")
@@ -639,5 +648,59 @@ test "a mix-up of code pages is reported together with other garbling" with scen
   with_files("id,town\n1,Delémont\n2,Zürich\n", "id;town\n1;DelÈmont\n2;ZÃ¼rich\n", () => {
     expect run_command("a.csv b.csv -o out").stdout
       .ends_with("2 restored\n  town: accents garbled in 2 cells (Delémont -> DelÈmont)\n")
+  })
+}
+
+const three_pharmacies = """
+  id,gln,name,house,phone,since,lat
+  001,7601001000011,Bären,3-5,0311112233,2019-04-01,46.948
+  002,7601001000028,Rigi,7,0412223344,2020-05-02,47.0502
+  003,7601001000035,Löwen,12,0813334455,2021-06-03,46.8508
+
+  """
+
+const four_pharmacies = """
+  id;gln;name;house;phone;since;lat
+  1;7.601E+12;BÃ¤ren;03. Mai;311112233;01.04.2019;46,948
+  2;7.601E+12;Rigi;7;415556677;02.05.2020;47,0502
+  3;7.601E+12;LÃ¶wen Zürich;12;813334455;03.06.2021;46,8508
+  4;7.601E+12;Stern;01. Apr;614445566;09.01.2027;47,5596
+
+  """
+
+const four_pharmacies_summary = """
+  Rows, by id: 3 matched, 1 added, 0 removed, 0 held
+  Cells: 2 edited, 16 restored
+    id: leading zeros or plus dropped in 3 cells (001 -> 1)
+    gln: scientific notation in 3 cells (7601001000011 -> 7.601E+12)
+    name: accents garbled in 1 cell (Bären -> BÃ¤ren)
+    house: turned into a month's name in 1 cell (3-5 -> 03. Mai)
+    phone: leading zeros or plus dropped in 2 cells (0311112233 -> 311112233)
+    since: date reformatted in 3 cells (2019-04-01 -> 01.04.2019)
+    lat: decimal rewritten in 3 cells (46.948 -> 46,948)
+
+  """
+
+// Gives each line's cell, repair and suggestion.
+fn read_repairs(folder: Str) -> List<Text> {
+  read_list("{folder}/repairs.csv")[1..].map(row => row[..3].join(";"))
+}
+
+test "damaged edits and new cells are listed with suggestions, and stay as they came"
+    with scenarios {
+  with_files(three_pharmacies, four_pharmacies, () => {
+    expect run_command("a.csv b.csv -o out") == CommandResult {
+      stdout: "{four_pharmacies_summary}Check 3 edits with a warning in edits.csv.\n"
+        + open_cells("8 cells", 6),
+    }
+
+    expect read_repairs("out") == [
+      "E3;;[0415556677]", "C4;;[Löwen Zürich]", "A5;;[004]", "B5;;", "D5;;", "E5;;[0614445566]",
+      "F5;;[2027-01-09]", "G5;;[47.5596]",
+    ]
+    expect read_file("out/repairs.csv")?.starts_with("\u{feff}") == true
+    expect read_file("out/restored.csv")
+      == three_pharmacies.replace("0412223344", "415556677").replace("Löwen", "LÃ¶wen Zürich")
+        + "4,7.601E+12,Stern,01. Apr,614445566,09.01.2027,\"47,5596\"\n"
   })
 }

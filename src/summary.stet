@@ -2,9 +2,10 @@
 import printf
 import ./conversions { Damage }
 import ./inference { Verdict }
+import ./repair_list { Line }
 import ./reports { Comparison }
 
-pub fn lines(comparison: Comparison) -> List<Text> {
+pub fn lines(comparison: Comparison, to_repair: [Line]) -> List<Text> {
   fates = comparison.restored.fates
   key_names = comparison.key.map(column => comparison.both.columns[column].name).join(" and ")
   matched = fates.count(fate => fate is :merged(_, _))
@@ -28,6 +29,14 @@ pub fn lines(comparison: Comparison) -> List<Text> {
   warned = comparison.warning_count()
   if warned > 0 {
     all.push("Check {warned.with_noun("edit", "edits")} with a warning in edits.csv.")
+  }
+
+  if not to_repair.is_empty() {
+    suggested = to_repair.count(line => line.suggestion is not none)
+    all.push(
+      "Open in repairs.csv: {to_repair.size.with_noun("cell", "cells")}, {suggested} with a suggestion. "
+        + "Fill in its repair column and run again with --repairs."
+    )
   }
 
   if held > 0 {
