@@ -5,7 +5,7 @@ import ./columns { Aligned }
 import ./matching { Hold }
 import ./pairing { Origin, Pairing }
 import ./reports { Comparison }
-import ./sheet { Row, Sheet }
+import ./sheet { Row, Sheet, cell_in, find_row }
 
 const row_column = "returned_row"
 const decision_column = "decision"
@@ -108,10 +108,6 @@ pub table Mistake | message: Str {
 // `row` is in the list of decisions.
 pub data BadDecision { row: Size, mistake: Mistake }
 
-spec fn cell_in(decisions: Sheet, line: Row, name: Str) -> Text? {
-  line.cells.get(try decisions.column(name))
-}
-
 spec fn is_number_of(text: Str, rows: [Row], at: Int) -> Bool {
   rows.get(at) is some(row) and text.to_int() == row.number
 }
@@ -188,10 +184,4 @@ fn read_choice(both: Aligned, choice: Str) -> Origin? {
   if choice.equals_no_case_ascii("new") { return :new }
   if choice.equals_no_case_ascii("drop") { return :dropped }
   :original(try find_row(both.originals, choice))
-}
-
-fn find_row(rows: [Row], number_text: Str) -> Size? {
-  number = try number_text.to_int()
-  at = rows.partition_point(row => row.number < number)
-  if rows.get(at)?.number == number { at } else { none }
 }

@@ -13,6 +13,13 @@ pub spec fn cell_text(rows: [Row], row: Int, column: Int) -> Str {
   }
 }
 
+// Finds a row by the number that a spreadsheet shows.
+pub fn find_row(rows: [Row], number_text: Str) -> Size? {
+  number = try number_text.to_int()
+  at = rows.partition_point(row => row.number < number)
+  if rows.get(at)?.number == number { at } else { none }
+}
+
 // Every row has a cell for each name in the header, and at least one of them isn't empty.
 pub data Sheet {
   header: Row,
@@ -119,6 +126,10 @@ fn Row.fit_to(edit self, width: Size) {
 }
 
 pub fn Sheet.column(self, name: Str) -> Size? { @header.cells.find_where(each => each == name) }
+
+pub spec fn cell_in(file: Sheet, line: Row, name: Str) -> Text? {
+  line.cells.get(try file.column(name))
+}
 
 pub spec fn is_blank_column(file: Sheet, at: Int) -> Bool {
   opaque
