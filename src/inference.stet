@@ -101,10 +101,11 @@ fn Trip.escaped(self, conversion: Conversion) -> Bool {
   @returned == @original and conversion.apply(@original) is some(text) and text != @original
 }
 
-pub type Verdict = intact | damaged(Conversion) | edited
+// An edit is `reverted` once a person has repaired the cell to its original text.
+pub type Verdict = intact | damaged(Conversion) | edited | reverted
 
 pub fn judge(original: Str, returned: Str, took_place: [Conversion]) -> Verdict {
-  claim (result is :intact) == (returned == original)
+  claim (result is :intact) == (returned == original) and result is not :reverted
   claim if result is :damaged(conversion) { conversion.apply(original) == returned }
   claim if result is :damaged(conversion) { took_place.has(conversion) }
 

@@ -13,6 +13,7 @@ fn verdicts(column: Str) -> Text {
       :intact => "intact"
       :damaged(_) => "damaged"
       :edited => "edited"
+      :reverted => "reverted"
     })
     .join(" ")
 }

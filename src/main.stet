@@ -11,6 +11,7 @@ import ./held
 import ./key
 import ./matching
 import ./repair_list
+import ./repairs
 import ./reports { Comparison }
 import ./restore
 import ./restored_file
@@ -28,6 +29,7 @@ data Options {
   out: cli.File,         // a new folder for the restored file and the lists
   key: List<Text>,       // a column that identifies rows (default: the first unique one)
   decisions: cli.File?,  // an earlier run's held.csv, with its decision column filled in
+  repairs: cli.File?,    // an earlier run's repairs.csv, with its repair column filled in
 }
 
 Options is cli.Cli {
@@ -35,7 +37,8 @@ Options is cli.Cli {
   returned as "RETURNED",
   out as "-o --out FOLDER",
   key as "-k --key COLUMN",
-  decisions as "-d --decisions FILE"
+  decisions as "-d --decisions FILE",
+  repairs as "--repairs FILE"
 }
 
 // Each holds the message for the user.
@@ -89,8 +92,29 @@ fn compare(original: Sheet, returned: Sheet, inputs: Str, options: Options) -> C
     }
   }
 
-  restored = restore.restore(both, found)
-  Comparison { both, key: chosen, matching: found, restored, separator: returned.separator }
+  var restored = restore.restore(both, found), wanted = repairs.Repairs()
+  if options.repairs is some(file) {
+    wanted = repairs.read(
+      read_sheet(file),
+      inputs,
+      both,
+      found.pairing,
+      restored,
+    ) catch repairs.BadRepair(e) {
+      fail Failure.bad_input("{file.text()}: row {e.row}: {e.mistake.message}")
+    }
+
+    repairs.apply(wanted, both, edit restored)
+  }
+
+  Comparison {
+    both,
+    key: chosen,
+    matching: found,
+    restored,
+    repairs: wanted,
+    separator: returned.separator,
+  }
 }
 
 // The folder appears whole or not at all, and never replaces anything.
@@ -137,7 +161,10 @@ fn run(options: Options) -> u8 {
     ("repairs.csv", encoding.utf8_with_mark(repair_list.text(comparison, to_repair, inputs))),
   ])
 
-  for line in summary.lines(comparison, to_repair) { Console.print(line) }
+  for line in summary.lines(comparison, to_repair, options.repairs is not none) {
+    Console.print(line)
+  }
+
   print_encoding_doubt(options.original, original)
   print_encoding_doubt(options.returned, returned)
   if file.is_recoded {

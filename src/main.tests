@@ -704,3 +704,156 @@ test "damaged edits and new cells are listed with suggestions, and stay as they 
         + "4,7.601E+12,Stern,01. Apr,614445566,09.01.2027,\"47,5596\"\n"
   })
 }
+
+// Writes p.csv, with each line's cell and repair.
+fn write_repairs(inputs: Str, lines: [Text]) {
+  write_file("p.csv", "cell;repair;inputs\n" + lines.map(line => "{line};{inputs}\n").join(""))
+}
+
+const four_pharmacies_inputs = "files-32aaee60d140"
+
+test "repairs are made, and the next list has them" with scenarios {
+  with_files(three_pharmacies, four_pharmacies, () => {
+    write_repairs(four_pharmacies_inputs, [
+      "E3;[0415556677]",
+      "C4;[Löwen Zürich]",
+      "A5;[004]",
+      "b5; [7601001000042] ",
+      "D5;[1-4]",
+      "E5;[0614445566]",
+      "F5;[2027-01-09]",
+      "G5;Keep",
+    ])
+    expect run_command("a.csv b.csv --repairs p.csv -o out")
+      == CommandResult { stdout: "{four_pharmacies_summary}Repairs: 7 made, 1 kept\n" }
+    expect read_file("out/restored.csv")
+      == three_pharmacies.replace("0412223344", "0415556677").replace("Löwen", "Löwen Zürich")
+        + "004,7601001000042,Stern,1-4,0614445566,2027-01-09,\"47,5596\"\n"
+    expect read_lines("out/edits.csv").map(line => line["after"] + line["warning"]) == [
+      "0415556677",
+      "Löwen Zürich",
+      "004 | 7601001000042 | Stern | 1-4 | 0614445566 | 2027-01-09 | 47,5596",
+    ]
+    expect read_list("out/repairs.csv")[1..].map(row => row[..2].join(";")) == [
+      "E3;[0415556677]", "C4;[Löwen Zürich]", "A5;[004]", "B5;[7601001000042]", "D5;[1-4]",
+      "E5;[0614445566]", "F5;[2027-01-09]", "G5;keep",
+    ]
+  })
+}
+
+test "a cell that's repaired to its original text is no edit" with scenarios {
+  sent = """
+    id,name,code,vat,since
+    1,Adler,0123,7.7%,2019-04-01
+    2,Rigi,456,7.7%,2020-05-02
+    3,Post,0999,8.1%,2021-06-03
+
+    """
+  back = """
+    name;id;code;vat;since
+    Adler;1;123;7.70%;01.04.2019
+    Rigi;2;456;7.7%;09.01.27
+    Post;3;777;8.1%;03.06.2021
+
+    """
+  with_files(sent, back, () => {
+    write_repairs("files-4527011ed298", ["D2;[7.7%]", "E3;"])
+    expect run_command("a.csv b.csv --repairs p.csv -o out") == CommandResult {
+      stdout: """
+        Rows, by id: 3 matched, 0 added, 0 removed, 0 held
+        Cells: 2 edited, 3 restored
+          code: leading zeros or plus dropped in 1 cell (0123 -> 123)
+          since: date reformatted in 2 cells (2019-04-01 -> 01.04.2019)
+        Repairs: 1 made, 0 kept
+        Check 2 edits with a warning in edits.csv.
+
+        """
+        + open_cells("2 cells", 0),
+    }
+
+    expect read_file("out/restored.csv")
+      == sent.replace("2020-05-02", "09.01.27").replace("0999", "777")
+    expect read_lines("out/edits.csv").map(line => line["column"]) == ["since", "code"]
+    expect read_repairs("out") == ["D2;[7.7%];", "E3;;", "C4;;"]
+  })
+}
+
+test "a held row can only be repaired once it's decided" with scenarios {
+  back = """
+    id;gln;name;city;phone
+    1;7.601E+12;Adler;Bern;311112233
+    2;7.601E+12;Rigi;Zug;041 555 66 77
+    3;7.601E+12;Stern;Basel;614445566
+    4;;Sonne;Biel;032 111 22 33
+
+    """
+  with_files(directory + "4,,Linde,Thun,033 222 11 00\n", back, () => {
+    write_repairs("files-3f25b8689b69", ["B4;[7601001000042]"])
+    write_file("d.csv", "returned_row,decision,inputs\n4,drop,files-3f25b8689b69\n")
+    expect run_command("a.csv b.csv --repairs p.csv -o out{each("", " -d d.csv")}")
+      == refusal("p.csv: row 2: {repairs.Mistake.not_typed.message}")
+
+    write_file("d.csv", "returned_row,decision,inputs\n4,new,files-3f25b8689b69\n")
+    expect run_command("a.csv b.csv -d d.csv --repairs p.csv -o out") == CommandResult {
+      stdout: """
+        Rows, by id: 3 matched, 1 added, 1 removed, 0 held
+        Cells: 5 edited, 3 restored
+          gln: scientific notation in 2 cells (7601001000011 -> 7.601E+12)
+          phone: leading zeros or plus dropped in 1 cell (0311112233 -> 311112233)
+        Repairs: 1 made, 0 kept
+        Check 1 edit with a warning in edits.csv.
+
+        """
+        + open_cells("1 cell", 1),
+    }
+
+    expect read_file("out/restored.csv")?.lines()[4] == "3,7601001000042,Stern,Basel,614445566"
+  })
+}
+
+test "one repair that can't be followed stops them all" with scenarios {
+  (line, mistake) = each(
+    ("B5;7.601E+12", repairs.Mistake.no_such_repair),
+    ("B5;[", :no_such_repair),
+    ("B5;[1] 2", :no_such_repair),
+    ("B5;'[1]", :no_such_repair),
+    ("B2;[7601001000042]", :not_typed),
+    ("C3;keep", :not_typed),
+    ("A1;[id]", :not_typed),
+    ("H5;[]", :not_typed),
+    ("A6;[]", :not_typed),
+    ("A+5;[]", :not_typed),
+    ("5;[]", :not_typed),
+    (";[]", :not_typed),
+    (" e3 ;[0415556677]", :repeated),
+    ("C4;[Löwen]", :repeated),
+  )
+  with_files(three_pharmacies, four_pharmacies, () => {
+    write_repairs(four_pharmacies_inputs, ["E3;[0415556677]", "C4;keep", line])
+    expect run_command("a.csv b.csv --repairs p.csv -o out")
+      == refusal("p.csv: row 4: {mistake.message}")
+    expect read_file("out/restored.csv") is none
+  })
+}
+
+test "repairs are refused once a file has changed, unless they're blank" with scenarios {
+  with_files(three_pharmacies, four_pharmacies, () => {
+    (path, text) = each(("a.csv", three_pharmacies), ("b.csv", four_pharmacies))
+    write_file(path, text.replace("Rigi", "Pilatus"))
+    write_repairs(four_pharmacies_inputs, ["E3;{each("[0415556677]", "keep")}"])
+    expect run_command("a.csv b.csv --repairs p.csv -o out")
+      == refusal("p.csv: row 2: {repairs.Mistake.other_inputs.message}")
+
+    write_repairs(four_pharmacies_inputs, ["E3; ", "nowhere;"])
+    expect run_command("a.csv b.csv --repairs p.csv -o out").stdout
+      .contains("Repairs: 0 made, 0 kept\n")
+  })
+}
+
+test "a list of repairs needs its three columns" with scenarios {
+  with_tool(() => {
+    write_file("p.csv", each("cell;repair", "cell;inputs", "repair;inputs"))
+    expect run_command("a.csv b.csv --repairs p.csv -o out")
+      == refusal("p.csv: row 1: {repairs.Mistake.no_columns.message}")
+  })
+}

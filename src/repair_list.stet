@@ -1,23 +1,27 @@
 // The list of the edited and new cells that may still be damaged, for a person to mend.
 import ./address { address }
 import ./inference { Trip }
+import ./repairs { Place, Repair }
 import ./reports { Comparison }
 import ./suggestions { Precedents }
 import ./warnings
 
+// The suggestion and the warning are about the cell as it came back, even once it's repaired.
 pub data Line {
   cell: Text,
+  repair: Repair?,
   suggestion: Text?,
   came_back_as: Text,
   before: Text,
   key: Text,
   column: Text,
-  warning: Text,
+  warning: Text?,
 }
 
 // The lines go by the returned copy's rows, and then its columns.
 pub fn lines(comparison: Comparison) -> List<Line> {
   both = comparison.both
+  pairing = comparison.matching.pairing
   var columns = List<(Size, Size)>()
   for column, each in both.columns {
     if each.in_returned is some(in_returned) { columns.push((in_returned, column)) }
@@ -26,19 +30,22 @@ pub fn lines(comparison: Comparison) -> List<Line> {
   columns.sort()
   var all = List<Line>(), precedents = Map<Size, Precedents>()
   for row, returned in both.returned {
-    original = match comparison.matching.pairing.origins[row] {
+    original = match pairing.origins[row] {
       :original(at) => both.originals.get(at)
       :new => none
       :undecided | :dropped => continue
     }
 
     for (in_returned, column) in columns {
-      if not is_typed(comparison, row, column) { continue }
+      if not repairs.is_typed(pairing, comparison.restored, row, column) { continue }
       before = if original is some(sent) { sent.cells[column][..] } else { "" }
       cell = returned.cells[column]
-      warning = warnings.warning(before, cell, comparison.restored.findings[column]) else continue
+      warning = warnings.warning(before, cell, comparison.restored.findings[column])
+      repair = comparison.repairs.get(Place { row_number: returned.number, column })
+      if warning is none and repair is none { continue }
       all.push(Line {
         cell: address(in_returned, returned.number),
+        repair,
         suggestion: precedents
           .get_or_insert_by(column, () => precedents_in(comparison, column))
           .suggest(cell),
@@ -52,16 +59,6 @@ pub fn lines(comparison: Comparison) -> List<Line> {
   }
 
   all
-}
-
-// Whether the returned row's cell was edited, or is in a new row.
-fn is_typed(comparison: Comparison, row: Size, column: Size) -> Bool {
-  match comparison.matching.pairing.origins[row] {
-    :original(at) =>
-      comparison.restored.fates[at] is :merged(_, cells) and cells[column].verdict is :edited
-    :new => true
-    :undecided | :dropped => false
-  }
 }
 
 fn precedents_in(comparison: Comparison, column: Size) -> Precedents {
@@ -79,29 +76,38 @@ fn precedents_in(comparison: Comparison, column: Size) -> Precedents {
   Precedents(unedited, comparison.restored.findings[column].took_place)
 }
 
-// The brackets around a suggestion keep a spreadsheet from damaging it.
+// The brackets keep a spreadsheet from damaging the text.
+fn bracketed(text: Str) -> Text { "[{text}]" }
+
+fn repair_text(repair: Repair) -> Text {
+  match repair {
+    :keep => "keep"
+    :set(text) => bracketed(text)
+  }
+}
+
 pub fn text(comparison: Comparison, lines: [Line], inputs: Str) -> Text {
   var writer = comparison.start_list([
-    ("cell", :general),
-    ("repair", :general),
+    (repairs.cell_column, :general),
+    (repairs.repair_column, :general),
     ("suggestion", :general),
     ("came_back_as", :codes),
     ("before", :codes),
     ("key", :codes),
     ("column", :words),
     ("warning", :general),
-    ("inputs", :general),
+    (repairs.inputs_column, :general),
   ])
   for line in lines {
     writer.write_row([
       line.cell,
-      "",
-      line.suggestion.map(suggestion => "[{suggestion}]") else "",
+      line.repair.map(repair_text) else "",
+      line.suggestion.map(bracketed) else "",
       line.came_back_as,
       line.before,
       line.key,
       line.column,
-      line.warning,
+      line.warning else "",
       Text(inputs),
     ])
   }

@@ -3,6 +3,7 @@ import csv
 import ./columns { Aligned }
 import ./grouping
 import ./matching { Matching }
+import ./repairs { Place, Repairs }
 import ./restore { Cell, Fate, Restored }
 import ./sheet { Row, cell_text }
 import ./warnings
@@ -13,7 +14,8 @@ pub data Comparison {
   both: Aligned,
   key: List<Size>,
   matching: Matching,
-  restored: Restored,
+  restored: Restored,  // The repairs have been made in this.
+  repairs: Repairs = Map(),
   separator: csv.Separator,
 }
 
@@ -135,8 +137,7 @@ fn Comparison.edits_to(self, at: Size, fate: Fate) -> List<Edit> {
         column: @both.columns[column].name,
         before: original.cells[column],
         after: cell.text,
-        warning: warnings.warning(original.cells[column], cell.text, @restored.findings[column])
-          else "",
+        warning: @warning(@both.returned[row], column, original.cells[column]) else "",
       })
     }
     :held => {}
@@ -158,10 +159,16 @@ fn Comparison.addition(self, row: Row) -> Edit {
   }
 }
 
+// A cell that has been repaired or kept has none.
+fn Comparison.warning(self, returned: Row, column: Size, before: Str) -> Text? {
+  if @repairs.has(Place { row_number: returned.number, column }) { return none }
+  warnings.warning(before, returned.cells[column], @restored.findings[column])
+}
+
 fn Comparison.new_row_warnings(self, row: Row) -> List<Text> {
   var all = List<Text>()
-  for column, cell in row.cells {
-    warning = warnings.warning("", cell, @restored.findings[column]) else continue
+  for column in 0..row.cells.size {
+    warning = @warning(row, column, "") else continue
     all.push("{@both.columns[column].name} {warning}")
   }
 

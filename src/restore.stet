@@ -24,6 +24,7 @@ spec fn is_faithful(cell: Cell, original: Text, returned: Text) -> Bool {
     :intact => cell.text == original and returned == original
     :damaged(conversion) => cell.text == original and conversion.apply(original) == returned
     :edited => cell.text == returned and returned != original
+    :reverted => false
   }
 }
 
@@ -42,6 +43,7 @@ spec fn is_rightly_judged(cell: Cell, trip: Trip, column: [Trip]) -> Bool {
     :edited => every conversion: Conversion {
       if explains(conversion, trip.original, trip.returned) { counts_as_edit(conversion, column) }
     }
+    :reverted => false
   }
 }
 
@@ -97,6 +99,7 @@ spec fn follows(cell: Cell, original: Str, returned: Str, findings: Findings) ->
     :intact => true
     :damaged(conversion) => findings.took_place.has(conversion)
     :edited => every conversion in findings.took_place { conversion.apply(original) != returned }
+    :reverted => false
   }
 }
 

@@ -5,7 +5,7 @@ import ./inference { Verdict }
 import ./repair_list { Line }
 import ./reports { Comparison }
 
-pub fn lines(comparison: Comparison, to_repair: [Line]) -> List<Text> {
+pub fn lines(comparison: Comparison, to_repair: [Line], was_given_repairs: Bool) -> List<Text> {
   fates = comparison.restored.fates
   key_names = comparison.key.map(column => comparison.both.columns[column].name).join(" and ")
   matched = fates.count(fate => fate is :merged(_, _))
@@ -26,15 +26,21 @@ pub fn lines(comparison: Comparison, to_repair: [Line]) -> List<Text> {
   for column in 0..comparison.both.columns.size { all.append(damage_lines(comparison, column)) }
   all.append(rename_lines(comparison))
 
+  if was_given_repairs {
+    kept = comparison.repairs.count((_, repair) => repair is :keep)
+    all.push("Repairs: {comparison.repairs.size - kept} made, {kept} kept")
+  }
+
   warned = comparison.warning_count()
   if warned > 0 {
     all.push("Check {warned.with_noun("edit", "edits")} with a warning in edits.csv.")
   }
 
-  if not to_repair.is_empty() {
-    suggested = to_repair.count(line => line.suggestion is not none)
+  open = to_repair.count(line => line.repair is none)
+  if open > 0 {
+    suggested = to_repair.count(line => line.repair is none and line.suggestion is not none)
     all.push(
-      "Open in repairs.csv: {to_repair.size.with_noun("cell", "cells")}, {suggested} with a suggestion. "
+      "Open in repairs.csv: {open.with_noun("cell", "cells")}, {suggested} with a suggestion. "
         + "Fill in its repair column and run again with --repairs."
     )
   }
