@@ -94,17 +94,13 @@ fn compare(original: Sheet, returned: Sheet, inputs: Str, options: Options) -> C
 
   var restored = restore.restore(both, found), wanted = repairs.Repairs()
   if options.repairs is some(file) {
-    wanted = repairs.read(
-      read_sheet(file),
-      inputs,
-      both,
-      found.pairing,
-      restored,
-    ) catch repairs.BadRepair(e) {
+    {
+      wanted = repairs.read(read_sheet(file), inputs, both, found.pairing, restored)
+      repairs.apply(wanted, both, edit restored)
+      repairs.check_keys(wanted, both, chosen, restored)
+    } catch repairs.BadRepair(e) {
       fail Failure.bad_input("{file.text()}: row {e.row}: {e.mistake.message}")
     }
-
-    repairs.apply(wanted, both, edit restored)
   }
 
   Comparison {

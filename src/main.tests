@@ -827,6 +827,7 @@ test "one repair that can't be followed stops them all" with scenarios {
     (";[]", :not_typed),
     (" e3 ;[0415556677]", :repeated),
     ("C4;[Löwen]", :repeated),
+    ("A5;[002]", :shared_key),
   )
   with_files(three_pharmacies, four_pharmacies, () => {
     write_repairs(four_pharmacies_inputs, ["E3;[0415556677]", "C4;keep", line])
@@ -855,5 +856,35 @@ test "a list of repairs needs its three columns" with scenarios {
     write_file("p.csv", each("cell;repair", "cell;inputs", "repair;inputs"))
     expect run_command("a.csv b.csv --repairs p.csv -o out")
       == refusal("p.csv: row 1: {repairs.Mistake.no_columns.message}")
+  })
+}
+
+test "a repair is refused just if it changes a key so that two rows share it" with scenarios {
+  // Row 3 is held, so 07 and 007 stay. 9 is removed, and the last four rows are new.
+  sent = "id,zip,name\n1,a,Adler\n07,a,Rigi\n007,a,Post\n9,a,Linde\n"
+  back = "id;zip;name\n1;a;Adler\n7;a;x\n4;a;y\n5;a;z\n5;b;z\n5;b;z\n"
+  (lines, refused_row) = each(
+    ("A4;[1]", some(2)),
+    ("C4;[Adler] A4;[007]", 3),
+    ("A4;[5]", 2),
+    ("A4;[] A5;[]", 2),
+    ("B4;[b] A4;[5]", 2),
+    ("A6;[5] B5;[b]", 3),
+    ("A4;[9]", none),
+    ("A4;[7]", none),
+    ("A4;[5] A5;[4]", none),
+    ("A4;[1] B4;[b]", none),
+    ("A6;[5] B6;keep C7;[w]", none),
+  )
+  with_files(sent, back, () => {
+    expect run_command("a.csv b.csv -k id -k zip -o first").stdout
+      .contains("1 matched, 4 added, 1 removed, 1 held")
+    write_repairs(read_lines("first/held.csv")[0]["inputs"], lines.words().map(line => Text(line)))
+    outcome = run_command("a.csv b.csv -k id -k zip --repairs p.csv -o out")
+    if refused_row is some(row) {
+      expect outcome == refusal("p.csv: row {row}: {repairs.Mistake.shared_key.message}")
+    } else {
+      expect outcome.exit_code == 1
+    }
   })
 }

@@ -79,12 +79,7 @@ fn precedents_in(comparison: Comparison, column: Size) -> Precedents {
 // The brackets keep a spreadsheet from damaging the text.
 fn bracketed(text: Str) -> Text { "[{text}]" }
 
-fn repair_text(repair: Repair) -> Text {
-  match repair {
-    :keep => "keep"
-    :set(text) => bracketed(text)
-  }
-}
+fn repair_text(repair: Repair) -> Text { repair.text.map(bracketed) else "keep" }
 
 pub fn text(comparison: Comparison, lines: [Line], inputs: Str) -> Text {
   var writer = comparison.start_list([

@@ -1,6 +1,7 @@
 // Reads a person's repairs to edited and new cells, and makes them.
 import ./address { address }
 import ./columns { Aligned }
+import ./grouping { key_of }
 import ./pairing { Pairing }
 import ./restore { Cell, Fate, Restored }
 import ./sheet { Row, Sheet, find_row }
@@ -12,7 +13,9 @@ pub const inputs_column = "inputs"
 // A cell of the returned copy, by its row's number and its position in `Aligned.columns`.
 pub data Place { row_number: Size, column: Size }
 
-pub type Repair = keep | set(Text)
+// `list_row` is where it was asked for. With no `text`, the cell is kept as it came.
+pub data Repair { list_row: Size, text: Text? }
+
 pub type Repairs = Map<Place, Repair>
 
 pub table Mistake | message: Str {
@@ -21,6 +24,7 @@ pub table Mistake | message: Str {
   no_such_repair  | "a repair is \"keep\" or text in brackets, such as [0441234567]"
   not_typed       | "cell isn't the address of an edited cell, or of a cell in a new row"
   repeated        | "that cell has been repaired or kept already"
+  shared_key      | "two rows of restored.csv would have the same key"
 }
 
 // `row` is in the list of repairs.
@@ -54,7 +58,7 @@ pub fn read(
     if written.is_empty() { continue }
     if line.cells[inputs_at] != inputs { fail mistake_in(line, :other_inputs) }
 
-    repair = read_repair(written) else fail mistake_in(line, :no_such_repair)
+    repair = read_repair(line.number, written) else fail mistake_in(line, :no_such_repair)
     (row, column) =
       find_cell(both, line.cells[cell_at].trim()) else fail mistake_in(line, :not_typed)
     if not is_typed(pairing, restored, row, column) { fail mistake_in(line, :not_typed) }
@@ -68,9 +72,9 @@ pub fn read(
 
 fn mistake_in(line: Row, mistake: Mistake) -> BadRepair { BadRepair { row: line.number, mistake } }
 
-fn read_repair(written: Str) -> Repair? {
-  if written.equals_no_case_ascii("keep") { return :keep }
-  :set(try (try written.strip_prefix("[")).strip_suffix("]"))
+fn read_repair(list_row: Size, written: Str) -> Repair? {
+  if written.equals_no_case_ascii("keep") { return Repair { list_row, text: none } }
+  Repair { list_row, text: try (try written.strip_prefix("[")).strip_suffix("]") }
 }
 
 const letters = ascii_set_where(byte => byte.is_letter())
@@ -97,7 +101,7 @@ pub fn apply(repairs: Repairs, both: Aligned, edit restored: Restored) {
 
 fn apply_to_cells(repairs: Repairs, row_number: Size, original: Row, edit cells: List<Cell>) {
   for column, edit cell in cells {
-    if repairs.get(Place { row_number, column }) is some(:set(text)) {
+    if repairs.get(Place { row_number, column }) is some(Repair { text: some(text), .. }) {
       cell = Cell {
         text,
         verdict: if text == original.cells[column] { :reverted } else { :edited },
@@ -109,6 +113,40 @@ fn apply_to_cells(repairs: Repairs, row_number: Size, original: Row, edit cells:
 fn apply_to_row(repairs: Repairs, edit row: Row) {
   row_number = row.number
   for column, edit cell in row.cells {
-    if repairs.get(Place { row_number, column }) is some(:set(text)) { cell = text }
+    if repairs.get(Place { row_number, column }) is some(Repair { text: some(text), .. }) {
+      cell = text
+    }
   }
+}
+
+// Fails at the first repair that changed a key into one that another row has. `restored` has all
+// the repairs made, so two rows can swap their keys.
+pub fn check_keys(repairs: Repairs, both: Aligned, key: [Size], restored: Restored) {
+  if not repairs.any((place, _) => key.has(place.column)) { return }
+
+  var counts = Map<List<Text>, Int>(), keys_by_number = Map<Size, List<Text>>()
+  for at, fate in restored.fates {
+    match fate {
+      :merged(row, cells) =>
+        keys_by_number[both.returned[row].number] = key.map(column => cells[column].text)
+      :held => counts.increment(key_of(both.originals[at], key))
+      :removed => {}
+    }
+  }
+
+  for row in restored.added { keys_by_number[row.number] = key_of(row, key) }
+  for _, cells in keys_by_number { counts.increment(cells) }
+
+  for place, repair in repairs {
+    text = repair.text else continue
+    changes_key = key.has(place.column) and text != came_back_as(both, place)
+    if changes_key and counts[keys_by_number[place.row_number]] > 1 {
+      fail BadRepair { row: repair.list_row, mistake: :shared_key }
+    }
+  }
+}
+
+fn came_back_as(both: Aligned, place: Place) -> Str {
+  row = both.returned.partition_point(row => row.number < place.row_number)
+  both.returned[row].cells[place.column]
 }

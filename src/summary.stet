@@ -27,7 +27,7 @@ pub fn lines(comparison: Comparison, to_repair: [Line], was_given_repairs: Bool)
   all.append(rename_lines(comparison))
 
   if was_given_repairs {
-    kept = comparison.repairs.count((_, repair) => repair is :keep)
+    kept = comparison.repairs.count((_, repair) => repair.text is none)
     all.push("Repairs: {comparison.repairs.size - kept} made, {kept} kept")
   }
 
