@@ -888,3 +888,17 @@ test "a repair is refused just if it changes a key so that two rows share it" wi
     }
   })
 }
+
+test "text that looks like a formula in part is suggested and passed on exactly" with scenarios {
+  typed = each("Bär,+41 44", "Bär;=1", "Bär\n- Post", "Bär,'@x", "[Bär] \"1\"")
+  garbled = typed.replace("ä", "Ã¤")
+  back = audit.text([["id", "name"], ["1", "BÃ¤r"], ["2", garbled]], ';')
+  with_files("id,name\n1,Bär\n", back, () => {
+    expect run_command("a.csv b.csv -o first").exit_code == 0
+    expect read_list("first/repairs.csv")[1][2] == "[{typed}]"
+    fill_in("first/repairs.csv", ["[{typed}]"])
+    expect run_command("a.csv b.csv --repairs d.csv -o second").exit_code == 0
+    expect run_command("a.csv b.csv --repairs second/repairs.csv -o third").exit_code == 0
+    expect csv.rows(read_file("third/restored.csv") else "", ',')[2] == ["2", typed]
+  })
+}

@@ -1,4 +1,5 @@
 // The list of the edited and new cells that may still be damaged, for a person to mend.
+import csv
 import ./address { address }
 import ./inference { Trip }
 import ./repairs { Place, Repair }
@@ -93,11 +94,17 @@ pub fn text(comparison: Comparison, lines: [Line], inputs: Str) -> Text {
     ("warning", :general),
     (repairs.inputs_column, :general),
   ])
-  for line in lines {
+
+  // That writer would put a ' inside [Bern,+41], which would then end up in the repaired cell. So
+  // the repair and the suggestion are filled in afterwards. Nothing in brackets runs as a formula.
+  var exact = List<csv.Change>()
+  for at, line in lines {
+    if line.repair is some(repair) { exact.push(:set(at + 2, 1, repair_text(repair))) }
+    if line.suggestion is some(suggestion) { exact.push(:set(at + 2, 2, bracketed(suggestion))) }
     writer.write_row([
       line.cell,
-      line.repair.map(repair_text) else "",
-      line.suggestion.map(bracketed) else "",
+      "",
+      "",
       line.came_back_as,
       line.before,
       line.key,
@@ -107,5 +114,11 @@ pub fn text(comparison: Comparison, lines: [Line], inputs: Str) -> Text {
     ])
   }
 
-  writer.take_text()
+  csv.with_changes(
+    writer.take_text(),
+    csv.Writer.for_programs(comparison.separator),
+    exact,
+  ) catch _ {
+    panic("these rows have just been written")
+  }
 }
