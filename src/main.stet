@@ -92,25 +92,16 @@ fn compare(original: Sheet, returned: Sheet, inputs: Str, options: Options) -> C
     }
   }
 
-  var restored = restore.restore(both, found), wanted = repairs.Repairs()
-  if options.repairs is some(file) {
-    {
-      wanted = repairs.read(read_sheet(file), inputs, both, found.pairing, restored)
-      repairs.apply(wanted, both, edit restored)
-      repairs.check_keys(wanted, both, chosen, restored)
-    } catch repairs.BadRepair(e) {
-      fail Failure.bad_input("{file.text()}: row {e.row}: {e.mistake.message}")
-    }
-  }
+  restored = restore.restore(both, found)
+  Comparison { both, key: chosen, matching: found, restored, separator: returned.separator }
+}
 
-  Comparison {
-    both,
-    key: chosen,
-    matching: found,
-    restored,
-    repairs: wanted,
-    separator: returned.separator,
-  }
+fn follow_repairs(list: Sheet, inputs: Str, edit comparison: Comparison) {
+  both = comparison.both
+  wanted = repairs.read(list, inputs, both, comparison.matching.pairing, comparison.restored)
+  repairs.apply(wanted, both, edit comparison.restored)
+  repairs.check_keys(wanted, both, comparison.key, comparison.restored)
+  comparison.repairs = wanted
 }
 
 // The folder appears whole or not at all, and never replaces anything.
@@ -123,13 +114,14 @@ fn save(folder: cli.File, files: [(Str, List<u8>)]) {
   }
 }
 
-fn print_encoding_doubt(file: cli.File, contents: Sheet) {
-  if contents.rival_pages.is_empty() { return }
+// Returns a line to print if the file's code page is in doubt.
+fn encoding_doubt(file: cli.File, contents: Sheet) -> List<Text> {
+  if contents.rival_pages.is_empty() { return [] }
   rivals = contents.rival_pages.map(page => page.title).join(" or ")
-  Console.print(
+  [
     "{file.text()} was read as {contents.encoding.title()}, but could be {rivals}. "
-      + "Check the accents in edits.csv, or save it as UTF-8."
-  )
+      + "Check the accents in edits.csv, or save it as UTF-8.",
+  ]
 }
 
 fn run(options: Options) -> u8 {
@@ -146,7 +138,17 @@ fn run(options: Options) -> u8 {
   original = read_sheet(options.original)
   returned = read_sheet(options.returned)
   inputs = held.fingerprint(original, returned)
-  comparison = compare(original, returned, inputs, options)
+  var comparison = compare(original, returned, inputs, options)
+  var doubts =
+    encoding_doubt(options.original, original) + encoding_doubt(options.returned, returned)
+  if options.repairs is some(path) {
+    list = read_sheet(path)
+    doubts.append(encoding_doubt(path, list))
+    follow_repairs(list, inputs, edit comparison) catch e {
+      fail Failure.bad_input("{path.text()}: row {e.row}: {e.mistake.message}")
+    }
+  }
+
   file = restored_file.write(original, comparison.both, comparison.restored)
   to_repair = repair_list.lines(comparison)
   save(options.out, [
@@ -161,8 +163,7 @@ fn run(options: Options) -> u8 {
     Console.print(line)
   }
 
-  print_encoding_doubt(options.original, original)
-  print_encoding_doubt(options.returned, returned)
+  for line in doubts { Console.print(line) }
   if file.is_recoded {
     Console.print(
       "restored.csv is in UTF-8, since {original.encoding.title()} can't hold the edits"

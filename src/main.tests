@@ -902,3 +902,17 @@ test "text that looks like a formula in part is suggested and passed on exactly"
     expect csv.rows(read_file("third/restored.csv") else "", ',')[2] == ["2", typed]
   })
 }
+
+test "a doubt about the code page of the repairs is reported" with scenarios {
+  with_files(three_pharmacies, four_pharmacies, () => {
+    write_file("p.csv", concat([
+      "cell;repair;inputs\nC5;[bald",
+      [0x85],
+      "];",
+      four_pharmacies_inputs,
+    ]))
+    expect run_command("a.csv b.csv --repairs p.csv -o out").stdout
+      .contains("p.csv was read as Windows-1252, but could be DOS 850.")
+    expect read_file("out/restored.csv")?.contains(",bald…,") == true
+  })
+}
