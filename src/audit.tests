@@ -87,8 +87,54 @@ fn Files.returned_cells(self, row: Size) -> List<Text> {
   (@names + added).map(name => @returned[row + 1][place(@returned, name)])
 }
 
+// New texts for cells, by their addresses.
+pub type Repairs = Map<Text, Text>
+
+// `column` is counted as in restored.csv.
+fn Files.address(self, row: Size, column: Size) -> Text {
+  name = (@names + @returned[0].filter(each => not @names.has(each)))[column]
+  at = place(@returned, name)
+  "{"ABCDEF"[at..at + 1]}{row + 2}"
+}
+
+fn Files.repaired(self, row: Size, cells: [Text], repairs: Repairs) -> List<Text> {
+  indexes(cells.size).map(column => repairs.get(@address(row, column)) else cells[column])
+}
+
+// The addresses of the cells that may be repaired, in the returned copy's order.
+pub fn typed_cells(tables: Tables, given: Files, origins: [Origin]) -> List<Text> {
+  var all = List<Text>()
+  for row, origin in origins {
+    cells = given.returned_cells(row)
+    typed = indexes(cells.size).filter(column => match origin {
+      :original(at) => cells[column] != (tables.originals[at].get(column) else "")
+        and not (column < tables.width and tables.is_restored(origins, row, column))
+      :new => true
+      :undecided | :dropped => false
+    })
+
+    all.append(typed.map(column => given.address(row, column)).sorted())
+  }
+
+  all
+}
+
+// Whether one of the repairs changes a key into one that another row of restored.csv has.
+pub fn has_key_clash(tables: Tables, given: Files, origins: [Origin], repairs: Repairs) -> Bool {
+  before = restored_rows(tables, given, origins).map(row => tables.key.map(column => row[column]))
+  after =
+    restored_rows(tables, given, origins, repairs).map(row => tables.key.map(column => row[column]))
+  indexes(after.size)
+    .any(at => after[at] != before[at] and after.count(key => key == after[at]) > 1)
+}
+
 // What restored.csv should have below its header.
-pub fn restored_rows(tables: Tables, given: Files, origins: [Origin]) -> Table {
+pub fn restored_rows(
+  tables: Tables,
+  given: Files,
+  origins: [Origin],
+  repairs: Repairs = Map(),
+) -> Table {
   var rows = Table()
   for at, sent in tables.originals {
     if origins.find(:original(at)) is some(row) {
@@ -97,7 +143,7 @@ pub fn restored_rows(tables: Tables, given: Files, origins: [Origin]) -> Table {
         if tables.is_restored(origins, row, column) { cells[column] = cell }
       }
 
-      rows.push(cells)
+      rows.push(given.repaired(row, cells, repairs))
     } else if indexes(origins.size)
         .any(row => origins[row] is :undecided and tables.candidates(row).has(at)) {
       rows.push(sent + List.filled(given.returned[0].size - sent.size, Text()))
@@ -106,7 +152,7 @@ pub fn restored_rows(tables: Tables, given: Files, origins: [Origin]) -> Table {
 
   rows + indexes(origins.size)
     .filter(row => origins[row] is :new)
-    .map(row => given.returned_cells(row))
+    .map(row => given.repaired(row, given.returned_cells(row), repairs))
 }
 
 pub const undone_columns: List<Text> = [

@@ -31,7 +31,7 @@ pub type Table = List<List<Text>>
 // No row has only empty cells. The key is one to three of the columns, in any order.
 pub data Tables { width: Size, key: List<Size>, originals: Table, returned: Table }
 
-fn any_cell(edit rng: Rng) -> Text { Sample.all[rng.below(Sample.all.size)].text }
+pub fn any_cell(edit rng: Rng) -> Text { Sample.all[rng.below(Sample.all.size)].text }
 
 fn any_row(edit rng: Rng, width: Size) -> List<Text> {
   var row = List<Text>()

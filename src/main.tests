@@ -916,3 +916,65 @@ test "a doubt about the code page of the repairs is reported" with scenarios {
     expect read_file("out/restored.csv")?.contains(",bald…,") == true
   })
 }
+
+test "repairs change just their cells as the model says, and can be made a few at a time" (
+  seed: u64,
+  reshaping: audit.Reshaping,
+) with scenarios {
+  var rng = random.new(seed)
+  tables = made_up.tables(edit rng)
+  given = audit.files(tables, reshaping)
+  origins = made_up.indexes(tables.returned.size).map(row => tables.origin(row))
+  typed = audit.typed_cells(tables, given, origins)
+  command = "a.csv b.csv {tables.key.map(column => "-k c{column}").join(" ")}"
+  sent = "sep=,\n" + audit.text(given.original, ',')
+  back = "sep=;\n" + audit.text(given.returned, ';')
+  with_files(sent, back, () => {
+    exit_code = run_command("{command} -o out0").exit_code
+    inputs = held.fingerprint(sheet.read(sent), sheet.read(back))
+    warned = read_lines("out0/repairs.csv").map(line => line["cell"])
+    var written = Map<Text, Text>(), texts = audit.Repairs()
+    for round in 1..=3 {
+      // The last list is passed on, with lines added for a few more cells.
+      var list = read_list("out{round - 1}/repairs.csv")
+      for cell in typed {
+        if written.has(cell) or rng.below(4) > 0 { continue }
+        if rng.below(4) > 0 { texts[cell] = made_up.any_cell(edit rng) }
+        written[cell] = texts.get(cell).map(text => "[{text}]") else "keep"
+        list.push([cell, written[cell], "", "", "", "", "", "", inputs])
+      }
+
+      write_file("p.csv", audit.text(list, ';'))
+      outcome = run_command("{command} --repairs p.csv -o out{round}")
+      if audit.has_key_clash(tables, given, origins, texts) {
+        expect outcome.exit_code == 2 and outcome.stderr.contains("would have the same key")
+        break
+      }
+
+      expect outcome.stderr == "" and outcome.exit_code == exit_code
+      restored = csv.rows(read_file("out{round}/restored.csv")?.trim_prefix("sep=,\n") else "", ',')
+      expect restored[1..] == audit.restored_rows(tables, given, origins, texts)
+      edits = read_lines("out{round}/edits.csv")
+      expect audit.replayed(given.original, edits) == restored
+      for name in ["undone.csv", "held.csv"] {
+        expect read_file("out{round}/{name}") == read_file("out0/{name}")
+      }
+
+      expect read_list("out{round}/repairs.csv")[1..].map(row => row[..2].join(";"))
+        == typed
+          .filter(cell => warned.has(cell) or written.has(cell))
+          .map(cell => "{cell};{written.get(cell) else ""}")
+
+      // Each open cell has a warning in edits.csv, and no other cell does.
+      expect edits.sum(
+        line => line["warning"].count("may be damaged") + line["warning"].count("could have")
+      ) == warned.count(cell => not written.has(cell))
+      expect outcome.stdout.contains(
+        "Repairs: {texts.size} made, {written.size - texts.size} kept\n"
+      )
+      expect outcome.stdout.contains(
+        "Cells: {edits.count(line => line["change"] == "cell edited")} edited"
+      )
+    }
+  })
+}

@@ -89,7 +89,7 @@ def edit(originals, language):
         returned.append(back)
 
     rng.shuffle(returned)
-    added = [[damage(cell, language) for cell in pharmacy(ROWS + n)] for n in range(1, 6)]
+    added = [[damage(cell, language) for cell in row] for row in newcomers]
     write("returned.csv", [[damage(name, language) for name in HEADER]] + returned + added, ";")
     return [HEADER] + kept + added, edits + len(added)
 
@@ -116,11 +116,22 @@ def check(folder, expected, edits):
 
 
 originals = [pharmacy(number) for number in range(1, ROWS + 1)]
+newcomers = [pharmacy(ROWS + number) for number in range(1, 6)]
 write("original.csv", [HEADER] + originals, ",")
 for language in SPREADSHEETS:
     expected, edits = edit(originals, language)
     run(0, "--out", language)
     check(language, expected, edits)
+
+# Accepting every suggestion mends the typed phones, and the new rows. Only their GLNs, houses
+# and latitudes get none.
+header, *lines = read("it/repairs.csv", ";")
+write("repairs.csv", [header] + [[line[0], line[2], *line[2:]] for line in lines], ";")
+run(0, "--repairs", "repairs.csv", "--out", "repaired")
+mended = [[*row[:6], row[6].zfill(10), *row[7:]] for row in expected[1:-5]]
+for typed, back in zip(newcomers, expected[-5:]):
+    mended.append([(back if at in (1, 4, 7) else typed)[at] for at in range(len(HEADER))])
+check("repaired", [HEADER] + mended, edits)
 
 # By GLN, every row is held. Accepting the suggestions then gives the same result.
 run(1, "--key", "gln", "--out", "held")
