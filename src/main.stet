@@ -11,7 +11,7 @@ import ./held
 import ./key
 import ./matching
 import ./repair_list
-import ./repairs
+import ./repairs { asks_for, is_repaired }
 import ./reports { Comparison }
 import ./restore
 import ./restored_file
@@ -97,6 +97,23 @@ fn compare(original: Sheet, returned: Sheet, inputs: Str, options: Options) -> C
 }
 
 fn follow_repairs(list: Sheet, inputs: Str, edit comparison: Comparison) {
+  // The repairs that are made are all those that the list asks for, and no others.
+  claim if succeeds {
+    is_repaired(comparison.restored, (old comparison).restored, comparison.repairs, comparison.both)
+      and (every place, repair in comparison.repairs {
+        any line in list.rows { asks_for(list, line, inputs, comparison.both, place, repair) }
+      })
+      and every line in list.rows {
+        repairs.is_blank(list, line) or any place, repair in comparison.repairs {
+          asks_for(list, line, inputs, comparison.both, place, repair)
+        }
+      }
+  }
+
+  // They don't change how the columns and the rows are matched.
+  claim comparison.both == (old comparison).both
+  claim identical(comparison.matching, (old comparison).matching)
+
   both = comparison.both
   wanted = repairs.read(list, inputs, both, comparison.matching.pairing, comparison.restored)
   repairs.apply(wanted, both, edit comparison.restored)
@@ -134,6 +151,9 @@ fn run(options: Options) -> u8 {
 
   // A run that's refused writes nothing.
   claim if fails Failure.bad_input(_) { file_trees.save_tree_with never called }
+
+  // Nothing is repaired unasked, whatever is suggested.
+  claim if options.repairs is none { repairs.apply never called }
 
   original = read_sheet(options.original)
   returned = read_sheet(options.returned)

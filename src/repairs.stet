@@ -4,7 +4,7 @@ import ./columns { Aligned }
 import ./grouping { key_of }
 import ./pairing { Pairing }
 import ./restore { Cell, Fate, Restored }
-import ./sheet { Row, Sheet, find_row }
+import ./sheet { Row, Sheet, cell_in, find_row }
 
 pub const cell_column = "cell"
 pub const repair_column = "repair"
@@ -40,6 +40,51 @@ pub fn is_typed(pairing: Pairing, restored: Restored, row: Size, column: Size) -
   }
 }
 
+spec fn names(written: Str, both: Aligned, place: Place) -> Bool {
+  both.columns.get(place.column) is some(column)
+    and column.in_returned is some(at)
+    and address(at, place.row_number).equals_no_case_ascii(written)
+}
+
+spec fn means(written: Str, repair: Repair) -> Bool {
+  match repair.text {
+    some(text) => written.bytes == ['['] + text.bytes + [']']
+    none => written.equals_no_case_ascii("keep")
+  }
+}
+
+// Whether this line of the list was made for these `inputs`, and asks for just that repair.
+pub spec fn asks_for(
+  list: Sheet,
+  line: Row,
+  inputs: Str,
+  both: Aligned,
+  place: Place,
+  repair: Repair,
+) -> Bool {
+  opaque
+  cell_in(list, line, inputs_column) == inputs
+    and cell_in(list, line, cell_column) is some(cell)
+    and names(cell.trim(), both, place)
+    and cell_in(list, line, repair_column) is some(written)
+    and means(written.trim(), repair)
+}
+
+pub spec fn is_blank(list: Sheet, line: Row) -> Bool {
+  cell_in(list, line, repair_column) is some(written) and written.trim().is_empty()
+}
+
+// Whether the place is in a new row, or is a matched row's cell that was found to be edited.
+spec fn may_be_named(place: Place, both: Aligned, pairing: Pairing, restored: Restored) -> Bool {
+  any row, origin in pairing.origins {
+    both.returned.get(row)?.number == place.row_number
+      and (origin is :new
+        or (origin is :original(at)
+          and restored.fates.get(at) is some(:merged(_, cells))
+          and cells.get(place.column)?.verdict is some(:edited | :reverted)))
+  }
+}
+
 pub fn read(
   list: Sheet,
   inputs: Str,
@@ -47,13 +92,34 @@ pub fn read(
   pairing: Pairing,
   restored: Restored,
 ) -> Repairs {
+  // Each repair is just what a line for these files says, and is to a cell that may be repaired.
+  claim if succeeds {
+    every place, repair in result {
+      may_be_named(place, both, pairing, restored)
+        and any line in list.rows { asks_for(list, line, inputs, both, place, repair) }
+    }
+  }
+
+  // No line is passed over in silence, or overruled by another.
+  claim if succeeds {
+    every line in list.rows {
+      is_blank(list, line)
+        or any place, repair in result { asks_for(list, line, inputs, both, place, repair) }
+    }
+  }
+
   (some(cell_at), some(repair_at), some(inputs_at)) = (
     list.column(cell_column),
     list.column(repair_column),
     list.column(inputs_column),
   ) else fail mistake_in(list.header, :no_columns)
   var repairs = Repairs()
-  for line in list.rows {
+  for at, line in list.rows {
+    invariant every done in list.rows[..at] {
+      is_blank(list, done)
+        or any place, repair in repairs { asks_for(list, done, inputs, both, place, repair) }
+    }
+
     written = line.cells[repair_at].trim()
     if written.is_empty() { continue }
     if line.cells[inputs_at] != inputs { fail mistake_in(line, :other_inputs) }
@@ -64,6 +130,7 @@ pub fn read(
     if not is_typed(pairing, restored, row, column) { fail mistake_in(line, :not_typed) }
     place = Place { row_number: both.returned[row].number, column }
     if repairs.has(place) { fail mistake_in(line, :repeated) }
+    prove asks_for(list, line, inputs, both, place, repair)
     repairs[place] = repair
   }
 
@@ -89,7 +156,69 @@ fn find_cell(both: Aligned, written: Str) -> (Size, Size)? {
   (row, column)
 }
 
+spec fn new_text(repairs: Repairs, row_number: Size, column: Size) -> Text? {
+  (try repairs.get(Place { row_number, column })).text
+}
+
+// A repaired cell has exactly its repair's text, and is an edit unless that's the original's.
+spec fn are_repaired(
+  after: [Cell],
+  before: [Cell],
+  repairs: Repairs,
+  row_number: Size,
+  original: Row,
+) -> Bool {
+  after.size == before.size and every column, cell in after {
+    match new_text(repairs, row_number, column) {
+      some(text) => cell.text == text
+        and cell.verdict == if original.cells.get(column) == text { :reverted } else { :edited }
+      none => cell == before[column]
+    }
+  }
+}
+
+spec fn is_repaired_fate(
+  after: Fate,
+  before: Fate,
+  repairs: Repairs,
+  both: Aligned,
+  at: Int,
+) -> Bool {
+  :merged(row, old_cells) = before else return after == before
+  after is :merged(same_row, cells)
+    and same_row == row
+    and both.returned.get(row) is some(returned)
+    and both.originals.get(at) is some(original)
+    and are_repaired(cells, old_cells, repairs, returned.number, original)
+}
+
+spec fn is_repaired_row(after: Row, before: Row, repairs: Repairs) -> Bool {
+  after.number == before.number
+    and after.cells.size == before.cells.size
+    and every column, cell in after.cells {
+      cell == (new_text(repairs, before.number, column) else before.cells[column])
+    }
+}
+
+// Whether each repair has been made, and no other cell, row or finding has changed.
+pub spec fn is_repaired(
+  after: Restored,
+  before: Restored,
+  repairs: Repairs,
+  both: Aligned,
+) -> Bool {
+  after.findings == before.findings
+    and after.fates.size == before.fates.size
+    and after.added.size == before.added.size
+    and (every at, fate in after.fates {
+      is_repaired_fate(fate, before.fates[at], repairs, both, at)
+    })
+    and every at, row in after.added { is_repaired_row(row, before.added[at], repairs) }
+}
+
 pub fn apply(repairs: Repairs, both: Aligned, edit restored: Restored) {
+  claim is_repaired(restored, old restored, repairs, both)
+
   for at, edit fate in restored.fates {
     if edit fate is :merged(row, cells) {
       apply_to_cells(repairs, both.returned[row].number, both.originals[at], edit cells)
@@ -100,6 +229,8 @@ pub fn apply(repairs: Repairs, both: Aligned, edit restored: Restored) {
 }
 
 fn apply_to_cells(repairs: Repairs, row_number: Size, original: Row, edit cells: List<Cell>) {
+  claim are_repaired(cells, old cells, repairs, row_number, original)
+
   for column, edit cell in cells {
     if repairs.get(Place { row_number, column }) is some(Repair { text: some(text), .. }) {
       cell = Cell {
@@ -111,6 +242,8 @@ fn apply_to_cells(repairs: Repairs, row_number: Size, original: Row, edit cells:
 }
 
 fn apply_to_row(repairs: Repairs, edit row: Row) {
+  claim is_repaired_row(row, old row, repairs)
+
   row_number = row.number
   for column, edit cell in row.cells {
     if repairs.get(Place { row_number, column }) is some(Repair { text: some(text), .. }) {
