@@ -978,3 +978,11 @@ test "repairs change just their cells as the model says, and can be made a few a
     }
   })
 }
+
+test "both counts of open cells are written with commas" with scenarios {
+  back = "id\n1001\n" + List.filled_by(1000, at => "{2000 + at}\n").join("")
+  with_files("id\n01001\n", back, () => {
+    expect run_command("a.csv b.csv -o out").stdout
+      .contains("1,000 cells, 1,000 with a suggestion.")
+  })
+}

@@ -40,7 +40,8 @@ pub fn lines(comparison: Comparison, to_repair: [Line], was_given_repairs: Bool)
   if open > 0 {
     suggested = to_repair.count(line => line.repair is none and line.suggestion is not none)
     all.push(
-      "Open in repairs.csv: {open.with_noun("cell", "cells")}, {suggested} with a suggestion. "
+      "Open in repairs.csv: {open.with_noun("cell", "cells")}, "
+        + "{suggested.with_commas()} with a suggestion. "
         + "Fill in its repair column and run again with --repairs."
     )
   }
