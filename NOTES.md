@@ -83,7 +83,7 @@ Repairs
 - A cell that's repaired to its original text counts as neither edited nor restored.
 - The list is refused if a repair changes a key so that two rows of restored.csv share it. That's
   judged once all repairs are made, so two keys can be swapped. Held rows' originals count, and
-  removed rows don't.
+  removed rows don't. The first such repair in the list is named.
 - Text in brackets is written to repairs.csv as it is, and never gets a ', so it can be passed on.
 
 Columns and files

@@ -16,7 +16,7 @@ It prints which conversions it found in each column, and makes a new folder with
 | edits.csv | Each edited cell, and each added or removed row or column. One that still looks damaged has a warning |
 | undone.csv | Each cell that was restored, and what had happened to it |
 | held.csv | The rows that a person has to decide |
-| repairs.csv | The edited cells and new rows' cells that may still be damaged |
+| repairs.csv | The edited cells and new rows' cells that may still be damaged, for you to mend |
 
 The four lists are meant for a spreadsheet, so a value that it could damage again begins with `'`.
 The command exits with 0 when it's done, 1 if rows are held, 2 if the input can't be used, and 3 if
@@ -40,6 +40,37 @@ column has the row that the other cells point to. Save it, and run again:
 Rows that you leave blank stay held. Each new held.csv includes the decisions so far. Its `inputs`
 column ties them to the two files, so a list is refused if it lacks that column, or if either file
 has changed. A list that you write by hand needs `returned_row`, `decision` and `inputs`.
+
+## Repairing edited and new cells
+A cell that an editor typed has no original to go back to, so it stays as it came back. After the
+first command above, tmp/result/repairs.csv lists three such cells. These are its first columns:
+
+| cell | repair | suggestion | came_back_as |
+|-|-|-|-|
+| A5 | | [0230] | 230 |
+| B5 | | | '7.601E+12 |
+| G5 | | [0311112233] | 311112233 |
+
+`cell` is the address in the returned copy. Open the list in a spreadsheet, and fill in `repair`:
+
+| Repair | What becomes of the cell |
+|-|-|
+| blank | It stays open |
+| `keep` | It's right as it came, and loses its warning |
+| `[7601001000042]` | It gets exactly what's between the outer brackets, and `[]` empties it |
+
+A suggestion is only used if you copy it there. Save the list as CSV in UTF-8, and run again, with
+the same `--key` and `--decisions` if you gave any:
+
+    tmp/undamage examples/export.csv examples/returned.csv --repairs tmp/result/repairs.csv --out tmp/mended
+
+restored.csv and edits.csv now have the repaired text. Each new repairs.csv includes the repairs so
+far, so you can pass that on next time. Open cells don't affect the exit code.
+
+You can add a line for any edited cell or any cell of a new row, even one without a warning. A line
+needs only `cell`, `repair` and `inputs`. The whole list is refused, naming the row, if a repair has
+any other form, was made for other files, names any other cell or one that's been named already, or
+changes a key so that two rows would share it.
 
 ## The conversions that it knows
 | Kind | Examples |
@@ -75,6 +106,7 @@ cell gets its original back. NOTES.md has the finer rules.
 ## How sure it is
 The proofs begin with the two files as tables of cells, and end with the rows and the edits that the
 program decides to write. They cover the runs that finish, and they take the conversions as given.
+What they say of cells and rows holds before your repairs, which are made last.
 
 **Proved, of cells:**
 - In a matched row, a cell that came back changed gets its original text only if a conversion of
@@ -108,6 +140,13 @@ program decides to write. They cover the runs that finish, and they take the con
 - No two returned rows are taken for the same original row, even by a person's decision.
 - The rows that were found to be new are all added, exactly as they came back, and no others are.
 
+**Proved, of repairs:**
+- A repair is made only if a line whose `inputs` is this run's asks for it, and only to an edited
+  cell or a new row's. Every line that isn't blank is followed, or else the list is refused.
+- A repaired cell gets exactly the text between the brackets, and is marked as an edit unless that's
+  its original text. No other cell changes, and nor does the way that rows are matched.
+- Without `--repairs`, the step that makes repairs isn't run. So no suggestion is used by itself.
+
 **Proved, of the command:** a run whose input is refused writes nothing.
 
 **Checked by the compiler:** apart from making the new folder, the program only reads files.
@@ -116,19 +155,23 @@ program decides to write. They cover the runs that finish, and they take the con
 - The conversions, which of them are known, and which could be typed or lose detail. They're checked
   against examples and an imitation spreadsheet, and not against a real Excel or LibreOffice.
 - That a row with a damaged key is matched, or a new row added, whenever it should be, and that
-  valid decisions are accepted. The same goes for the suggestions, and for holding a row whose other
-  cells point to an unmatched original. These are compared with a plain model on generated tables,
-  with keys of up to three columns.
-- Writing the four files. On those tables, the original with the changes in edits.csv made has to be
-  restored.csv, and undone.csv has to list just the restored cells.
+  valid decisions are accepted. The same goes for the suggestions in held.csv, and for holding a row
+  whose other cells point to an unmatched original. These are compared with a plain model on
+  generated tables, with keys of up to three columns.
+- That valid repairs are accepted, that a repair to a shared key is refused, and which letters a
+  column has in an address. These are compared with that model too.
+- The suggestions for repairs, and that they invent no digit other than leading zeros.
+- Writing the five files. On those tables, the original with the changes in edits.csv made has to be
+  restored.csv, undone.csv has to list just the restored cells, and repairs.csv has to carry the
+  repairs on to the next run.
 - Reading the files, guessing their code pages and separators, refusing a row that was saved as one
   cell, choosing the key, telling which column is which, the warnings, and the lines that ask you to
   check a rename.
 - That a conversion which restores a cell is among those listed above. The proof would allow a
   variant too, such as one that adds the year 1950. Likewise, it would let such a variant make a row
   look like another pharmacy, and so be held.
-- That the command gives each proved step the last one's result, passes on the decisions it's given,
-  and works out another `inputs` once a file has changed.
+- That the command gives each proved step the last one's result, passes on the decisions and the
+  repairs it's given, and works out another `inputs` once a file has changed.
 - That nothing is overwritten, and that the folder is whole or missing after a crash or a power cut.
 
 Both files are held in memory. 20,000 rows take under 2 seconds, and 500,000 rows (50 MB) take about
