@@ -1,7 +1,10 @@
 # Notes
 
 ## Open questions about the spec
-None.
+- Should what the same text stood for elsewhere be suggested even if that brings back lost digits?
+  The ticket on it makes no exception, but rule 11 forbids it: a new row's 7.601E+12 would be offered
+  another pharmacy's GLN. So rule 11 is kept, as "Repairs" below says. A month's name and a day's
+  serial number are taken to carry their digits, so 03. Mai can get 3-5.
 
 ## Rules that must always hold
 1. A cell gets its original text back only when a known conversion of that text gives exactly what
@@ -20,6 +23,8 @@ None.
     restored.csv by itself.
 11. A suggestion never invents a digit, other than leading zeros.
 12. Repairs are followed only for the two files that they were made for, and all or none.
+13. A suggestion of what the same text stood for is the original text of a cell that this run
+    restored in the same column. The order of the rows makes no difference to it.
 
 ## Other rules
 Cells
@@ -68,14 +73,21 @@ Repairs
 - repairs.csv has a line for each edited cell or new row's cell that gets a warning or has a repair,
   by the copy's rows and then its columns. A held row has none. A line's warning and suggestion are
   about the cell as it came back, so they stay once it's repaired.
-- Only these are suggested, each only where that damage was undone in the same column. If they give
-  different texts, none is.
+- The first choice of suggestion is what the same text stood for. That takes the column's unedited
+  cells, in matched rows, that came back as exactly the whole text. There has to be one, and all
+  have to have been restored to the same original, so one that came back intact rules it out. A row
+  that I matched by a decision counts, and my repairs don't.
+- That original isn't suggested if it lost a digit on the way, other than a leading zero. That goes
+  for digits that were rounded, cut off or run as a formula, a decimal's last zeros (12.50 for
+  12,5), a century (2019-04-01 for 01.04.19) and seconds (08:30:00 for 08:30).
+- Where that gives nothing, only these are suggested, each only where that damage was undone in the
+  same column. If they give different texts, none is.
   - Digits alone get the zeros or plus that more than half had lost, of the column's unedited cells
     that came back as that many digits. Those have to have lost the same, so 0 and 00 don't add up.
   - A real day-first date with a four-digit year is written like 2027-01-09, if such dates were
     restored.
   - A decimal comma becomes a point, if points became commas. Scientific notation gets no
-    suggestion, since it would still be damaged.
+    point, since it would still be damaged.
   - Each letter of UTF-8 that was misread in a code page, once or twice, is put right. Everyday
     characters stay if they'd give an unlikely letter, as ’é would in Mac Roman, and so does what
     another code page garbled.
