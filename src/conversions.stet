@@ -133,6 +133,18 @@ pub fn Conversion.could_be_typed(self) -> Bool {
   @damage().could_be_typed or self is :garbled(:swapped(_, _))
 }
 
+// Of a cell that this happens to: whether one of its digits, other than a leading zero, can't be
+// read from what comes back.
+pub fn Conversion.loses_digits(self, cell: Str) -> Bool {
+  (:rewritten(rewrite) | :both(rewrite, _)) = self else return false
+  match rewrite {
+    :number(change) => change.loses_digits(cell)
+    :date(change) => change.loses_digits(cell)
+    :name_error(_) | :subtraction => cell.bytes.any(byte => byte.is_digit())
+    :truth(_) | :line_feeds | :carriage_returns => false
+  }
+}
+
 const number_rewrites: List<Rewrite> = numbers.changes.map(change => Rewrite.number(change))
 const date_rewrites: List<Rewrite> = dates.changes.map(change => Rewrite.date(change))
 const other_rewrites: List<Rewrite> = list_other_rewrites()

@@ -169,3 +169,95 @@ test "a decimal of any size is known at 15 digits, as integer arithmetic rounds 
     }
   }
 }
+
+// Says for each conversion that explains the change whether it loses digits.
+fn digit_losses(original: Str, returned: Str) -> Set<Bool> {
+  found = Catalog([Text(returned)]).explanations(original, returned)
+  Set.of(found.map(conversion => conversion.loses_digits(original)))
+}
+
+test "digits are lost to rounding, cutting and formulas, even if they're zeros" {
+  (original, all_returned) = each(
+    ("7601001234567", "7.601E+12|7,60E+12|7601000000000"),
+    ("7601000000000", "7.601E+12"),
+    ("1234567890123451", "1234567890123450|1.23456789012345E+015"),
+    ("12E3", "1.20E+04"),
+    ("99E308", "9.9E+309"),
+    ("47.376887129", "47.37688713"),
+    ("47.376887123456789", "47.3768871234568|47,3768871234567"),
+    ("12.50", "12,5"),
+    ("1.050", "1.05"),
+    ("0.00", "0"),
+    ("2019-04-01", "01.04.19|01/04/19"),
+    ("12/2014", "déc.14|dÃ©c.14|01.12.14"),
+    ("2019-04-01 08:30", "01.04.19 08:30"),
+    ("2019-04-01 08:30:15", "01.04.2019 08:30"),
+    ("08:30:00", "08:30"),
+    ("+41-44-123-45-67", "-238"),
+    ("+plus 24", "#NOM?"),
+  )
+  for returned in all_returned.split('|') {
+    expect digit_losses(original, returned) == Set.of([true])
+  }
+}
+
+test "digits that come back in another form aren't lost, and nor are leading zeros" {
+  (original, all_returned) = each(
+    ("00125", "125"),
+    ("+41441234567", "41441234567"),
+    ("7601001234567", "7.601001234567E+012"),
+    ("1E5", "1.00E+05"),
+    ("046.948", "46,948"),
+    ("47.376087", "47.376.087"),
+    ("0.050", "50"),
+    ("1-3", "01. Mär|01. M?r|01.03.2027|01.03.27|46447"),
+    ("12/14", "déc.14|01.12.2014|01.12.14"),
+    ("2024-03-01", "01.03.2024|45352"),
+    ("1.3.24", "01.03.24"),
+    ("2019-04-01 08:30", "01.04.2019 08:30|01.04.2019 08:30:00"),
+    ("8:00", "08:00|08:00:00"),
+    ("3 a", "3:00 AM"),
+    ("true", "WAHR"),
+    ("+plus", "#NOM?"),
+    ("Zürich 1\r\nSüd", "Z?rich 1\r\nS?d|Zürich 1\nSüd"),
+  )
+  for returned in all_returned.split('|') {
+    expect digit_losses(original, returned) == Set.of([false])
+  }
+}
+
+test "where no digit is lost, a cell with any other digit comes back differently" {
+  cell = each(
+    "0441234567",
+    "7601001234567",
+    "7601000000000",
+    "12345678901234501",
+    "12E3",
+    "0.050",
+    "12.50",
+    "47.376887129",
+    "47.376887123456789",
+    "3-5",
+    "12/14",
+    "12/2014",
+    "2019-04-01",
+    "1.4.19",
+    "2019-04-01 08:30:15",
+    "8:30",
+    "08:30:00",
+    "3 a",
+    "+41-44",
+    "+plus 24",
+    "Zürich 1",
+  )
+  for outcome in Catalog(["03.05.2027", "46510"]).outcomes(cell) {
+    if outcome.conversion.loses_digits(cell) { continue }
+    for at, byte in cell.bytes {
+      if not byte.is_digit() { continue }
+      for digit in 0..10 {
+        other = "{cell[..at]}{digit}{cell[at + 1..]}"
+        expect other == cell or outcome.conversion.apply(other) != outcome.text
+      }
+    }
+  }
+}

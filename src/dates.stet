@@ -176,6 +176,23 @@ pub fn Change.apply(self, cell: Str) -> Text? {
   }
 }
 
+// Whether the change drops the cell's century or its seconds. A month's name or a day's serial
+// number loses nothing, since the digits can be read from it.
+pub fn Change.loses_digits(self, cell: Str) -> Bool {
+  has_century = cell.split_in(ascii_set("-/. ")).any(field => read_field(field, 4, 4) is not none)
+  has_seconds = cell.count(":") == 2
+  match self {
+    :month_named(_, _) => has_century
+    :first_of_month(format) | :date(format) => has_century and format.is_short()
+    :date_and_time(format, precision) =>
+      (has_century and format.is_short()) or (has_seconds and precision is :minutes)
+    :time(precision) => has_seconds and precision is :minutes
+    :completed(_, _) | :half_day => false
+  }
+}
+
+fn Format.is_short(self) -> Bool { self is :short_dots | :short_slashes }
+
 // Whether the cell is a date as a spreadsheet shows one, such as 03.05.2027.
 pub fn is_day_first(cell: Str) -> Bool {
   read_date(cell) is some(date)

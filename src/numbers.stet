@@ -176,3 +176,15 @@ pub fn Change.apply(self, cell: Str) -> Text? {
     else => none
   }
 }
+
+fn Written.digits(self) -> Text { @whole.trim_start_chars("0") + (@fraction else "") }
+
+// Whether a digit of the cell, other than a leading zero, can't be read from what it becomes.
+pub fn Change.loses_digits(self, cell: Str) -> Bool {
+  if self is :point_as_thousands { return false }
+  sent = read(cell) else return false
+  text = @apply(cell) else return false
+  back = read(text) else return true  // Its exponent has grown beyond any number's.
+  not back.digits().starts_with(sent.digits())
+    or (sent.exponent is not none and sent.exponent != back.exponent)
+}
