@@ -9,6 +9,8 @@ import ./numbers
 
 // What a column's unedited cells show to have happened to it.
 pub type Precedents {
+  stood_for: Map<Text, Text?>,  // By the text that came back. It's none if that's ambiguous.
+  took_place: List<Conversion>,
   lost_prefixes: Map<Size, Text>,  // By the number of digits that came back.
   has_iso_dates: Bool,
   has_points: Bool,
@@ -19,6 +21,8 @@ pub type Precedents {
 pub fn Precedents.new(unedited: [Trip], took_place: [Conversion]) -> Precedents {
   restored = unedited.filter(trip => trip.returned != trip.original)
   Precedents {
+    stood_for: originals_by_text(unedited),
+    took_place,
     lost_prefixes: usual_prefixes(unedited),
     has_iso_dates: restored.any(trip => dates.is_iso(trip.original)),
     has_points: restored.any(
@@ -27,6 +31,21 @@ pub fn Precedents.new(unedited: [Trip], took_place: [Conversion]) -> Precedents 
     ),
     misread_in: took_place.filter_map(misreading_page),
   }
+}
+
+// Has each text that was restored, with its original if all the cells that came back so share one.
+fn originals_by_text(unedited: [Trip]) -> Map<Text, Text?> {
+  var originals = Map<Text, Text?>()
+  for trip in unedited {
+    if trip.returned != trip.original { originals[trip.returned] = Text(trip.original) }
+  }
+
+  for trip in unedited {
+    edit original = originals.get(trip.returned) else continue
+    if original != trip.original { original = none }
+  }
+
+  originals
 }
 
 fn misreading_page(conversion: Conversion) -> CodePage? {
@@ -58,8 +77,21 @@ fn usual_prefixes(unedited: [Trip]) -> Map<Size, Text> {
   usual
 }
 
-// Returns none if no damage fits the cell, or if several kinds give different texts.
 pub fn Precedents.suggest(self, cell: Str) -> Text? {
+  @by_same_text(cell) else @by_kind_of_damage(cell)
+}
+
+// Digits that the original lost are its own row's, so they're never offered to another.
+fn Precedents.by_same_text(self, cell: Str) -> Text? {
+  original = try (try @stood_for.get(cell))
+  has_its_digits = @took_place.any(
+    conversion => conversion.apply(original) == cell and not conversion.loses_digits(original)
+  )
+  if has_its_digits { original } else { none }
+}
+
+// Returns none if no damage fits the cell, or if several kinds give different texts.
+fn Precedents.by_kind_of_damage(self, cell: Str) -> Text? {
   var texts = List<Text>()
   if numbers.is_digits(cell) and @lost_prefixes.get(cell.size) is some(prefix) {
     texts.push_unique(prefix + cell)

@@ -69,6 +69,48 @@ test "two code pages that give different texts give no suggestion" {
   expect suggestion(column, "LÃ¶wen Z√ºrich") is none
 }
 
+test "a text gets the one original that it was restored to" {
+  column = "Zürich>Z?rich Bern>Bern Zürich>Z?rich Zürich>Zürich true>WAHR 3-5>03.mai 4-6>46542"
+  expect suggestion(column, "Z?rich") == "Zürich"
+  expect suggestion(column, "WAHR") == "true"
+  expect suggestion(column, "03.mai") == "3-5"
+  expect suggestion(column, "46542") == "4-6"
+  expect suggestion(column, each("Z?rich Nord", "Z?rich ", "z?rich", "Z?", "Bern", "")) is none
+  expect suggestion("", "Z?rich") is none
+}
+
+test "another original or an intact cell rules that out, wherever it stands" {
+  var cells: List<Text> = ["Büren>B?ren", "Büren>B?ren"]
+  cells.insert(each(0..3), each("Bären>B?ren", "B?ren>B?ren"))
+  expect suggestion(cells.join(" "), "B?ren") is none
+}
+
+test "the same text wins over the kinds of damage, which apply where it gives nothing" {
+  column = "0123>123 0124>124 0127>127 00125>125 0128>128 00128>128 129>129"
+  expect suggestion(column, "125") == "00125"
+  expect suggestion(column, "126") == "0126"
+  expect suggestion(column, "128") == "0128"
+  expect suggestion(column, "129") == "0129"
+  expect suggestion("1.4.2019>01.04.2019 2020-05-02>02.05.2020", "01.04.2019") == "1.4.2019"
+}
+
+test "digits that another cell lost aren't suggested" {
+  (original, cell, by_kind) = each(
+    ("7601001000011", "7.601E+12", none),
+    ("7601001000011", "7601000000000", none),
+    ("+41-44-123-45-67", "-238", none),
+    ("2019-04-01", "01.04.19", none),
+    ("08:30:15", "08:30", none),
+    ("47.376887129", "47,37688713", some("47.37688713")),
+    ("12.50", "12,5", "12.5"),
+  )
+  expect suggestion("{original}>{cell}", cell) == by_kind
+}
+
+test "an original that lost digits still makes a text ambiguous" {
+  expect suggestion("08:30:15>08:30 8:30>08:30", "08:30") is none
+}
+
 // The runs of digits, without their leading zeros, and sorted since a date's are turned around.
 fn numbers_in(text: Str) -> List<Text> {
   spaced = text.char_list().map(char => if char is '0'..='9' { "{char}" } else { " " }).join("")

@@ -123,14 +123,19 @@ for language in SPREADSHEETS:
     run(0, "--out", language)
     check(language, expected, edits)
 
-# Accepting every suggestion mends the typed phones, and the new rows. Only their GLNs, houses
-# and latitudes get none.
+# Accepting every suggestion mends the typed phones, and the new rows. Their GLNs and latitudes
+# get none, and a house gets one if just one original came back as the same text.
 header, *lines = read("it/repairs.csv", ";")
 write("repairs.csv", [header] + [[line[0], line[2], *line[2:]] for line in lines], ";")
 run(0, "--repairs", "repairs.csv", "--out", "repaired")
 mended = [[*row[:6], row[6].zfill(10), *row[7:]] for row in expected[1:-5]]
+houses = {row[4] for row in expected[1:-5]}
 for typed, back in zip(newcomers, expected[-5:]):
-    mended.append([(back if at in (1, 4, 7) else typed)[at] for at in range(len(HEADER))])
+    row = [(back if at in (1, 4, 7) else typed)[at] for at in range(len(HEADER))]
+    stood_for = [house for house in houses if damage(house, "it") == back[4]]
+    if len(stood_for) == 1:
+        row[4] = stood_for[0]
+    mended.append(row)
 check("repaired", [HEADER] + mended, edits)
 
 # By GLN, every row is held. Accepting the suggestions then gives the same result.
