@@ -203,3 +203,34 @@ pub fn Tables.is_restored(self, origins: [Origin], row: Size, column: Size) -> B
   is_deliberate = is_padded(@originals[at][column]) and hits < 5 and spared > hits
   @is_damaged(row, at, column) and not is_deliberate
 }
+
+// The column's unedited cells in matched rows, as they were sent and as they came back.
+fn Tables.unedited(self, origins: [Origin], column: Size) -> List<(Text, Text)> {
+  var all = List<(Text, Text)>()
+  for row, origin in origins {
+    :original(at) = origin else continue
+    (sent, back) = (@originals[at][column], @returned[row][column])
+    if sent == back or @is_restored(origins, row, column) { all.push((sent, back)) }
+  }
+
+  all
+}
+
+// What repairs.csv should suggest for a cell. Of the samples, only the GLNs can lose digits.
+pub fn Tables.suggested_repair(self, origins: [Origin], column: Size, cell: Str) -> Text? {
+  unedited = @unedited(origins, column)
+  originals = Set.of(unedited.filter(((_, back)) => back == cell).map(((sent, _)) => sent)).keys()
+  if originals is [only] and only != cell and cell != "7.601E+12" { return only }
+
+  if cell is "7" | "8" | "9" {
+    alike = unedited.filter(((_, back)) => back is "7" | "8" | "9")
+    for zeros in ["0", "00"] {
+      if 2 * alike.count(((sent, back)) => sent == zeros + back) > alike.size {
+        return zeros + cell
+      }
+    }
+  }
+
+  was_misread = unedited.any(((_, back)) => back.contains("Ã"))
+  if was_misread and cell.contains("Ã") { cell.replace("Ã¤", "ä").replace("Ã¶", "ö") } else { none }
+}

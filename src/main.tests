@@ -267,6 +267,14 @@ fn read_lines(path: Str) -> List<audit.Line> {
   audit.lines(read_file(path) else panic("{path} is missing"))
 }
 
+fn check_suggestions(folder: Str, tables: Tables, given: audit.Files, origins: [Origin]) {
+  for line in read_lines("{folder}/repairs.csv") {
+    expected = given.names.find(line["column"])
+      .map(column => tables.suggested_repair(origins, column, line["came_back_as"]))
+    expect line["suggestion"] == if expected is some(some(text)) { "[{text}]" } else { "" }
+  }
+}
+
 fn check_folder(folder: Str, summary: Str, tables: Tables, given: audit.Files, origins: [Origin]) {
   text = read_file("{folder}/restored.csv") else panic("restored.csv is missing")
   restored = csv.rows(text.trim_prefix("sep=,\n"), ',')
@@ -278,6 +286,7 @@ fn check_folder(folder: Str, summary: Str, tables: Tables, given: audit.Files, o
 
   expect read_lines("{folder}/undone.csv").map(line => audit.undone_columns.map(name => line[name]))
     == audit.undone_rows(tables, given, origins)
+  check_suggestions(folder, tables, given, origins)
 
   held_rows = made_up.indexes(origins.size).filter(row => tables.origin(row) is :undecided)
   expect read_lines("{folder}/held.csv").map(line => (line["returned_row"], line["decision"]))
@@ -964,6 +973,8 @@ test "repairs change just their cells as the model says, and can be made a few a
         == typed
           .filter(cell => warned.has(cell) or written.has(cell))
           .map(cell => "{cell};{written.get(cell) else ""}")
+
+      check_suggestions("out{round}", tables, given, origins)
 
       // Each open cell has a warning in edits.csv, and no other cell does.
       expect edits.sum(

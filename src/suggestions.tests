@@ -1,3 +1,5 @@
+import random
+
 // Takes a column's unedited cells, such as "007>7 08>08".
 fn suggestion(column: Str, cell: Str) -> Text? {
   trips = column.words().map(word => Trip {
@@ -132,5 +134,24 @@ test "a suggestion has just the cell's numbers, apart from leading zeros" (
   for count in 1..=parts.size {
     cell = parts[..count].join(["", ".", "/", ","][separator % 4])
     if suggestion(column, cell) is some(text) { expect numbers_in(text) == numbers_in(cell) }
+  }
+}
+
+// Several of these came back as the same text, and most have more than one explanation.
+const colliding: List<Text> = [
+  "Büren>B?ren", "Bären>B?ren", "B?ren>B?ren", "Jurić>Juri?", "true>WAHR", "TRUE>WAHR", "WAHR>WAHR",
+  "012>12", "0012>12", "12>12", "013>13", "014>014", "12.0>12", "12.5>12,5", "12.50>12,5",
+  "12/14>déc.14", "12/2014>déc.14", "8:30>08:30", "08:30:00>08:30", "7601001000011>7.601E+12",
+  "07601000000000>7601000000000",
+]
+
+test "the order of the rows makes no difference to a suggestion" (seed: u64) {
+  var rng = random.new(seed), cells = List<Text>()
+  for _ in 0..rng.below(12) { cells.push(colliding[rng.below(colliding.size)]) }
+  column = cells.join(" ")
+  rng.shuffle(edit cells)
+  for word in cells {
+    cell = word.cut('>').1 else panic("each word has a >")
+    expect suggestion(cells.join(" "), cell) == suggestion(column, cell)
   }
 }
