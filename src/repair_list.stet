@@ -1,9 +1,12 @@
 // The list of the edited and new cells that may still be damaged, for a person to mend.
 import csv
 import ./address { address }
+import ./columns { Aligned }
 import ./inference { Trip }
 import ./repairs { Place, Repair }
 import ./reports { Comparison }
+import ./restore { Fate }
+import ./sheet { cell_text }
 import ./suggestions { Precedents }
 import ./warnings
 
@@ -63,6 +66,32 @@ pub fn lines(comparison: Comparison) -> List<Line> {
 }
 
 fn precedents_in(comparison: Comparison, column: Size) -> Precedents {
+  Precedents(unedited_in(comparison, column), comparison.restored.findings[column].took_place)
+}
+
+// Whether the original row is matched, and its cell in the column made this trip with no edit.
+spec fn is_unedited(trip: Trip, both: Aligned, at: Int, fate: Fate, column: Int) -> Bool {
+  fate is :merged(row, cells)
+    and cells.get(column)?.verdict is some(:intact | :damaged(_))
+    and trip.original == cell_text(both.originals, at, column)
+    and trip.returned == cell_text(both.returned, row, column)
+}
+
+fn unedited_in(comparison: Comparison, column: Size) -> List<Trip> {
+  // Other columns, held rows, new rows, edits and repairs have no say.
+  claim every trip in result {
+    any at, fate in comparison.restored.fates {
+      is_unedited(trip, comparison.both, at, fate, column)
+    }
+  }
+
+  // Every other cell has.
+  claim every at, fate in comparison.restored.fates {
+    if fate is :merged(_, cells) and cells.get(column)?.verdict is some(:intact | :damaged(_)) {
+      any trip in result { is_unedited(trip, comparison.both, at, fate, column) }
+    }
+  }
+
   both = comparison.both
   var unedited = List<Trip>()
   for at, fate in comparison.restored.fates {
@@ -74,7 +103,7 @@ fn precedents_in(comparison: Comparison, column: Size) -> Precedents {
     }
   }
 
-  Precedents(unedited, comparison.restored.findings[column].took_place)
+  unedited
 }
 
 // The brackets keep a spreadsheet from damaging the text.

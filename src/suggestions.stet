@@ -33,8 +33,26 @@ pub fn Precedents.new(unedited: [Trip], took_place: [Conversion]) -> Precedents 
   }
 }
 
+// Some cell came back as `cell`, and each that did was restored to `text`. This doesn't look at
+// the cells' order.
+spec fn always_stood_for(unedited: [Trip], cell: Str, text: Str) -> Bool {
+  text != cell and (any trip in unedited { trip.returned == cell }) and every trip in unedited {
+    if trip.returned == cell { trip.original == text }
+  }
+}
+
 // Has each text that was restored, with its original if all the cells that came back so share one.
 fn originals_by_text(unedited: [Trip]) -> Map<Text, Text?> {
+  claim every cell, original in result {
+    if original is some(text) { always_stood_for(unedited, cell, text) }
+  }
+
+  claim every trip in unedited {
+    if always_stood_for(unedited, trip.returned, trip.original) {
+      result.get(trip.returned) is some(some(text)) and text == trip.original
+    }
+  }
+
   var originals = Map<Text, Text?>()
   for trip in unedited {
     if trip.returned != trip.original { originals[trip.returned] = Text(trip.original) }
@@ -79,6 +97,30 @@ fn usual_prefixes(unedited: [Trip]) -> Map<Size, Text> {
 
 pub fn Precedents.suggest(self, cell: Str) -> Text? {
   @by_same_text(cell) else @by_kind_of_damage(cell)
+}
+
+spec fn kept_its_digits(text: Str, cell: Str, took_place: [Conversion]) -> Bool {
+  any conversion in took_place {
+    conversion.apply(text) == cell and not conversion.loses_digits(text)
+  }
+}
+
+// What the same text always stood for is suggested, unless it lost digits.
+pub proof fn same_text_wins(unedited: [Trip], took_place: [Conversion], cell: Str, text: Str) {
+  require always_stood_for(unedited, cell, text), kept_its_digits(text, cell, took_place)
+  claim if Precedents.new(unedited, took_place) returns precedents {
+    if precedents.suggest(cell) returns suggestion { suggestion == text }
+  }
+}
+
+// Nothing else is suggested that way. So it's always a restored cell's original, with no lost
+// digit.
+pub proof fn same_text_is_sound(unedited: [Trip], took_place: [Conversion], cell: Str) {
+  claim if Precedents(unedited, took_place).by_same_text(cell) is some(text) {
+    always_stood_for(unedited, cell, text)
+      and kept_its_digits(text, cell, took_place)
+      and any trip in unedited { trip.original == text and trip.returned != text }
+  }
 }
 
 // Digits that the original lost are its own row's, so they're never offered to another.
