@@ -51,6 +51,11 @@ first command above, tmp/result/repairs.csv lists three such cells. These are it
 | B5 | | | '7.601E+12 |
 | G5 | | [0311112233] | 311112233 |
 
+If the same text was restored elsewhere in the column, and always to the same original, that's the
+suggestion. So a new row's `Z?rich` gets `[Zürich]`, and its `WAHR` gets `[true]`. Digits that
+another row lost are never suggested, so `7.601E+12` doesn't get that row's GLN. Otherwise a
+suggestion undoes the column's usual damage to zeros, dates, decimal points or garbled accents.
+
 `cell` is the address in the returned copy. Open the list in a spreadsheet, and fill in `repair`:
 
 | Repair | What becomes of the cell |
@@ -147,6 +152,13 @@ What they say of cells and rows holds before your repairs, which are made last.
   its original text. No other cell changes, and nor does the way that rows are matched.
 - Without `--repairs`, the step that makes repairs isn't run. So no suggestion is used by itself.
 
+**Proved, of suggesting what the same text stood for:**
+- The cells that have a say are just the column's intact and restored ones, in matched rows.
+- Such a suggestion is the original of a restored one, and of each of them that came back as that
+  text, in whatever order they stand.
+- If there's such an original, it's suggested ahead of any other kind, unless the conversion lost
+  digits. Then it isn't. Telling which conversions lose digits is only tested.
+
 **Proved, of the command:** a run whose input is refused writes nothing.
 
 **Checked by the compiler:** apart from making the new folder, the program only reads files.
@@ -160,7 +172,8 @@ What they say of cells and rows holds before your repairs, which are made last.
   generated tables, with keys of up to three columns.
 - That valid repairs are accepted, that a repair to a shared key is refused, and which letters a
   column has in an address. These are compared with that model too.
-- The suggestions for repairs, and that they invent no digit other than leading zeros.
+- The other suggestions for repairs, and that none invents a digit other than leading zeros. That
+  each line gets its own column's suggestion is compared with the model.
 - Writing the five files. On those tables, the original with the changes in edits.csv made has to be
   restored.csv, undone.csv has to list just the restored cells, and repairs.csv has to carry the
   repairs on to the next run.
