@@ -156,8 +156,8 @@ What they say of cells and rows holds before your repairs, which are made last.
 - The cells that have a say are just the column's intact and restored ones, in matched rows.
 - Such a suggestion is the original of a restored one, and of each of them that came back as that
   text, in whatever order they stand.
-- If there's such an original, it's suggested ahead of any other kind, unless the conversion lost
-  digits. Then it isn't. Telling which conversions lose digits is only tested.
+- Such an original wins over any other kind of suggestion, unless it lost digits on the way, in
+  which case this kind gives nothing. Telling which conversions lose digits is only tested.
 
 **Proved, of the command:** a run whose input is refused writes nothing.
 
