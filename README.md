@@ -113,28 +113,34 @@ The proofs begin with the two files as tables of cells, and end with the rows an
 program decides to write. They cover the runs that finish, and they take the conversions as given.
 What they say of cells and rows holds before your repairs, which are made last.
 
+Two things can go wrong in spite of them, and REVIEWS.md has examples:
+- A wrong guess at a code page changes the letters that an editor typed, and may print no doubt.
+- A conversion needn't agree with the rest of its column. So an edit that looks like one is undone,
+  such as a new GLN that shows as 7.601E+12 where the old one would show as 7.60101E+12.
+
 **Proved, of cells:**
 - In a matched row, a cell that came back changed gets its original text only if a conversion of
   that text gives exactly what came back. Otherwise it's marked as an edit, and kept as it came.
-- If a known conversion does give that, the cell is restored. The one exception is a change that
-  could have been typed, and hit fewer than five cells of its column and spared more than it hit,
-  counting matched rows only.
+- If a known conversion does give that, the cell is restored. The one exception is a rare change
+  that could have been typed. Rare means that, in the column's matched rows, it hit fewer than five
+  cells and spared more than it hit.
 - Each edited cell has a line in the list of edits, with its row, its column and its text before and
   after. Each added or removed row has one too. Only changes to the columns add further lines.
 - Lining up the columns alters no cell, and drops no column that came back with a name or contents.
 
-**Proved, of rows:**
-- Without a decision, a row is matched only if its key is that original's, intact or converted, and
-  fits no other. No other returned row's key fits that original either. The exceptions are that an
-  intact key wins over damaged ones, and that 007 is no rival for 7 if both are back.
-- If that key is empty or has lost detail, either no other cell differs, or more cells fit that
-  original alone than differ. With any other damaged key, at most one cell differs, or one fits that
-  original alone. A cell that has lost detail never counts as fitting it alone.
+**Proved, of rows:** a cell *fits* an original row if it's that row's text, intact or converted, and
+otherwise it *differs*. One that's empty or has lost detail, as 7.601E+12 has, never counts as
+fitting one row *alone*.
+- Without a decision, a row is matched only if its key fits that original and no other, and no other
+  returned row's key fits that original. The exceptions are that an intact key wins over damaged
+  ones, and that 007 is no rival for 7 if both are back.
+- If that key is empty or has lost detail, either no cell differs, or more cells fit that original
+  alone than differ. The key's own cells can count among those.
 - Without a decision, no row is matched that looks like another pharmacy, whatever its key. That's a
   row in which one cell is the original's with detail lost, two or more cells differ, and no cell
   outside the key fits that original alone.
-- A row is taken for new only if its key fits no original, and no cell of its key could be an
-  unmatched original's, damaged. Every other unmatched row is held.
+- Without a decision, a row is taken for new only if its key fits no original, and no cell of its
+  key could be an unmatched original's, damaged. Every other unmatched row is held.
 - While a row is held, no original is removed whose key could have come back as that row's (again
   apart from 007 for 7), or has a cell that could have been damaged into that row's. Nor is any
   other of its candidates.
@@ -153,11 +159,11 @@ What they say of cells and rows holds before your repairs, which are made last.
 - Without `--repairs`, the step that makes repairs isn't run. So no suggestion is used by itself.
 
 **Proved, of suggesting what the same text stood for:**
-- The cells that have a say are just the column's intact and restored ones, in matched rows.
-- Such a suggestion is the original of a restored one, and of each of them that came back as that
-  text, in whatever order they stand.
-- Such an original wins over any other kind of suggestion, unless it lost digits on the way, in
-  which case this kind gives nothing. Telling which conversions lose digits is only tested.
+- It looks at all of the column's intact and restored cells in matched rows, and at no others.
+- It suggests an original only if at least one of those cells came back as the same text, and all
+  that did were restored to that original. The order of the rows makes no difference.
+- That original wins over any other kind of suggestion, unless it lost digits on the way. Then this
+  kind suggests nothing. Telling which conversions lose digits is only tested.
 
 **Proved, of the command:** a run whose input is refused writes nothing.
 
@@ -166,6 +172,8 @@ What they say of cells and rows holds before your repairs, which are made last.
 **Only tested:**
 - The conversions, which of them are known, and which could be typed or lose detail. They're checked
   against examples and an imitation spreadsheet, and not against a real Excel or LibreOffice.
+- That a row whose key is damaged but has lost no detail, such as 7 for 007, is held if two or more
+  cells differ and no other cell fits that original alone. The proof lets the key vouch for itself.
 - That a row with a damaged key is matched, or a new row added, whenever it should be, and that
   valid decisions are accepted. The same goes for the suggestions in held.csv, and for holding a row
   whose other cells point to an unmatched original. These are compared with a plain model on
