@@ -78,3 +78,74 @@ These follow README.md or NOTES.md, but could hurt. Each was seen, with exit 0 u
 The claim that a row with a damaged key, such as 7 for 007, needs another cell to agree lets the key
 itself be that cell. So with a key of one column it rules nothing out. The program does hold such a
 row, and that's tested.
+
+## 2027-01-09, a second review, of 678009e
+This looked where the first didn't, and is written in the same way. The code is the same, so the four
+bugs above are still open. Again there was no real spreadsheet, so each copy was made by hand.
+
+Tried: columns that are renamed, moved and replaced at once; renumbered and swapped ids; line breaks
+in cells and headers; edits that resemble damage; and runs that are interrupted.
+
+No fault showed in these: commas in the header of a semicolon file; a fully quoted original; two
+byte-order marks; stray or unclosed quotes, which are refused; Ctrl-C or a file size limit while
+saving, which leave no result; a million blank rows, 16,384 columns of padding, or 50,000 rows that
+are all held or all replaced, each in about a second or less; and 500,000 rows of four columns, in
+13 seconds.
+
+### Bugs, worst first
+**5. A renamed column keeps all its damage if another column was moved.**
+- o.csv: `id,name,phone,town / 1,Adler,0441234567,Bern / 2,Rigi,0227654321,Chur`
+- r.csv: `id;Telefon;town;name / 1;441234567;Bern;Adler / 2;227654321;Chur;Rigi`. The editor renamed
+  `phone`, and moved `name` to the end.
+- Right: one rename, and both phones restored, which is what either change gives alone. NOTES.md says
+  that moving a column is no edit, and that a new name in the place of a missing one is a rename.
+  README.md excuses only a column that's itself both moved and renamed.
+- Got: exit 0, `phone` removed and `Telefon` added. Every phone lacks its zero in restored.csv and is
+  listed as an edit, with no warning and nothing in repairs.csv. A GLN column in that place loses
+  every GLN, with warnings.
+- With two renames, a column can get another's digits. Take the header `id,name,gln,owner` and the
+  row `1,Adler,7601001000011,7601002000010`, which come back as `id;GLN;Inhaber;name` and
+  `1;7.601E+12;7.601E+12;Adler`. `Inhaber` gets the pharmacy's 7601001000011, with a line that asks
+  you to check the rename, and `GLN` stays 7.601E+12.
+
+**6. In an unsplit copy, a pharmacy with a line break in a cell is replaced by two junk rows.**
+- o.csv: `id,name,hours / 1,Adler,"Mo-Fr / Sa" / 2,Rigi,Mo-Fr`. Adler's hours are one cell of two
+  lines.
+- r.csv: `id,name,hours / "1,Adler,""Mo-Fr" / "Sa""" / 2,Rigi,Mo-Fr`. A spreadsheet that expects
+  semicolons keeps each line in column A, and quotes those that have a quote. Nobody edited it.
+- Right: a refusal, as when that cell is `"a, b"`, or no edits. NOTES.md words the refusal only for a
+  row that's whole in one cell, but SPEC.md asks for the real edits, and there were none.
+- Got: exit 0 and `1 matched, 2 added, 1 removed`. Adler is gone from restored.csv, which has new
+  rows with the ids `1,Adler,"Mo-Fr` and `Sa"`. There's no warning. It takes an export in which no
+  row of one line has quotes, since such a row gets the copy refused.
+
+**7. A copy with Mac line endings is refused if a column's name has a line break.** Nothing is lost.
+- o.csv: `id,"Tel.\nNotfall"\n1,0441234567\n`, where `\n` is LF and `\r` is CR.
+- r.csv: `id;"Tel.\nNotfall"\r1;441234567\r`
+- Right: the phone is restored. It is if the lines end in CR LF, and a file whose lines end in CR is
+  read if the line break is in any other row.
+- Got: exit 2, `r.csv: line 2: a CR isn't followed by an LF`.
+
+### For the owner to decide
+These follow README.md or NOTES.md, or neither speaks of them, but could hurt. Each was seen, with
+exit 0.
+- **Correcting old garbling is undone.** If the export has `DelÈmont` and an editor corrects five such
+  cells to `Delémont`, all five are put back, although seven `Zürich` in that column came back
+  intact. So is a single correction of `Z¸rich`, beside one intact `Genève`. Only undone.csv and the
+  printed tally show it. Should a column's intact accents count for more than five hits?
+- **A typed `?` is undone** where the cell was a sign such as `✓` or `–`, even if the same sign came
+  back intact in the other rows.
+- **Renumbered ids can cost every phone its zero.** If the first row is deleted and the rest are
+  numbered from 1 again, in a file without GLNs, each row is taken for its neighbor. No phone is
+  restored, so none gets a warning. With GLNs, the rows are held if two cells differ.
+- **A column that takes another's name gets that one's digits, with no line to check.** Delete `gln`
+  and rename `gln_new` to `gln`, and the old GLNs are kept. If two columns are both called `gln` and
+  the first is renamed, the second gets the first's GLNs.
+- **A second `--repairs` silently replaces the first,** as when two editors each fill in a list.
+- **More unknown damage passes as edits with no warning:** `Jurić` saved as `Juric`, a line break in
+  a cell saved as a lone CR, and a renamed column's garbled name, `Ã–ffnung Sommer`, which no repair
+  can name.
+- **Giving the two files in the wrong order** makes each damaged cell count as edited, with no hint.
+- **A key of several columns that each have few values is slow on a large file.** With three columns
+  of about 80 values each, 499,200 rows took 155 seconds, where README.md says about 40. That's far
+  more rows than the directory has.
