@@ -1188,3 +1188,71 @@ test "a new pharmacy isn't offered the GLN of the only other one" with scenarios
     expect read_repairs("out") == ["B3;;", "C3;;[Zürich]"]
   })
 }
+
+test "a GLN that shows fewer digits than its column kept is an edit" with scenarios {
+  sent = "id,gln\n1,7601009000011\n2,7601009000028\n3,7601009000035\n"
+  with_files(sent, "id;gln\n1;7.60101E+12\n2;7.601E+12\n3;7.60101E+12\n", () => {
+    expect run_command("a.csv b.csv -o out") == CommandResult {
+      stdout: """
+        Rows, by id: 3 matched, 0 added, 0 removed, 0 held
+        Cells: 1 edited, 2 restored
+          gln: scientific notation in 2 cells (7601009000011 -> 7.60101E+12)
+        Check 1 edit with a warning in edits.csv.
+
+        """
+        + open_cells("1 cell", 0),
+    }
+
+    expect read_file("out/restored.csv") == sent.replace("7601009000028", "7.601E+12")
+    expect read_repairs("out") == ["B3;;"]
+  })
+}
+
+test "five such numbers are restored, and so are those that only dropped zeros" with scenarios {
+  sent = """
+    id,gln,owner,chain
+    1,7601009000001,7601009000101,7601009000201
+    2,7601009000002,7601009000102,7601009000202
+    3,7601009000003,7601009000103,7601009000203
+    4,7601009000004,7601009000104,7601009000204
+    5,7601009000005,7601009000105,7601009000205
+    6,7601009000006,7601009000106,7601009000206
+    7,7601009000007,7601009000107,7601009000207
+    8,7601009000008,7601009000108,7601009000208
+    9,7601009000009,7601009000109,7601009000209
+    10,7601009000010,7601009000110,7601001000210
+    11,7601009000011,7601009000111,7601001000211
+
+    """
+  back = """
+    id;gln;owner;chain
+    1;7.60101E+12;7.60101E+12;7.60101E+12
+    2;7.60101E+12;7.60101E+12;7.60101E+12
+    3;7.60101E+12;7.60101E+12;7.60101E+12
+    4;7.60101E+12;7.60101E+12;7.60101E+12
+    5;7.60101E+12;7.60101E+12;7.60101E+12
+    6;7.60101E+12;7.60101E+12;7.60101E+12
+    7;7.601E+12;7.60101E+12;7.60101E+12
+    8;7.601E+12;7.601E+12;7.60101E+12
+    9;7.601E+12;7.601E+12;7.60101E+12
+    10;7.601E+12;7.601E+12;7.601E+12
+    11;7.601E+12;7.601E+12;7.601E+12
+
+    """
+  with_files(sent, back, () => {
+    expect run_command("a.csv b.csv -o out") == CommandResult {
+      stdout: """
+        Rows, by id: 11 matched, 0 added, 0 removed, 0 held
+        Cells: 4 edited, 29 restored
+          gln: scientific notation in 11 cells (7601009000001 -> 7.60101E+12)
+          owner: scientific notation in 7 cells (7601009000101 -> 7.60101E+12)
+          chain: scientific notation in 11 cells (7601009000201 -> 7.60101E+12)
+        Check 4 edits with a warning in edits.csv.
+
+        """
+        + open_cells("4 cells", 0),
+    }
+
+    expect read_repairs("out") == ["C9;;", "C10;;", "C11;;", "C12;;"]
+  })
+}
