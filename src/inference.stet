@@ -1,5 +1,6 @@
 // Infers which conversions took place in a column, and so which of its changes are damage.
 import ./conversions { Catalog, Conversion, explains }
+import ./numbers
 
 // One cell, as it was sent out and as it came back.
 pub data Trip { original: Str, returned: Str }
@@ -36,6 +37,28 @@ fn seems_deliberate(conversion: Conversion, trips: [Trip]) -> Bool {
   if not conversion.could_be_typed() { return false }
   hits = trips.count(trip => trip.was_hit(conversion))
   hits < many_hits and hits < trips.count(trip => trip.escaped(conversion))
+}
+
+// The cell is a long whole number in scientific notation, which only fits if it was rounded to
+// fewer than `count` digits.
+spec fn Trip.fits_only_below(self, count: Int) -> Bool {
+  numbers.rounding(@original, @returned) is some(rounding) and rounding.finest.digits < count
+}
+
+spec fn Trip.shows_at_least(self, count: Int) -> Bool {
+  numbers.rounding(@original, @returned) is some(rounding) and rounding.shown >= count
+}
+
+// The rule in NOTES.md: for some count of digits, this is one of fewer than five numbers that only
+// fit below it, and more of the column's numbers show at least that many.
+pub spec fn is_changed_number(trip: Trip, trips: [Trip]) -> Bool {
+  opaque
+  any count: Int {
+    trip.fits_only_below(count)
+      and trips.count(each => each.fits_only_below(count)) < 5
+      and trips.count(each => each.fits_only_below(count))
+        < trips.count(each => each.shows_at_least(count))
+  }
 }
 
 // Every known conversion that explains a cell has been found, and is doubted just if it counts as

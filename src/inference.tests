@@ -1,3 +1,4 @@
+import random
 import ./accents
 
 // Takes a column such as "007>7 08>08", and names the verdict on each cell.
@@ -108,4 +109,53 @@ test "the five-cell rule decides a mix-up of code pages, and any other garbling 
       expect verdicts(column).count(if is_edit { "edited" } else { "damaged" }) == hits
     }
   }
+}
+
+// A number of 13 digits in the General format, worked out without the program's conversions.
+fn rounded_to(number: Int, digits: Int) -> Text {
+  unit = 10.pow(13 - digits)
+  kept = "{(number + unit / 2) / unit}"
+  "{kept[..1]}.{kept[1..]}".trim_end_chars("0").trim_suffix(".") + "E+12"
+}
+
+test "a number is an edit just if it's among a few that lack digits which more others show" (
+  seed: u64,
+) {
+  var rng = random.new(seed), cells = List<(Int, Text)>()
+  for _ in 0..rng.below(14) {
+    // Zeros are common, since they let a number fit more digits than it shows.
+    var number = 7
+    for _ in 0..12 { number = number * 10 + [0, 0, 1, 9][rng.below(4)] }
+    cells.push((number, rounded_to(number, min(1 + rng.below(12), 6))))
+  }
+
+  var expected = List.filled(cells.size, "damaged")
+  for count in 1..=7 {
+    is_below = cells.map(
+      ((number, back)) => [1, 2, 3, 4, 5, 6].all(
+        digits => digits < count or rounded_to(number, digits) != back
+      )
+    )
+    others = is_below.count(is_so => is_so)
+    showing = cells.count(((_, back)) => back.cut('E').0.replace(".", "").size >= count)
+    for at, is_so in is_below {
+      if is_so and others < 5 and others < showing { expected[at] = "edited" }
+    }
+  }
+
+  expect verdicts(cells.map(((number, back)) => "{number}>{back}").join(" ")) == expected.join(" ")
+}
+
+test "only long whole numbers whose notation fits have a say in that, or are judged by it" {
+  (six, four) = ("7601009000011>7.60101E+12", "7601009000028>7.601E+12")
+  expect verdicts("{four} {six} {six} 7601009E6>7.601E+12") == "edited damaged damaged damaged"
+  expect verdicts("{four} {six} 7601009E6>7.60101E+12") == "damaged damaged damaged"
+  expect verdicts("{four} {six} 7609009000011>7.60101E+12") == "damaged damaged edited"
+  expect verdicts("{four} {six} 7601009000011>7601009000011") == "damaged damaged intact"
+}
+
+test "two places and LibreOffice's notation count by their digits too" {
+  (six, all) = ("7601009000011>7,60101E+12", "7601009000011>7.601009000011E+012")
+  expect verdicts("7600000000028>7,60E+12 {six} {six}") == "edited damaged damaged"
+  expect verdicts("{six} {all} {all}") == "edited damaged damaged"
 }

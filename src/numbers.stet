@@ -177,6 +177,30 @@ pub fn Change.apply(self, cell: Str) -> Text? {
   }
 }
 
+// How a long whole number came back in scientific notation. It has `shown` digits before the E, and
+// `finest` is the notation with the most digits that gives it. Those can be more than are shown,
+// since zeros are dropped from the end.
+pub data Rounding { shown: Int, finest: Notation }
+
+fn is_whole(cell: Str) -> Bool {
+  read(cell) is some(written) and written.fraction is none and written.exponent is none
+}
+
+fn Notation.gives(self, original: Str, returned: Str) -> Bool {
+  DecimalMark.all.any(mark => Change.scientific(self, mark).apply(original) == returned)
+}
+
+// Returns none unless `original` is a whole number that some notation turns into `returned`.
+pub fn rounding(original: Str, returned: Str) -> Rounding? {
+  (mantissa, some(_)) = returned.cut('E') else return none
+  if not is_whole(original) { return none }
+  fitting = Notation.all.filter(notation => notation.gives(original, returned))
+  Rounding {
+    shown: mantissa.bytes.count(byte => byte.is_digit()),
+    finest: try fitting.max_by(notation => notation.digits),
+  }
+}
+
 fn Written.digits(self) -> Text { @whole.trim_start_chars("0") + (@fraction else "") }
 
 // Whether a digit of the cell, other than a leading zero, can't be read from what it becomes.

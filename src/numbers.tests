@@ -55,3 +55,13 @@ test "no mix of a number's characters panics" (picks: List<u8>) {
   cell = picks.first_items(6).map(pick => pieces[Int(pick) % pieces.size]).join("")
   for change in changes { _ = change.apply(cell) }
 }
+
+test "a long whole number may fit more digits than it shows" {
+  expect rounding("7601009000028", "7,601E+12") == Rounding { shown: 4, finest: :general_5 }
+  expect rounding("7601001000028", "7.601E+12") == Rounding { shown: 4, finest: :general }
+  expect rounding("-07600000000028", "-7.60E+12") == Rounding { shown: 3, finest: :two_places }
+  expect rounding("7601009000028", "7.601009000028E+012")
+    == Rounding { shown: 13, finest: :libre_office }
+  expect rounding("7601009000028", each("7.602E+12", "7601010000000", "7601009000028")) is none
+  expect rounding(each("7601E9", "7601000000000.5"), "7.601E+12") is none
+}

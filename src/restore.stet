@@ -1,7 +1,7 @@
 // Decides what the restored file holds.
 import ./columns { Aligned }
 import ./conversions { Conversion, explains }
-import ./inference { Findings, Trip, Verdict, counts_as_edit }
+import ./inference { Findings, Trip, Verdict, counts_as_edit, is_changed_number }
 import ./matching { Hold, Matching }
 import ./pairing { Pairing }
 import ./sheet { Row, cell_text }
@@ -34,13 +34,15 @@ spec fn is_faithful_row(cells: [Cell], original: [Text], returned: [Text]) -> Bo
     and every at, cell in cells { is_faithful(cell, original[at], returned[at]) }
 }
 
-// A cell that a known conversion explains is restored, unless that counts as an edit in its column.
+// A cell that a known conversion explains is restored, unless that counts as an edit in its column,
+// or the column's other numbers show that this one was changed.
 spec fn is_rightly_judged(cell: Cell, trip: Trip, column: [Trip]) -> Bool {
   opaque
   match cell.verdict {
     :intact => true
-    :damaged(conversion) => not counts_as_edit(conversion, column)
-    :edited => every conversion: Conversion {
+    :damaged(conversion) =>
+      not counts_as_edit(conversion, column) and not is_changed_number(trip, column)
+    :edited => is_changed_number(trip, column) or every conversion: Conversion {
       if explains(conversion, trip.original, trip.returned) { counts_as_edit(conversion, column) }
     }
     :reverted => false
