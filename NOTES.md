@@ -25,15 +25,21 @@
 12. Repairs are followed only for the two files that they were made for, and all or none.
 13. A suggestion of what the same text stood for is the original text of a cell that this run
     restored in the same column. The order of the rows makes no difference to it.
+14. A number that its column shows was changed, by the rule under "Cells", never gets its old digits
+    back, except by my repair.
 
 ## Other rules
 Cells
 - A change that someone could have typed (a dropped zero, a rewritten decimal, date, time or truth
   value, or a mix-up of two code pages) is an edit if it hit fewer than five cells of its column and
-  spared more than it hit, counting matched rows only. It then gets a warning. Any other known
-  conversion is always undone, including zeros for a long number's last digits, a day's serial
-  number such as 46510, other garbling, and a mix-up on top of another conversion, as in 01. M‰r for
-  1-3.
+  spared more than it hit, counting matched rows only. It then gets a warning.
+- Take a column's long whole numbers, in matched rows, whose scientific notation fits their
+  originals. Suppose that for some N, some show N digits or more before the E, and others fit only
+  if rounded to fewer than N. If those others are fewer than five and outnumbered, they were
+  changed. They're edits with a warning, but still count as fitting when rows are matched.
+- Any other known conversion is always undone, including zeros for a long number's last digits, a
+  day's serial number such as 46510, other garbling, and a mix-up on top of another conversion, as
+  in 01. M‰r for 1-3.
 - An edited cell isn't restored in part, so garbled accents beside the edit stay, with a warning,
   until I repair it.
 - In a new row, damage that looks like ordinary text, as -238 or L?we does, gets a warning only if

@@ -101,6 +101,10 @@ cell gets its original back. NOTES.md has the finer rules.
 - Don't give a new row an old row's id. It's held if it would get lost detail back and little else
   agrees. But a reused id with only one cell changed is an edit, and gets the old row's GLN. So is
   one that keeps a cell which only the old row had, such as its town.
+- A changed GLN that shows as 7.601E+12, where the old one would show as 7.60101E+12, is kept only if
+  the column has fewer than five such cells, and more that show the missing digits. Otherwise it
+  gets the old GLN back, as it does if it was spelled out as 7601000000000. An unchanged GLN that was
+  saved from a narrower column than the rest can be taken for an edit, and then has a warning.
 - A column that's replaced by another in its place looks like a rename, and gets the old one's lost
   digits. So the command asks you to check each renamed column that got lost detail back.
 - A column that's both moved and renamed counts as removed and added, so it keeps its damage.
@@ -113,17 +117,20 @@ The proofs begin with the two files as tables of cells, and end with the rows an
 program decides to write. They cover the runs that finish, and they take the conversions as given.
 What they say of cells and rows holds before your repairs, which are made last.
 
-Two things can go wrong in spite of them, and REVIEWS.md has examples:
+Two things can go wrong in spite of them:
 - A wrong guess at a code page changes the letters that an editor typed, and may print no doubt.
-- A conversion needn't agree with the rest of its column. So an edit that looks like one is undone,
-  such as a new GLN that shows as 7.601E+12 where the old one would show as 7.60101E+12.
+- Apart from the two exceptions below, a conversion needn't agree with the rest of its column. So an
+  edit that looks like one is undone, such as a `?` that's typed over a `✓`.
 
 **Proved, of cells:**
 - In a matched row, a cell that came back changed gets its original text only if a conversion of
   that text gives exactly what came back. Otherwise it's marked as an edit, and kept as it came.
-- If a known conversion does give that, the cell is restored. The one exception is a rare change
-  that could have been typed. Rare means that, in the column's matched rows, it hit fewer than five
-  cells and spared more than it hit.
+- If a known conversion does give that, the cell is restored, with two exceptions. One is a rare
+  change that could have been typed. Rare means that, in the column's matched rows, it hit fewer
+  than five cells and spared more than it hit.
+- The other is a long whole number that fits only if rounded to fewer than N digits, where fewer
+  than five in those rows do, and more show N digits or more. It never gets its old digits back.
+  Telling whether a cell is such a number, and how many digits it fits and shows, is only tested.
 - Each edited cell has a line in the list of edits, with its row, its column and its text before and
   after. Each added or removed row has one too. Only changes to the columns add further lines.
 - Lining up the columns alters no cell, and drops no column that came back with a name or contents.

@@ -1,6 +1,6 @@
 // Infers which conversions took place in a column, and so which of its changes are damage.
 import ./conversions { Catalog, Conversion, explains }
-import ./numbers
+import ./numbers { Notation }
 
 // One cell, as it was sent out and as it came back.
 pub data Trip { original: Str, returned: Str }
@@ -9,6 +9,12 @@ pub data Trip { original: Str, returned: Str }
 pub data Findings {
   took_place: List<Conversion>,
   doubted: List<Conversion>,  // Too many cells that these would have changed came back intact.
+  too_coarse: List<Notation> = [],  // The column's numbers kept more digits than these do.
+}
+
+// Whether a long number only fits its original in a notation that's too coarse for the column.
+pub fn Findings.shows_changed(self, original: Str, returned: Str) -> Bool {
+  numbers.rounding(original, returned) is some(rounding) and @too_coarse.has(rounding.finest)
 }
 
 // Making the same change this many times is taken to be a machine's work.
@@ -49,23 +55,68 @@ spec fn Trip.shows_at_least(self, count: Int) -> Bool {
   numbers.rounding(@original, @returned) is some(rounding) and rounding.shown >= count
 }
 
-// The rule in NOTES.md: for some count of digits, this is one of fewer than five numbers that only
-// fit below it, and more of the column's numbers show at least that many.
+// Fewer than five of the column's numbers only fit below `count` digits, and more show that many.
+spec fn is_outvoted_below(count: Int, trips: [Trip]) -> Bool {
+  opaque
+  others = trips.count(trip => trip.fits_only_below(count))
+  others < 5 and others < trips.count(trip => trip.shows_at_least(count))
+}
+
+// The rule in NOTES.md: for some count of digits, this is one of those few.
 pub spec fn is_changed_number(trip: Trip, trips: [Trip]) -> Bool {
   opaque
   any count: Int {
-    trip.fits_only_below(count)
-      and trips.count(each => each.fits_only_below(count)) < 5
-      and trips.count(each => each.fits_only_below(count))
-        < trips.count(each => each.shows_at_least(count))
+    trip.fits_only_below(count) and is_outvoted_below(count, trips)
   }
 }
 
+// So it's enough to try one digit more than the number fits with.
+proof fn least_count_decides(trip: Trip, trips: [Trip]) {
+  claim is_changed_number(trip, trips)
+    == (numbers.rounding(trip.original, trip.returned) is some(rounding)
+      and is_outvoted_below(rounding.finest.digits + 1, trips))
+
+  if numbers.rounding(trip.original, trip.returned) is some(rounding) {
+    least = rounding.finest.digits + 1
+    prove trip.fits_only_below(least)
+    prove every count: Int {
+      if least <= count and is_outvoted_below(count, trips) { is_outvoted_below(least, trips) }
+    }
+  }
+}
+
+// A spreadsheet rounds a whole column alike. So if a few numbers only fit with fewer digits than
+// most show, they aren't the numbers that were sent.
+fn coarse_notations(trips: [Trip]) -> List<Notation> {
+  claim every notation: Notation {
+    result.has(notation) == is_outvoted_below(notation.digits + 1, trips)
+  }
+
+  roundings = trips.map(trip => numbers.rounding(trip.original, trip.returned))
+  var found = List<Notation>()
+  for at, notation in Notation.all {
+    invariant every each: Notation {
+      found.has(each) == (Int(each) < at and is_outvoted_below(each.digits + 1, trips))
+    }
+
+    coarse = roundings.count(each => each is some(it) and it.finest.digits <= notation.digits)
+    finer = roundings.count(each => each is some(it) and it.shown > notation.digits)
+    prove coarse == trips.count(trip => trip.fits_only_below(notation.digits + 1))
+    prove finer == trips.count(trip => trip.shows_at_least(notation.digits + 1))
+    if coarse < many_hits and coarse < finer { found.push(notation) }
+  }
+
+  found
+}
+
 // Every known conversion that explains a cell has been found, and is doubted just if it counts as
-// an edit.
+// an edit. Just the changed numbers are told as such.
 pub spec fn are_right(findings: Findings, trips: [Trip]) -> Bool {
   (every conversion in findings.took_place { not counts_as_edit(conversion, trips) })
     and (every conversion in findings.doubted { counts_as_edit(conversion, trips) })
+    and (every trip in trips {
+      findings.shows_changed(trip.original, trip.returned) == is_changed_number(trip, trips)
+    })
     and every trip in trips {
       every conversion: Conversion {
         if explains(conversion, trip.original, trip.returned) {
@@ -78,13 +129,19 @@ pub spec fn are_right(findings: Findings, trips: [Trip]) -> Bool {
 pub fn infer(trips: [Trip]) -> Findings {
   claim are_right(result, trips)
 
-  var findings = Findings { took_place: [], doubted: [] }
+  var findings = Findings { took_place: [], doubted: [], too_coarse: coarse_notations(trips) }
   for conversion in suspects(trips) {
     if seems_deliberate(conversion, trips) {
       findings.doubted.push(conversion)
     } else {
       findings.took_place.push(conversion)
     }
+  }
+
+  prove every trip in trips {
+    findings.shows_changed(trip.original, trip.returned) == is_changed_number(trip, trips)
+  } by {
+    least_count_decides(trip, trips)
   }
 
   findings
@@ -127,18 +184,21 @@ fn Trip.escaped(self, conversion: Conversion) -> Bool {
 // An edit is `reverted` once a person has repaired the cell to its original text.
 pub type Verdict = intact | damaged(Conversion) | edited | reverted
 
-pub fn judge(original: Str, returned: Str, took_place: [Conversion]) -> Verdict {
+pub fn judge(original: Str, returned: Str, findings: Findings) -> Verdict {
   claim (result is :intact) == (returned == original) and result is not :reverted
   claim if result is :damaged(conversion) { conversion.apply(original) == returned }
-  claim if result is :damaged(conversion) { took_place.has(conversion) }
+  claim if result is :damaged(conversion) {
+    findings.took_place.has(conversion) and not findings.shows_changed(original, returned)
+  }
 
   // No damage from a conversion that took place is passed off as an edit.
-  claim if result is :edited {
-    every conversion in took_place { conversion.apply(original) != returned }
+  claim if result is :edited and not findings.shows_changed(original, returned) {
+    every conversion in findings.took_place { conversion.apply(original) != returned }
   }
 
   if returned == original { return :intact }
-  for conversion in took_place {
+  if findings.shows_changed(original, returned) { return :edited }
+  for conversion in findings.took_place {
     if conversion.apply(original) == returned { return :damaged(conversion) }
   }
 

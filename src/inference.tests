@@ -10,7 +10,7 @@ fn verdicts(column: Str) -> Text {
 
   findings = infer(trips)
   trips
-    .map(trip => match judge(trip.original, trip.returned, findings.took_place) {
+    .map(trip => match judge(trip.original, trip.returned, findings) {
       :intact => "intact"
       :damaged(_) => "damaged"
       :edited => "edited"
@@ -80,7 +80,7 @@ test "however rare a conversion is, no number in a code is lost to it" (
     kept = Trip { original: code, returned: code }
     for returned in Catalog(["03.05.2027", "46510"]).forms(code) {
       findings = infer([Trip { original: code, returned }, kept, kept])
-      if judge(code, returned, findings.took_place) is :edited {
+      if judge(code, returned, findings) is :edited {
         expect numbers_in(code).all(number => numbers_in(returned).has(number))
       }
     }
@@ -94,7 +94,7 @@ test "mending any garbled word is an edit in a column whose other accents are in
       if garbled == word { continue }
       kept = ["Bülach", "Neuchâtel"].map(town => Trip { original: town, returned: town })
       findings = infer([Trip { original: garbled, returned: word }] + kept)
-      expect judge(garbled, word, findings.took_place) is :edited
+      expect judge(garbled, word, findings) is :edited
     }
   }
 }

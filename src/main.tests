@@ -1256,3 +1256,16 @@ test "five such numbers are restored, and so are those that only dropped zeros" 
     expect read_repairs("out") == ["C9;;", "C10;;", "C11;;", "C12;;"]
   })
 }
+
+test "only a repair gives a changed number its old digits back, even if it's the key"
+    with scenarios {
+  sent = "gln,name\n7601009000011,Adler\n7611009000028,Rigi\n7621009000035,Post\n"
+  with_files(sent, "gln;name\n7.60101E+12;Adler\n7.611E+12;Rigi\n7.62101E+12;Post\n", () => {
+    expect run_command("a.csv b.csv -o first").stdout.starts_with("Rows, by gln: 3 matched")
+    expect read_repairs("first") == ["A3;;"]
+    (repair, gln) = each(("keep", "7.611E+12"), ("[7611009000028]", "7611009000028"))
+    fill_in("first/repairs.csv", [repair])
+    expect run_command("a.csv b.csv --repairs d.csv -o second").exit_code == 0
+    expect read_file("second/restored.csv") == sent.replace("7611009000028", gln)
+  })
+}

@@ -99,8 +99,10 @@ proof fn judged_by_findings(cell: Cell, trip: Trip, findings: Findings, column: 
 spec fn follows(cell: Cell, original: Str, returned: Str, findings: Findings) -> Bool {
   match cell.verdict {
     :intact => true
-    :damaged(conversion) => findings.took_place.has(conversion)
-    :edited => every conversion in findings.took_place { conversion.apply(original) != returned }
+    :damaged(conversion) =>
+      findings.took_place.has(conversion) and not findings.shows_changed(original, returned)
+    :edited => findings.shows_changed(original, returned)
+      or every conversion in findings.took_place { conversion.apply(original) != returned }
     :reverted => false
   }
 }
@@ -127,8 +129,11 @@ fn merge_row(
   var cells = List<Cell>()
   for column, found in findings {
     invariant cells.size == column
+    invariant every done, cell in cells {
+      follows(cell, original[done], returned[done], findings[done])
+    }
 
-    verdict = inference.judge(original[column], returned[column], found.took_place)
+    verdict = inference.judge(original[column], returned[column], found)
     cells.push(Cell {
       text: if verdict is :edited { returned[column] } else { original[column] },
       verdict,

@@ -12,6 +12,10 @@ pub fn warning(original: Str, cell: Str, findings: Findings) -> Text? {
     return "a spreadsheet could have done this, but too many such cells came back intact"
   }
 
+  if findings.shows_changed(original, cell) {
+    return "may be damaged: scientific notation, of another number than the original"
+  }
+
   damage = try (apparent_damage(cell, findings) else garbling_in(original, cell, findings))
   "may be damaged: {damage.description}"
 }

@@ -93,3 +93,10 @@ test "whatever loses detail gets a warning in a new row of a column that has it"
     }
   }
 }
+
+test "a number that its column shows was changed gets a warning that says so" {
+  six = Trip { original: "7601009000011", returned: "7.60101E+12" }
+  findings = inference.infer([Trip { original: "7601009000028", returned: "7.601E+12" }, six, six])
+  expect warning("7601009000028", "7.601E+12", findings)
+    == "may be damaged: scientific notation, of another number than the original"
+}
