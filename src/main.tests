@@ -1269,3 +1269,66 @@ test "only a repair gives a changed number its old digits back, even if it's the
     expect read_file("second/restored.csv") == sent.replace("7611009000028", gln)
   })
 }
+
+test "a renamed column is restored although another was moved" with scenarios {
+  sent = "id,name,phone,town\n1,Adler,0441234567,Bern\n2,Rigi,0227654321,Chur\n"
+  with_files(sent, "id;Telefon;town;name\n1;441234567;Bern;Adler\n2;227654321;Chur;Rigi\n", () => {
+    expect run_command("a.csv b.csv -o out") == CommandResult {
+      stdout: """
+        Rows, by id: 2 matched, 0 added, 0 removed, 0 held
+        Columns added, removed or renamed: 1
+        Cells: 0 edited, 2 restored
+          Telefon: leading zeros or plus dropped in 2 cells (0441234567 -> 441234567)
+
+        """,
+    }
+
+    expect read_file("out/restored.csv") == sent.replace("phone", "Telefon")
+  })
+}
+
+test "a column that has shifted into another's position doesn't get its GLN" with scenarios {
+  sent = "id,name,gln,owner\n1,Adler,7601001000011,7601002000010\n"
+  with_files(sent, "id;GLN;Inhaber;name\n1;7.601E+12;7.601E+12;Adler\n", () => {
+    expect run_command("a.csv b.csv -o out") == CommandResult {
+      stdout: """
+        Rows, by id: 1 matched, 0 added, 0 removed, 0 held
+        Columns added, removed or renamed: 4
+        Cells: 2 edited, 0 restored
+        Check 2 edits with a warning in edits.csv.
+
+        """
+        + open_cells("2 cells", 0),
+    }
+
+    expect read_file("out/restored.csv") == "id,name,GLN,Inhaber\n1,Adler,7.601E+12,7.601E+12\n"
+  })
+}
+
+test "phones show a rename in another place, and what's left of GLNs doesn't" with scenarios {
+  sent = """
+    id,gln,name,phone,town
+    1,7601001000011,Adler,0441234567,Bern
+    2,7601001000028,Rigi,0227654321,Chur
+
+    """
+  back = """
+    id;Telefon;name;town;owner_gln
+    1;441234567;Adler;Bern;7.601E+12
+    2;227654321;Rigi;Chur;7.601E+12
+
+    """
+  with_files(sent, back, () => {
+    expect run_command("a.csv b.csv -o out") == CommandResult {
+      stdout: """
+        Rows, by id: 2 matched, 0 added, 0 removed, 0 held
+        Columns added, removed or renamed: 3
+        Cells: 2 edited, 2 restored
+          Telefon: leading zeros or plus dropped in 2 cells (0441234567 -> 441234567)
+        Check 2 edits with a warning in edits.csv.
+
+        """
+        + open_cells("2 cells", 0),
+    }
+  })
+}
