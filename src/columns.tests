@@ -1,6 +1,7 @@
 import csv
 import random
 import ./encoding { CodePage }
+import ./conversions
 
 fn aligned(original: Str, returned: Str) -> Aligned {
   align(sheet.read(original), sheet.read(returned))
@@ -102,4 +103,110 @@ test "however a misread mark is saved, and wherever its column goes, it's no edi
   saved: encoding.Encoding = each(:utf8_with_mark, :legacy(page))
   returned = sheet.read(saved.encode(text) else panic("it was read in that page"))
   expect align(sheet.read("{written},name"), returned).edits == []
+}
+
+// What a column holds, as it's sent and as it comes back. `at` tells one column from another.
+type Contents = phone | shared_text | gln | rewritten
+
+fn Contents.trip(self, at: Int) -> (Text, Text) {
+  match self {
+    :phone => ("04{at}", "4{at}")
+    :shared_text => ("ja", "ja")
+    :gln => ("760100100001{at}", "7.601E+12")
+    :rewritten => ("old{at}", "new{at}")
+  }
+}
+
+data Drawn { contents: Contents, old_name: Text?, name: Text?, at: Int }
+
+// The nearest column to the left that kept its name.
+fn anchor(file: [Drawn], column: Drawn) -> Int? {
+  position = file.find(column) else panic("it's in this file")
+  file[..position].last_where(each => each.name == each.old_name)?.at
+}
+
+// A plain model of the rule for renames, which gives each old name with its new one.
+fn modeled_renames(sent: [Drawn], back: [Drawn]) -> Set<(Text, Text)> {
+  var pairs = List<(Drawn, Drawn)>()
+  for step in 1..=3 {
+    var possible = List<(Drawn, Drawn)>()
+    for position, from in sent {
+      for place, to in back {
+        if from.name == from.old_name or to.name == to.old_name { continue }
+        if pairs.any(pair => pair.0 == from or pair.1 == to) { continue }
+        fits = from.contents is not :rewritten
+          and from.contents.trip(from.at).1 == to.contents.trip(to.at).1
+        is_in_place = anchor(sent, from) == anchor(back, to)
+        is_possible = match step {
+          1 => fits and from.contents is not :gln
+          2 => fits and is_in_place
+          else => position == place and is_in_place
+        }
+
+        if is_possible { possible.push((from, to)) }
+      }
+    }
+
+    pairs.append(
+      possible.filter(pair => possible.count(other => other.0 == pair.0 or other.1 == pair.1) == 1)
+    )
+  }
+
+  Set.of(pairs.map(((from, to)) => ("c{from.at}", "n{to.at}")))
+}
+
+test "however columns are moved as well, just those that the rule names are renames" (seed: u64) {
+  var rng = random.new(seed)
+  var all = List.filled(1, Drawn { contents: :phone, old_name: "c0", name: "c0", at: 0 })
+  for at in 1..=6 {
+    (old_name, name): (Text?, Text?) = match rng.below(6) {
+      0 => ("c{at}", none)
+      1 => (none, "n{at}")
+      2 | 3 => ("c{at}", "n{at}")
+      else => ("c{at}", "c{at}")
+    }
+
+    all.push(Drawn { contents: Contents.all[rng.below(4)], old_name, name, at })
+  }
+
+  sent = all.filter(column => column.old_name is not none)
+  var back = all.filter(column => column.name is not none)
+  for _ in 0..rng.below(3) {
+    moved = back.remove(rng.below(back.size))
+    back.insert(rng.below(back.size + 1), moved)
+  }
+
+  both = aligned(
+    sent.filter_map(column => column.old_name).join(",")
+      + "\n"
+      + sent.map(column => column.contents.trip(column.at).0).join(","),
+    back.filter_map(column => column.name).join(";")
+      + "\n"
+      + back.map(column => column.contents.trip(column.at).1).join(";"),
+  )
+  renames =
+    both.edits.filter_map(each => if each is :renamed(from, to) { (from, to) } else { none })
+  expect Set.of(renames) == modeled_renames(sent, back)
+}
+
+test "no value that lost detail shows that a column in another place is a rename" {
+  cell = each("7601001000011", "80756000123456789012", "47.376887129", "+plus", "08:30:15", "Bär")
+  for outcome in conversions.Catalog([]).outcomes(cell) {
+    if not outcome.conversion.damage().loses_detail { continue }
+
+    // An earlier trip may have left the same text in the original.
+    for earlier in ["", outcome.text[..]] {
+      expect aligned(
+        "id;old;name\n1;{cell};a\n2;{earlier};b",
+        "name;new;id\na;{outcome.text};1",
+      ).edits == [:removed("old"), :added("new")]
+    }
+  }
+}
+
+test "more than half of the different values that aren't empty have to fit" {
+  sent = "tel,id\n01,a\n02,b\n03,c\n04,d\n05,e"
+  expect aligned(sent, "id,phone\na,1\nb,2\nc,9\nd,9\ne,").edits == [:renamed("tel", "phone")]
+  expect aligned(sent, "id,phone\na,1\nb,1\nc,1\nd,9\ne,").edits
+    == [:removed("tel"), :added("phone")]
 }
