@@ -27,6 +27,7 @@
     restored in the same column. The order of the rows makes no difference to it.
 14. A number that its column shows was changed, by the rule under "Cells", never gets its old digits
     back, except by my repair.
+15. Values that lost detail never show that a column in another place is a rename.
 
 ## Other rules
 Cells
@@ -105,11 +106,16 @@ Repairs
 - Text in brackets is written to repairs.csv as it is, and never gets a ', so it can be passed on.
 
 Columns and files
-- Columns are found by name, even a damaged one, and moving them is no edit. A new name in the place
-  of a missing one is a rename. Added columns go at the end, and removed ones are left out.
-- If columns were added or removed beside a renamed one, or beside one that shares its name, the
-  contents tell which is which: more than half of its values have to fit, with no rival. Otherwise
-  a renamed column goes by its position, and those that share a name go in order.
+- Columns are found by name, even a damaged one, and moving them is no edit. Added columns go at
+  the end, and removed ones are left out.
+- A new name is a missing column renamed, wherever it stands, if more than half of its different,
+  non-empty values fit that column without lost detail, with no rival. A value doesn't count if any
+  of that column's cells could have become it by losing detail, even if another cell has it intact.
+- Of the remaining columns, a new name can only be a missing one in the same place. That means that
+  the nearest column to the left that kept its name is the same in both files, or there's none in
+  either. There the contents tell which is which: more than half of its values have to fit, even
+  with lost detail, and with no rival. Otherwise it has to have the same position too.
+- Columns that share a name go in order, unless one was added or removed and the contents tell.
 - With no edits, restored.csv is the original byte for byte, except that lines that end in a lone CR
   are given LF. If the columns have changed, cells are quoted only where they need it.
 - The code page of a file that isn't valid UTF-8 is the one in which the fewest characters look odd,

@@ -107,7 +107,11 @@ cell gets its original back. NOTES.md has the finer rules.
   saved from a narrower column than the rest can be taken for an edit, and then has a warning.
 - A column that's replaced by another in its place looks like a rename, and gets the old one's lost
   digits. So the command asks you to check each renamed column that got lost detail back.
-- A column that's both moved and renamed counts as removed and added, so it keeps its damage.
+- A renamed column is found anywhere if more than half of its different values fit the old one, and
+  no other missing or new column rivals them. Values that lost detail don't count, and nor do
+  reformatted times. So a renamed column of GLNs is only found if it still follows the same column
+  that kept its name. Otherwise it counts as removed and added, and keeps its damage. In turn, a new
+  column that mostly repeats a removed one's values is taken for it.
 - A file that's valid UTF-8 is always read as that, even if it was saved in a code page.
 - edits.csv is for people, not programs. It names a column only by its name, which two may share,
   and joins a row's cells with " | ", which a cell may contain.

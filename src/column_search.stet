@@ -16,7 +16,7 @@ pub fn find_by_name(original: Sheet, returned: Sheet) -> Places {
 
     // Columns that share a name are taken in order, but adding or removing one shifts the others.
     if back.size != sent.size {
-      pair_by_contents(original, sent, returned, back, edit places)
+      pair_by_contents(original, sent, returned, back, all_forms, edit places)
     }
 
     free = not_taken(back, places)
@@ -38,21 +38,30 @@ pub fn find_by_name(original: Sheet, returned: Sheet) -> Places {
   places
 }
 
-// Adds the columns that have a new name in the place of their old one.
+// Adds the columns that have a new name.
 pub fn with_renamed(original: Sheet, returned: Sheet, named: Places) -> Places {
   var places = named
 
-  // A place is told by the column before it that kept its name, since others may come and go.
-  taken = taken_places(named)
-  returned_gaps = gaps(all_columns(returned).map(at => if taken.has(at) { some(at) } else { none }))
-  for before, sent in gaps(named) {
-    back = returned_gaps.get(before) else continue
-    pair_by_contents(original, sent, returned, back, edit places)
-  }
+  // Any column of GLNs can come back as 7.601E+12, so such values say nothing without the place.
+  missing = all_columns(original).filter(at => named[at] is none)
+  unknown = not_taken(all_columns(returned), named)
+  pair_by_contents(original, missing, returned, unknown, detailed_forms, edit places)
 
-  for at in not_taken(all_columns(returned), places) {
-    if at >= places.size or original.is_padding(at) or returned.is_padding(at) { continue }
-    if places[at] is none { places[at] = at }
+  // A place is told by the column before it that kept its name, since others may come and go.
+  (kept, taken) = (taken_places(named), taken_places(places))
+  returned_gaps = gaps(all_columns(returned).map(at => if kept.has(at) { some(at) } else { none }))
+  for before, gap in gaps(named) {
+    returned_gap = returned_gaps.get(before) else continue
+    back = returned_gap.filter(at => not taken.has(at))
+    sent = gap.filter(at => places[at] is none)
+    pair_by_contents(original, sent, returned, back, all_forms, edit places)
+
+    // What's left of the gap goes by its position.
+    left = Set.of(not_taken(back, sent.map(at => places[at])))
+    for at in sent {
+      if not left.has(at) or original.is_padding(at) or returned.is_padding(at) { continue }
+      if places[at] is none { places[at] = at }
+    }
   }
 
   places
@@ -68,22 +77,24 @@ fn gaps(places: Places) -> Map<Size?, List<Size>> {
   found
 }
 
-// Pairs one of the `sent` columns with one that came `back`, if it could have given more than half
-// of that one's values, and neither has another such partner.
+// Pairs one of the `sent` columns with one that came `back`, if more than half of that one's values
+// are among its forms, and neither has another such partner.
 fn pair_by_contents(
   original: Sheet,
   sent: [Size],
   returned: Sheet,
   back: [Size],
+  forms_of: fn(Catalog, [Text]) -> Set<Text>,
   edit places: Places,
 ) {
   contents =
     back.map(place => (place, values(returned, place))).filter(((_, cells)) => not cells.is_empty())
+  if contents.is_empty() { return }
+
   catalog = Catalog(contents.flat_map(((_, cells)) => cells))
   var pairs = List<(Size, Size)>()
   for at in sent {
-    var forms = Set<Text>()
-    for cell in values(original, at) { forms.extend(catalog.forms(cell)) }
+    forms = forms_of(catalog, values(original, at))
     for (place, cells) in contents {
       if cells.count(cell => forms.has(cell)) > cells.size / 2 { pairs.push((at, place)) }
     }
@@ -93,6 +104,30 @@ fn pair_by_contents(
     has_rival = pairs.any(((other, other_place)) => (other == at) != (other_place == place))
     if not has_rival { places[at] = place }
   }
+}
+
+// The texts that the cells can come back as.
+fn all_forms(catalog: Catalog, cells: [Text]) -> Set<Text> {
+  var forms = Set<Text>()
+  for cell in cells { forms.extend(catalog.forms(cell)) }
+  forms
+}
+
+// The same, without any text that one of the cells can become by losing detail. That goes even for
+// a 7.601E+12 that an earlier trip left among the original's GLNs.
+fn detailed_forms(catalog: Catalog, cells: [Text]) -> Set<Text> {
+  var forms = Set.of(cells), vague = Set<Text>()
+  for cell in cells {
+    for outcome in catalog.outcomes(cell) {
+      if outcome.conversion.damage().loses_detail {
+        vague.add(outcome.text)
+      } else {
+        forms.add(outcome.text)
+      }
+    }
+  }
+
+  forms.difference(vague)
 }
 
 // The different texts in a column, apart from the empty one.
