@@ -1332,3 +1332,23 @@ test "phones show a rename in another place, and what's left of GLNs doesn't" wi
     }
   })
 }
+
+fn write_in(path: Str, saved: encoding.Encoding, text: Str) {
+  write_file(path, saved.encode(text) else panic("{saved.title()} has these"))
+}
+
+fn guessed(path: Str, page: Str, characters: Str) -> Text {
+  "{path} was read as {page}, which is a guess. Check these characters in edits.csv: {characters}\n"
+}
+
+test "an accent that was typed in a wrongly guessed code page is pointed out" with scenarios {
+  with_tool(() => {
+    write_in("a.csv", :legacy(:windows_1252), "id,name\n1,Bären\n2,Löwen\n3,Zürich\n")
+    write_in("b.csv", :legacy(:mac_roman), "id;name\n1;B‰ren\n2;Lˆwen\n3;Z¸rich\n4;Müller\n")
+    expect run_command("a.csv b.csv -o out") == CommandResult {
+      stdout: "Rows, by id: 3 matched, 1 added, 0 removed, 0 held\nCells: 0 edited, 0 restored\n"
+        + guessed("a.csv", "Windows-1252", "Ÿ")
+        + guessed("b.csv", "Windows-1252", "Ÿ"),
+    }
+  })
+}
