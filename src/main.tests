@@ -1352,3 +1352,67 @@ test "an accent that was typed in a wrongly guessed code page is pointed out" wi
     }
   })
 }
+
+// Where an editor typed. What's in a held row isn't an edit yet.
+type Typed = cell | new_row | held_row | added_name | added_cell | new_name
+
+test "whatever is typed anywhere, each guessed code page is named with the edits' characters" (
+  seed: u64,
+) with scenarios {
+  var rng = random.new(seed), typed = Map<Typed, Text>()
+  pages = [0, 1].map(_ => encoding.CodePage.all[rng.below(3)])
+  for place in Typed.all {
+    byte = u8(0xa1 + rng.below(0x5f))
+    typed[place] = if rng.below(3) == 0 { "x{pages[1].char_for(byte)}x" } else { "x" }
+  }
+
+  // The copy has the original's accents as the editor's code page shows them.
+  town = pages[1].decode(pages[0].encode("Zürich") else panic("each has ü"))
+  sent = "id,town,name\n1,Zürich,Adler\n2,Bern,Rigi\n"
+  back = """
+    id;town;{typed[:new_name]}1;{typed[:added_name]}2
+    1;{town};{typed[:cell]};{typed[:added_cell]}
+    2;Bern;Rigi
+    2;Bern;{typed[:held_row]}
+    3;Chur;{typed[:new_row]}
+    """
+  with_tool(() => {
+    var guesses = List<(Text, Text)>()
+    for at, (path, text) in [("a.csv", sent), ("b.csv", back)] {
+      choices: List<encoding.Encoding> = [:utf8, :legacy(pages[at]), :legacy_with_mark(pages[at])]
+      bytes = choices[rng.below(3)].encode(text) else panic("it was typed in that page")
+      write_file(path, bytes)
+      if bytes.utf8() is none { guesses.push((path, sheet.read(bytes).encoding.title())) }
+    }
+
+    printed = run_command("a.csv b.csv -o out").stdout
+    listed = read_lines("out/edits.csv")
+      .map(line => line[if line["change"] == "column added" { "column" } else { "after" }])
+    accents = Set.of(listed.join("").char_list()).keys().filter(char => Int(char) > 127).sorted()
+    if accents.is_empty() { guesses.clear() }
+    characters = accents.map(char => "{char}").join(" ")
+    expect printed.lines()
+        .filter(line => not line.starts_with("restored.csv is in UTF-8"))
+        .last_items(guesses.size)
+        .map(line => "{line}\n")
+      == guesses.map(((path, page)) => guessed(path, page, characters))
+    expect printed.count("which is a guess") == guesses.size
+  })
+}
+
+test "repairs don't change those characters, and have their own if their code page is guessed"
+    with scenarios {
+  (saved, repair, of_repairs) = each<(encoding.Encoding, Text, Text)>(
+    (:utf8, "[Genève]", ""),
+    (:legacy(:windows_1252), "[Genf]", ""),
+    (:legacy(:windows_1252), "[Genève]", guessed("p.csv", "Windows-1252", "è")),
+  )
+  with_files("id;town\n1;Bern\n", "", () => {
+    write_in("b.csv", :legacy(:windows_1252), "id;town\n1;Zürich\n")
+    expect run_command("a.csv b.csv -o first").exit_code == 0
+    inputs = held.fingerprint(sheet.read("id;town\n1;Bern\n"), sheet.read("id;town\n1;Zürich\n"))
+    write_in("p.csv", saved, "cell;repair;inputs;came_back_as\nB2;{repair};{inputs};Zürich\n")
+    expect run_command("a.csv b.csv --repairs p.csv -o out").stdout
+      .ends_with("1 made, 0 kept\n" + guessed("b.csv", "Windows-1252", "ü") + of_repairs)
+  })
+}
