@@ -28,6 +28,7 @@
 14. A number that its column shows was changed, by the rule under "Cells", never gets its old digits
     back, except by my repair.
 15. Values that lost detail never show that a column in another place is a rename.
+16. If an edit's characters depend on a guessed code page, I'm told.
 
 ## Other rules
 Cells
@@ -120,6 +121,12 @@ Columns and files
   are given LF. If the columns have changed, cells are quoted only where they need it.
 - The code page of a file that isn't valid UTF-8 is the one in which the fewest characters look odd,
   and the command says so if another would do as well.
+- After those doubts, the original and then the copy each get a line if they were read in a code
+  page. It lists the characters outside ASCII in edited cells, new rows and new column names, before
+  repairs, once each and in Unicode order. With no such characters there's no line. A control
+  character is shown as U+FFFD.
+- A list of repairs that was read in a code page gets that line too, last, with the characters of
+  its own repairs, unless a doubt was printed for it.
 - If the original's code page lacks a letter that was typed, restored.csv is in UTF-8 with a
   byte-order mark, and the command says so.
 - A short row is filled with empty cells. A row with text beyond the header's width is refused.

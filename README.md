@@ -91,7 +91,8 @@ changes a key so that two rows would share it.
 
 Either file can be in UTF-8, UTF-16, Windows-1252, Mac Roman or DOS 850, with commas, semicolons,
 tabs or bars. A code page has to be guessed, and a file with few accents may leave a doubt, which
-the command then prints. Saving as UTF-8 avoids that.
+the command then prints. Even with no doubt the guess can be wrong, so it also lists the edits'
+characters outside ASCII, for you to check in edits.csv. Saving as UTF-8 avoids both.
 
 An edit that the spreadsheet itself erased, such as to a GLN's last digit, can't be seen, so that
 cell gets its original back. NOTES.md has the finer rules.
@@ -112,7 +113,10 @@ cell gets its original back. NOTES.md has the finer rules.
   reformatted times. So a renamed column of GLNs is only found if it still follows the same column
   that kept its name. Otherwise it counts as removed and added, and keeps its damage. In turn, a new
   column that mostly repeats a removed one's values is taken for it.
-- A file that's valid UTF-8 is always read as that, even if it was saved in a code page.
+- A wrong guess at a code page isn't put right. If `Müller` is read as `MŸller`, you're asked to
+  check `Ÿ`, but the cell stays so until you repair it, and the exit code is 0.
+- A file that's valid UTF-8 is always read as that, with no such line, even if it was saved in a
+  code page.
 - edits.csv is for people, not programs. It names a column only by its name, which two may share,
   and joins a row's cells with " | ", which a cell may contain.
 
@@ -122,7 +126,7 @@ program decides to write. They cover the runs that finish, and they take the con
 What they say of cells and rows holds before your repairs, which are made last.
 
 Two things can go wrong in spite of them:
-- A wrong guess at a code page changes the letters that an editor typed, and may print no doubt.
+- A wrong guess at a code page changes the letters that an editor typed. You have to check those.
 - Apart from the two exceptions below, a conversion needn't agree with the rest of its column. So an
   edit that looks like one is undone, such as a `?` that's typed over a `✓`.
 
@@ -198,7 +202,7 @@ fitting one row *alone*.
   repairs on to the next run.
 - Reading the files, guessing their code pages and separators, refusing a row that was saved as one
   cell, choosing the key, telling which column is which, the warnings, and the lines that ask you to
-  check a rename.
+  check a rename or the edits' characters.
 - That a conversion which restores a cell is among those listed above. The proof would allow a
   variant too, such as one that adds the year 1950. Likewise, it would let such a variant make a row
   look like another pharmacy, and so be held.

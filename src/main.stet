@@ -4,6 +4,7 @@
 import cli
 import file_trees
 import io
+import printf
 import system
 import ./columns
 import ./encoding
@@ -141,6 +142,23 @@ fn encoding_doubt(file: cli.File, contents: Sheet) -> List<Text> {
   ]
 }
 
+// Returns a line to print if the file's code page was guessed, and the edits' `texts` depend on it.
+fn guess_notice(file: cli.File, contents: Sheet, texts: [Text]) -> List<Text> {
+  (:legacy(page) | :legacy_with_mark(page)) = contents.encoding else return []
+  var found = Set<Char>()
+  for text in texts {
+    found.extend(text.char_list().filter(char => Int(char) >= 128))
+  }
+
+  if found.is_empty() { return [] }
+
+  listed = printf.replace_control_chars(found.keys().sorted().map(char => "{char}").join(" "))
+  [
+    "{file.text()} was read as {page.title}, which is a guess. "
+      + "Check these characters in edits.csv: {listed}",
+  ]
+}
+
 fn run(options: Options) -> u8 {
   // Apart from making the one new folder, it only reads.
   claim never uses files except [
@@ -161,11 +179,21 @@ fn run(options: Options) -> u8 {
   var comparison = compare(original, returned, inputs, options)
   var doubts =
     encoding_doubt(options.original, original) + encoding_doubt(options.returned, returned)
+  typed = comparison.typed_texts()
+  var guesses = guess_notice(options.original, original, typed)
+    + guess_notice(options.returned, returned, typed)
   if options.repairs is some(path) {
     list = read_sheet(path)
     doubts.append(encoding_doubt(path, list))
     follow_repairs(list, inputs, edit comparison) catch e {
       fail Failure.bad_input("{path.text()}: row {e.row}: {e.mistake.message}")
+    }
+
+    // A repaired cell is an edit too. If the list has rivals, its doubt asks for a check already.
+    if list.rival_pages.is_empty() {
+      guesses.append(
+        guess_notice(path, list, comparison.repairs.filter_map((_, each) => each.text))
+      )
     }
   }
 
@@ -183,7 +211,7 @@ fn run(options: Options) -> u8 {
     Console.print(line)
   }
 
-  for line in doubts { Console.print(line) }
+  for line in doubts + guesses { Console.print(line) }
   if file.is_recoded {
     Console.print(
       "restored.csv is in UTF-8, since {original.encoding.title()} can't hold the edits"

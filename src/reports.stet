@@ -23,6 +23,24 @@ pub fn Comparison.held_count(self) -> Int {
   @matching.pairing.origins.count(origin => origin is :undecided)
 }
 
+// The new column names, the edited cells and the new rows' cells.
+pub fn Comparison.typed_texts(self) -> List<Text> {
+  var texts = @both.edits.filter_map(change => match change {
+    :added(name) | :renamed(_, name) => Text(name)
+    :removed(_) => none
+  })
+
+  for fate in @restored.fates {
+    :merged(_, cells) = fate else continue
+    for cell in cells {
+      if cell.verdict is :edited { texts.push(cell.text) }
+    }
+  }
+
+  for row in @restored.added { texts.extend(row.cells) }
+  texts
+}
+
 // The lists are read in spreadsheets too, so a cell that's quoted from either file is in a :codes
 // column. It then gets an apostrophe if it could be damaged again or run as a formula.
 pub fn Comparison.start_list(self, columns: [(Str, csv.ColumnFormat)]) -> csv.Writer {
