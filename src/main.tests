@@ -1416,3 +1416,21 @@ test "repairs don't change those characters, and have their own if their code pa
       .ends_with("1 made, 0 kept\n" + guessed("b.csv", "Windows-1252", "ü") + of_repairs)
   })
 }
+
+const padded_refusal = "b.csv: it was padded with semicolons, and never split into columns"
+
+test "a copy that was padded and never split is refused" with scenarios {
+  sent = "id,hours,phone\n1,Mo-Fr; Sa,0441234567\n2,Mo-Fr,0227654321\n"
+  with_files(sent, "id,hours,phone;\n1,Mo-Fr; Sa,0441234567\n2,Mo-Fr,0227654321;\n", () => {
+    expect run_command("a.csv b.csv -o out") == refusal(padded_refusal)
+    expect read_file("out/restored.csv") is none
+  })
+}
+
+test "a row of two lines that were each saved as one cell is refused" with scenarios {
+  sent = "id,name,hours\n1,Adler,\"Mo-Fr\nSa\"\n2,Rigi,Mo-Fr\n"
+  with_files(sent, "id,name,hours\n\"1,Adler,\"\"Mo-Fr\"\n\"Sa\"\"\"\n2,Rigi,Mo-Fr\n", () => {
+    expect run_command("a.csv b.csv -o out") == refusal("b.csv: row 2 was saved as one cell")
+    expect read_file("out/restored.csv") is none
+  })
+}
