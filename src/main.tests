@@ -1434,3 +1434,34 @@ test "a row of two lines that were each saved as one cell is refused" with scena
     expect read_file("out/restored.csv") is none
   })
 }
+
+// Opens a comma file as a spreadsheet that expects semicolons does, and saves it again.
+fn through_semicolons(text: Str) -> Text {
+  var rows = text.lines().map(line => line.split(';').map(cell => Text(cell)))
+  width = rows.map(row => row.size).max() else panic("there's a header")
+  for edit row in rows { row.grow_to(width, "") }
+  audit.text(rows, ';')
+}
+
+test "an unedited file that was never split is refused, or else comes back with no edits" (
+  drawn: List<(u8, u8)>,
+  is_garbled: Bool,
+) with scenarios {
+  pieces: List<Text> = ["", "a", "Zürich", "A, B", "x;y", "x;y;z", "\"q\"", "8\n9", "8\n9;10\n11"]
+  var rows: made_up.Table = [["id", "name", "Öffnung"]]
+  for at, (name, hours) in drawn.first_items(3) {
+    rows.push(["0{at}", pieces[Int(name) % pieces.size], pieces[Int(hours) % pieces.size]])
+  }
+
+  sent = audit.text(rows, ',')
+  opened = if is_garbled { encoding.CodePage.windows_1252.decode(sent) } else { sent }
+  with_files(sent, through_semicolons(opened), () => {
+    outcome = run_command("a.csv b.csv -o out")
+    if outcome.exit_code == 2 {
+      expect sent.has(';') or sent.has('"')
+      expect read_file("out/restored.csv") is none
+    } else {
+      expect outcome.exit_code == 0 and read_file("out/restored.csv") == sent
+    }
+  })
+}
