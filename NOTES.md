@@ -131,7 +131,9 @@ Columns and files
   byte-order mark, and the command says so.
 - A short row is filled with empty cells. A row with text beyond the header's width is refused.
 - The copy is refused if a row was saved as one cell: it has text in its first cell alone, which is
-  a row exactly as wide as the header when it's read with the copy's separator. That doesn't apply
-  to a header of one column, or if an original row has that text in that column, wherever it was
-  moved.
+  a row exactly as wide as the header when it's read with the copy's separator, or has that
+  separator directly followed by a double quote. That doesn't apply to a header of one column, or if
+  an original row has that text in that column, wherever it was moved.
+- Before that, the copy is refused as padded if its last column name is the original's last, even a
+  damaged one, followed only by semicolons.
 - The lists are in UTF-8 with a byte-order mark, and have the returned copy's separator.

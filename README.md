@@ -117,6 +117,10 @@ cell gets its original back. NOTES.md has the finer rules.
   check `Ÿ`, but the cell stays so until you repair it, and the exit code is 0.
 - A file that's valid UTF-8 is always read as that, with no such line, even if it was saved in a
   code page.
+- A comma file that was opened with semicolons is refused if its header was padded with them, or if
+  a row was saved as one cell. Split it into columns, and save it again. That can be missed if the
+  last column was renamed too, or if a row's only quoted cell is its first and has a line break.
+  With much padding, the refusal may say instead that the files have no column name in common.
 - edits.csv is for people, not programs. It names a column only by its name, which two may share,
   and joins a row's cells with " | ", which a cell may contain.
 
@@ -200,8 +204,8 @@ fitting one row *alone*.
 - Writing the five files. On those tables, the original with the changes in edits.csv made has to be
   restored.csv, undone.csv has to list just the restored cells, and repairs.csv has to carry the
   repairs on to the next run.
-- Reading the files, guessing their code pages and separators, refusing a row that was saved as one
-  cell, choosing the key, telling which column is which, the warnings, and the lines that ask you to
+- Reading the files, guessing their code pages and separators, refusing a copy that was never
+  split, choosing the key, telling which column is which, the warnings, and the lines that ask you to
   check a rename or the edits' characters.
 - That a conversion which restores a cell is among those listed above. The proof would allow a
   variant too, such as one that adds the year 1950. Likewise, it would let such a variant make a row

@@ -77,6 +77,12 @@ fn compare(original: Sheet, returned: Sheet, inputs: Str, options: Options) -> C
     }
   }
 
+  if unsplit.is_padded(original, returned) {
+    fail Failure.bad_input(
+      "{options.returned.text()}: it was padded with semicolons, and never split into columns"
+    )
+  }
+
   both = columns.align(original, returned) catch _ {
     fail Failure.bad_input("the two files have no column name in common")
   }

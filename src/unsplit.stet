@@ -1,10 +1,25 @@
-// Finds a row that a spreadsheet didn't split into cells. One that expects semicolons keeps each
+// Tells a copy that a spreadsheet didn't split into columns. One that expects semicolons keeps each
 // line of a comma file in column A, and may then save it in quotes, as one cell.
 import csv
 import ./columns { Aligned }
+import ./conversions { Catalog }
 import ./sheet { Row, Sheet }
 
-// Returns the number of the first such row in the returned copy.
+// A line that has a semicolon is split there, and all others are then padded to its width. The last
+// name may have been damaged too.
+pub fn is_padded(original: Sheet, returned: Sheet) -> Bool {
+  (some(sent), some(back)) =
+    (original.header.cells.last(), returned.header.cells.last()) else return false
+  Catalog([])
+    .forms(sent)
+    .any(
+      name => back.strip_prefix(name) is some(rest)
+        and not rest.is_empty()
+        and rest.bytes.all(byte => byte == ';')
+    )
+}
+
+// Returns the number of the copy's first row that was saved as one cell.
 pub fn first_row(returned: Sheet, both: Aligned) -> Size? {
   if returned.header.cells.size < 2 { return none }
   column = try both.columns.find_where(each => each.in_returned == 0)
@@ -19,7 +34,10 @@ pub fn first_row(returned: Sheet, both: Aligned) -> Size? {
 fn looks_unsplit(row: Row, separator: csv.Separator) -> Bool {
   if row.cells[1..].any(cell => not cell.is_empty()) { return false }
 
-  // Text that isn't CSV is just a cell.
+  // A quoted cell begins here. If it has a line break, the rest of it is in the next rows.
+  if row.cells[0].contains("{Char(separator)}\"") { return true }
+
+  // Other text that isn't CSV is just a cell.
   inner = csv.rows(row.cells[0], separator) catch _ { return false }
   inner is [cells] and cells.size == row.cells.size
 }
