@@ -1465,3 +1465,35 @@ test "an unedited file that was never split is refused, or else comes back with 
     }
   })
 }
+
+test "a typed time gets a warning in a column whose times were reformatted" with scenarios {
+  sent = """
+    id,name,opens,closes
+    1,Adler,8:00,18:30:00
+    2,Rigi,8:30,18:00:00
+    3,Post,7:45,19:00:00
+
+    """
+  back = """
+    id;name;opens;closes
+    1;Adler;08:00:00;18:30:00
+    2;Rigi;09:00:00;18:00:00
+    3;Post;07:45:00;20:00:00
+    4;Stern;08:00:00;18:30:00
+
+    """
+  with_files(sent, back, () => {
+    expect run_command("a.csv b.csv -o out") == CommandResult {
+      stdout: """
+        Rows, by id: 3 matched, 1 added, 0 removed, 0 held
+        Cells: 2 edited, 2 restored
+          opens: time reformatted in 2 cells (8:00 -> 08:00:00)
+        Check 2 edits with a warning in edits.csv.
+
+        """
+        + open_cells("2 cells", 1),
+    }
+
+    expect read_repairs("out") == ["C3;;", "C5;;[8:00]"]
+  })
+}
