@@ -100,3 +100,26 @@ test "a number that its column shows was changed gets a warning that says so" {
   expect warning("7601009000028", "7.601E+12", findings)
     == "may be damaged: scientific notation, of another number than the original"
 }
+
+test "whatever a typed time becomes gets a warning, just where times were reformatted" (
+  hour: u8,
+  minute: u8,
+) {
+  time = "{hour % 24}:{Int(minute % 60).zero_pad(2)}"
+  reformatted = found("8:00", "08:00:00")
+  for typed in [time, "2024-03-01 {time}"] {
+    for outcome in conversions.Catalog([]).outcomes(typed) {
+      for before in ["", "7:15"] {
+        expect warning(before, outcome.text, reformatted) == "may be damaged: time reformatted"
+        expect warning(before, outcome.text, nothing_found) is none
+      }
+    }
+  }
+}
+
+test "of times with seconds, just those whose seconds are 00 get it" {
+  reformatted = found("8:00", "08:00:00")
+  expect warning("", "9:00:00", reformatted) == "may be damaged: time reformatted"
+  cell = each("9:00", "09:00:30", "09:60:00", "ab 09:00:00", "8:00-12:00", "2024-03-01 9:00")
+  expect warning("", cell, reformatted) is none
+}
