@@ -47,6 +47,8 @@ Cells
 - In a new row, damage that looks like ordinary text, as -238 or L?we does, gets a warning only if
   such damage was undone elsewhere in its column. A decimal only looks rounded if it has 11
   characters or 15 significant digits.
+- In a column where reformatted times were undone, an edited or new time with seconds of 00, alone
+  or after a date, gets that damage's warning.
 - A new row with lost digits goes into restored.csv as it came back, with a warning, until I repair
   it. That alone doesn't change the exit code.
 - A change of case, or of the spaces around text, is an edit.

@@ -218,6 +218,12 @@ pub fn is_time_in_minutes(cell: Str) -> Bool {
     or Format.all.any(format => Change.date_and_time(format, :minutes).apply(cell) == cell)
 }
 
+// Whether the cell is a time whose seconds are 00, alone or after a date.
+pub fn has_zero_seconds(cell: Str) -> Bool {
+  time = Change.time(:seconds).apply(cell) else Change.date_and_time(:iso, :seconds).apply(cell)
+  cell.count(":") == 2 and time is some(text) and text.ends_with(":00")
+}
+
 // Whether the cell is a month's name with two digits before or after it, such as 03. Mai.
 pub fn has_month_name(cell: Str) -> Bool {
   name = cell.trim_chars(ascii_set("0123456789.- "))

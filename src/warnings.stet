@@ -67,7 +67,9 @@ fn looks_like(damage: Damage, cell: Str) -> Bool {
     :scientific => numbers.is_number(cell) and (cell.contains("E+") or cell.contains("E-"))
     :month_named => dates.has_month_name(cell)
     :made_date | :date_format => dates.is_day_first(cell.cut(' ').0)
-    :time_format => dates.is_day_first(cell.cut(' ').0) or dates.is_time_in_minutes(cell)
+    :time_format => dates.is_day_first(cell.cut(' ').0)
+      or dates.is_time_in_minutes(cell)
+      or dates.has_zero_seconds(cell)
     :serial => is_whole and cell.size == 5
     :made_time => cell.ends_with(":00 AM") or cell.ends_with(":00 PM")
     :translated => Language.all.any(language => cell == language.yes or cell == language.no)
