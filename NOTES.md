@@ -1,10 +1,12 @@
 # Notes
 
 ## Open questions about the spec
-- Should what the same text stood for elsewhere be suggested even if that brings back lost digits?
-  The ticket on it makes no exception, but rule 11 forbids it: a new row's 7.601E+12 would be offered
-  another pharmacy's GLN. So rule 11 is kept, as "Repairs" below says. A month's name and a day's
-  serial number are taken to carry their digits, so 03. Mai can get 3-5.
+- Is a list of repairs among the files whose guessed code page I'm told of? The ticket collects the
+  characters before repairs, but rule 16 covers a repaired cell too. So the list gets a line of its
+  own, as "Columns and files" says.
+- Can a value that came back intact show a rename, if other cells could have become it by losing
+  detail? An old 7.601E+12 among the original's GLNs would then give them to any new column of GLNs.
+  So rule 15 is kept, and such a value doesn't count.
 
 ## Rules that must always hold
 1. A cell gets its original text back only when a known conversion of that text gives exactly what
@@ -89,7 +91,8 @@ Repairs
   that I matched by a decision counts, and my repairs don't.
 - That original isn't suggested if it lost a digit on the way, other than a leading zero. That goes
   for digits that were rounded, cut off or run as a formula, a decimal's last zeros (12.50 for
-  12,5), a century (2019-04-01 for 01.04.19) and seconds (08:30:00 for 08:30).
+  12,5), a century (2019-04-01 for 01.04.19) and seconds (08:30:00 for 08:30). A month's name and a
+  day's serial number carry their digits, so 03. Mai can get 3-5.
 - Where that gives nothing, only these are suggested, each only where that damage was undone in the
   same column. If they give different texts, none is.
   - Digits alone get the zeros or plus that more than half had lost, of the column's unedited cells
