@@ -78,7 +78,6 @@ proof fn least_count_decides(trip: Trip, trips: [Trip]) {
 
   if numbers.rounding(trip.original, trip.returned) is some(rounding) {
     least = rounding.finest.digits + 1
-    prove trip.fits_only_below(least)
     prove every count: Int {
       if least <= count and is_outvoted_below(count, trips) { is_outvoted_below(least, trips) }
     }
