@@ -92,17 +92,20 @@ fn pair_by_contents(
   if contents.is_empty() { return }
 
   catalog = Catalog(contents.flat_map(((_, cells)) => cells))
-  var pairs = List<(Size, Size)>()
+  var pairs = List<(Size, Size)>(), claimants = Map<Size, Int>()
   for at in sent {
     forms = forms_of(catalog, values(original, at))
+    var fitting = List<Size>()
     for (place, cells) in contents {
-      if cells.count(cell => forms.has(cell)) > cells.size / 2 { pairs.push((at, place)) }
+      if cells.count(cell => forms.has(cell)) > cells.size / 2 { fitting.push(place) }
     }
+
+    for place in fitting { claimants.increment(place) }
+    if fitting is [only] { pairs.push((at, only)) }
   }
 
   for (at, place) in pairs {
-    has_rival = pairs.any(((other, other_place)) => (other == at) != (other_place == place))
-    if not has_rival { places[at] = place }
+    if claimants[place] == 1 { places[at] = place }
   }
 }
 

@@ -162,3 +162,20 @@ header, *held = read("renumbered/held.csv", ";")
 write("decisions.csv", [header] + [[row[0], row[2], *row[2:]] for row in held], ";")
 run(0, "--decisions", "decisions.csv", "--out", "settled")
 check("settled", [HEADER] + renumbered, ROWS)
+
+# The phones are renamed and moved, and one GLN shows fewer digits than the rest of its column.
+sent = [[row[0], f"7601009{at:06}", row[2], row[6]] for at, row in enumerate(originals)]
+back = [[damage(row[at], "de") for at in (3, 0, 1, 2)] for row in sent]
+back[0][2] = "7.601E+12"
+write("original.csv", [["id", "gln", "name", "phone"]] + sent, ",")
+write("returned.csv", [["Telefon", "id", "gln", "name"]] + back, ";")
+run(0, "--out", "moved")
+sent[0][1] = "7.601E+12"
+assert read("moved/restored.csv", ",") == [["id", "gln", "name", "Telefon"]] + sent
+
+# Every other column of a full-width sheet is renamed, and each is a rival of all the others.
+names = [f"{'cn'[at % 2]}{at}" for at in range(16_384)]
+write("original.csv", [[f"c{at}" for at in range(len(names))], ["ja"] * len(names)], ",")
+write("returned.csv", [names, ["ja"] * len(names)], ";")
+run(0, "--out", "wide")
+assert [line[0] for line in read("wide/edits.csv", ";")[1:]] == ["column renamed"] * 8192
