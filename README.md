@@ -102,10 +102,11 @@ cell gets its original back. NOTES.md has the finer rules.
 - Don't give a new row an old row's id. It's held if it would get lost detail back and little else
   agrees. But a reused id with only one cell changed is an edit, and gets the old row's GLN. So is
   one that keeps a cell which only the old row had, such as its town.
-- A changed GLN that shows as 7.601E+12, where the old one would show as 7.60101E+12, is kept only if
-  the column has fewer than five such cells, and more that show the missing digits. Otherwise it
-  gets the old GLN back, as it does if it was spelled out as 7601000000000. An unchanged GLN that was
-  saved from a narrower column than the rest can be taken for an edit, and then has a warning.
+- A changed GLN that shows as 7.601E+12, where the old one would show as 7.60101E+12, is kept only
+  if such cells are fewer than five, and outnumbered by those that show the missing digits.
+  Otherwise it gets the old GLN back, as it does if it was spelled out as 7601000000000. An
+  unchanged GLN that was saved from a narrower column than the rest can be taken for an edit, and
+  then has a warning.
 - A column that's replaced by another in its place looks like a rename, and gets the old one's lost
   digits. So the command asks you to check each renamed column that got lost detail back.
 - A renamed column is found anywhere if more than half of its different values fit the old one, and
@@ -119,8 +120,8 @@ cell gets its original back. NOTES.md has the finer rules.
   code page.
 - A comma file that was opened with semicolons is refused if its header was padded with them, or if
   a row was saved as one cell. Split it into columns, and save it again. That can be missed if the
-  last column was renamed too, or if a row's only quoted cell is its first and has a line break.
-  With much padding, the refusal may say instead that the files have no column name in common.
+  last column was renamed too, or if a row's only quoted cell is its first and has a line break. The
+  padding or the junk rows are then listed as edits.
 - edits.csv is for people, not programs. It names a column only by its name, which two may share,
   and joins a row's cells with " | ", which a cell may contain.
 
@@ -205,8 +206,8 @@ fitting one row *alone*.
   restored.csv, undone.csv has to list just the restored cells, and repairs.csv has to carry the
   repairs on to the next run.
 - Reading the files, guessing their code pages and separators, refusing a copy that was never
-  split, choosing the key, telling which column is which, the warnings, and the lines that ask you to
-  check a rename or the edits' characters.
+  split, choosing the key, telling which column is which, the warnings, and the lines that ask you
+  to check a rename or the edits' characters.
 - That a conversion which restores a cell is among those listed above. The proof would allow a
   variant too, such as one that adds the year 1950. Likewise, it would let such a variant make a row
   look like another pharmacy, and so be held.

@@ -8,8 +8,8 @@ import ./sheet { Row, Sheet }
 // A line that has a semicolon is split there, and all others are then padded to its width. The last
 // name may have been damaged too.
 pub fn is_padded(original: Sheet, returned: Sheet) -> Bool {
-  (some(sent), some(back)) =
-    (original.header.cells.last(), returned.header.cells.last()) else return false
+  sent = original.header.cells[original.header.cells.size - 1]
+  back = last_name(returned)
   Catalog([])
     .forms(sent)
     .any(
@@ -17,6 +17,14 @@ pub fn is_padded(original: Sheet, returned: Sheet) -> Bool {
         and not rest.is_empty()
         and rest.bytes.all(byte => byte == ';')
     )
+}
+
+// With enough padding, a comma file is read with semicolons, and all its names are in one cell.
+fn last_name(file: Sheet) -> Text {
+  names = file.header.cells
+  is_one_cell = file.separator == ';' and names[1..].all(name => name.is_empty())
+  if is_one_cell and names.join(";").cut_last(',').1 is some(last) { return last }
+  names[names.size - 1]
 }
 
 // Returns the number of the copy's first row that was saved as one cell.

@@ -61,3 +61,10 @@ test "a copy is padded just if semicolons alone follow the original's last name"
   )
   expect is_padded(sheet.read("sep=,\n{sent_names}"), sheet.read("sep=,\n{back_names}")) == expected
 }
+
+test "that holds even if there's so much padding that the copy is read with semicolons" {
+  padded = sheet.read("id,hours,phone;;;\n1,a;b;c;d,044\n2,e,022;;;\n")
+  expect padded.separator == ';' and is_padded(sheet.read("id,hours,phone"), padded)
+  expect not is_padded(sheet.read("id,phone"), sheet.read(each("id;phone;;", "id;fax,phone;;")))
+  expect not is_padded(sheet.read("phone"), sheet.read("phone;;"))
+}
