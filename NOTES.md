@@ -1,83 +1,72 @@
 # Notes
 
-## Open questions about the spec
-- Is a list of repairs among the files whose guessed code page I'm told of? The ticket collects the
-  characters before repairs, but rule 16 covers a repaired cell too. So the list gets a line of its
-  own, as "Columns and files" says.
-- Can a value that came back intact show a rename, if other cells could have become it by losing
-  detail? An old 7.601E+12 among the original's GLNs would then give them to any new column of GLNs.
-  So rule 15 is kept, and such a value doesn't count.
-
 ## Rules that must always hold
-1. A cell gets its original text back only when a known conversion of that text gives exactly what
-   was returned, or when I repair it to that.
+1. Unless I repair it so, a cell gets its original text back only when a known conversion of that
+   text gives exactly what was returned, and never if it's a number that its column shows was
+   changed (see "Cells").
 2. Every other change that an editor made is kept as it came back unless I repair it, and is in the
    list of edits.
-3. A new row is never given digits that didn't come back with it, except by my repair.
+3. A new row is never given digits that didn't come back with it, except by my repair. Nor does a
+   row that looks like another pharmacy get an old row's lost digits, unless I decide so.
 4. Rows that can't be told apart by their keys are never guessed at. They wait for a person, and
    until then the original rows stay as they were.
 5. No two returned rows are taken for the same original row.
-6. My files are never overwritten, and I never get half a result.
-7. A row that looks like another pharmacy never gets an old row's lost digits unless I decide so.
-8. A decision is only followed for the two files that it was made for.
-9. A refused run writes nothing.
-10. A repair changes only the cell that it names, to exactly my text. No suggestion reaches
-    restored.csv by itself.
-11. A suggestion never invents a digit, other than leading zeros.
-12. Repairs are followed only for the two files that they were made for, and all or none.
-13. A suggestion of what the same text stood for is the original text of a cell that this run
-    restored in the same column. The order of the rows makes no difference to it.
-14. A number that its column shows was changed, by the rule under "Cells", never gets its old digits
-    back, except by my repair.
-15. Values that lost detail never show that a column in another place is a rename.
-16. If an edit's characters depend on a guessed code page, I'm told.
+6. My files are never overwritten, I never get half a result, and a refused run writes nothing.
+7. Decisions and repairs are followed only for the two files that they were made for, and all or
+   none.
+8. A repair changes only the cell that it names, to exactly my text.
+9. No suggestion reaches restored.csv by itself, or invents a digit other than leading zeros. A
+   suggestion of what the same text stood for is the original text of a cell that this run restored
+   in the same column, whatever the order of the rows.
+10. Values that lost detail never show that a column in another place is a rename.
+11. If an edit's characters depend on a guessed code page, I'm told.
 
 ## Other rules
 Cells
+- A cell has *lost detail* if it's in scientific notation, its digits were rounded away or turned
+  into zeros, it was run as a formula, or its accents were replaced by a sign. A reformatted time
+  always counts as lost detail too.
 - A change that someone could have typed (a dropped zero, a rewritten decimal, date, time or truth
   value, or a mix-up of two code pages) is an edit if it hit fewer than five cells of its column and
   spared more than it hit, counting matched rows only. It then gets a warning.
 - Take a column's long whole numbers, in matched rows, whose scientific notation fits their
   originals. Suppose that for some N, some show N digits or more before the E, and others fit only
   if rounded to fewer than N. If those others are fewer than five and outnumbered, they were
-  changed. They're edits with a warning, but still count as fitting when rows are matched.
+  changed. They're edits with a warning, but count as fitting when rows are matched.
 - Any other known conversion is always undone, including zeros for a long number's last digits, a
   day's serial number such as 46510, other garbling, and a mix-up on top of another conversion, as
   in 01. M‰r for 1-3.
-- An edited cell isn't restored in part, so garbled accents beside the edit stay, with a warning,
-  until I repair it.
+- An edited cell isn't restored in part, so garbled accents beside the edit stay, with a warning.
 - In a new row, damage that looks like ordinary text, as -238 or L?we does, gets a warning only if
   such damage was undone elsewhere in its column. A decimal only looks rounded if it has 11
   characters or 15 significant digits.
 - In a column where reformatted times were undone, an edited or new time with seconds of 00, alone
   or after a date, gets that damage's warning.
-- A new row with lost digits goes into restored.csv as it came back, with a warning, until I repair
-  it. That alone doesn't change the exit code.
 - A change of case, or of the spaces around text, is an edit.
 - A year that a spreadsheet adds to a day and a month can be any from 2000 to 2099.
 
 Rows
+- A cell *fits* an original row if it's that row's text, intact or converted, and otherwise it
+  *differs*. It's a *clue* if it fits that row alone, and is neither empty nor a damaged cell of the
+  key. A clue is *firm* if it hasn't lost detail.
 - A row is held if its key fits several original rows, or if another returned row fits the same one.
   A key that came back intact wins over damaged ones, and 007 is no rival for 7 if both are back.
   The other columns never settle such a row, and only give a suggestion.
-- A key that's empty or has lost detail, as 7.61235E+12 has, could be a new row's. It matches only
-  if no other cell differs, or if more cells fit that row alone than differ. Otherwise the row is
-  held.
-- Any other damaged key, such as 7 for 007, is held if two or more cells differ and none fits that
-  row alone. Here and above, a cell that has lost detail doesn't count as fitting a row alone.
-- Whatever its key, even an intact one, a row looks like another pharmacy and is held if one of its
-  cells is the original's with detail lost, two or more cells differ, and no cell outside the key
-  fits that original alone. Again a cell that has lost detail doesn't count, and nor does an empty
-  one. One such cell does vouch for an intact key.
-- A row whose key fits no original is held if more of its cells fit one unmatched row alone than
+- The less a key says, the more has to agree, or else the row is held:
+  - A key that's empty or has lost detail, as 7.61235E+12 has, matches only if no cell differs, or
+    if there are more firm clues than cells that differ.
+  - Any other damaged key, such as 7 for 007, needs a firm clue if two or more cells differ.
+  - Any key, even an intact one, needs a firm clue outside the key if two or more cells differ and
+    one cell is the original's with detail lost. Otherwise the row *looks like another pharmacy*.
+- A row whose key fits no original is held if it has more clues to one unmatched row than cells that
   differ from it, or if one cell of its key could be an unmatched row's, damaged. Otherwise it's
   new.
 - A held row's candidates are the unmatched rows that its key fits, and those that either of these
   two signs points to. held.csv shows the first five, and all of them stay until it's decided. So
   if the GLN is one of several key columns, a single held row can put off every removal.
-- The suggestion is the candidate that the most cells fit alone, unless there's a tie, more cells
+- The suggestion is the candidate with the most clues, unless there's a tie, more cells than that
   differ from it, or it would be suggested for two rows.
-- A decision can name any unmatched original row.
+- A decision can name any unmatched original row, but can only be about a held row.
 - Sorting the rows is no edit. New rows go at the end, and a row with only empty cells is ignored.
 - Row numbers are those that a spreadsheet shows, so the header is row 1.
 
@@ -85,16 +74,15 @@ Repairs
 - repairs.csv has a line for each edited cell or new row's cell that gets a warning or has a repair,
   by the copy's rows and then its columns. A held row has none. A line's warning and suggestion are
   about the cell as it came back, so they stay once it's repaired.
-- The first choice of suggestion is what the same text stood for. That takes the column's unedited
-  cells, in matched rows, that came back as exactly the whole text. There has to be one, and all
-  have to have been restored to the same original, so one that came back intact rules it out. A row
-  that I matched by a decision counts, and my repairs don't.
-- That original isn't suggested if it lost a digit on the way, other than a leading zero. That goes
-  for digits that were rounded, cut off or run as a formula, a decimal's last zeros (12.50 for
-  12,5), a century (2019-04-01 for 01.04.19) and seconds (08:30:00 for 08:30). A month's name and a
-  day's serial number carry their digits, so 03. Mai can get 3-5.
-- Where that gives nothing, only these are suggested, each only where that damage was undone in the
-  same column. If they give different texts, none is.
+- What the same text stood for is told from the column's unedited cells, in matched rows, that came
+  back as exactly the whole text. So one that came back intact rules it out. A row that I matched by
+  a decision counts, and my repairs don't.
+- The lost digits that keep an original from being suggested are any but leading zeros: those that
+  were rounded, cut off or run as a formula, a decimal's last zeros (12.50 for 12,5), a century
+  (2019-04-01 for 01.04.19) and seconds (08:30:00 for 08:30). A month's name and a day's serial
+  number carry their digits, so 03. Mai can get 3-5.
+- Where the same text gives nothing, only these are suggested, each only where that damage was
+  undone in the same column. If they give different texts, none is.
   - Digits alone get the zeros or plus that more than half had lost, of the column's unedited cells
     that came back as that many digits. Those have to have lost the same, so 0 and 00 don't add up.
   - A real day-first date with a four-digit year is written like 2027-01-09, if such dates were
@@ -106,9 +94,9 @@ Repairs
     another code page garbled.
 - Repairs apply after decisions, and never change how rows are matched or other cells are judged.
 - A cell that's repaired to its original text counts as neither edited nor restored.
-- The list is refused if a repair changes a key so that two rows of restored.csv share it. That's
-  judged once all repairs are made, so two keys can be swapped. Held rows' originals count, and
-  removed rows don't. The first such repair in the list is named.
+- Whether a repair makes two rows share a key is judged once all repairs are made, so two keys can
+  be swapped. Held rows' originals count, and removed rows don't. The first such repair in the list
+  is named.
 - Text in brackets is written to repairs.csv as it is, and never gets a ', so it can be passed on.
 
 Columns and files
@@ -124,21 +112,20 @@ Columns and files
 - Columns that share a name go in order, unless one was added or removed and the contents tell.
 - With no edits, restored.csv is the original byte for byte, except that lines that end in a lone CR
   are given LF. If the columns have changed, cells are quoted only where they need it.
-- The code page of a file that isn't valid UTF-8 is the one in which the fewest characters look odd,
-  and the command says so if another would do as well.
-- After those doubts, the original and then the copy each get a line if they were read in a code
-  page. It lists the characters outside ASCII in edited cells, new rows and new column names, before
-  repairs, once each and in Unicode order. With no such characters there's no line. A control
-  character is shown as U+FFFD.
-- A list of repairs that was read in a code page gets that line too, last, with the characters of
-  its own repairs, unless a doubt was printed for it.
+- The code page of a file that isn't valid UTF-8 is the one in which the fewest characters look odd.
+  There's a doubt if another would do as well.
+- After the doubts, the original, the copy and the list of repairs each get a line if they were read
+  in a code page. It has the characters outside ASCII, once each and in Unicode order, with a
+  control character as U+FFFD. With no such characters there's no line.
+  - For the first two, those are in edited cells, new rows and new column names, before repairs.
+  - For the list, they're in its own repairs. It gets no such line if a doubt was printed for it.
 - If the original's code page lacks a letter that was typed, restored.csv is in UTF-8 with a
   byte-order mark, and the command says so.
 - A short row is filled with empty cells. A row with text beyond the header's width is refused.
-- The copy is refused if a row was saved as one cell: it has text in its first cell alone, which is
-  a row exactly as wide as the header when it's read with the copy's separator, or has that
-  separator directly followed by a double quote. That doesn't apply to a header of one column, or if
-  an original row has that text in that column, wherever it was moved.
-- Before that, the copy is refused as padded if its last column name is the original's last, even a
-  damaged one, followed only by semicolons.
+- A copy counts as padded if its last column name is the original's last, even a damaged one,
+  followed only by semicolons. That's checked first.
+- A row counts as saved as one cell if it has text in its first cell alone, which is a row exactly
+  as wide as the header when it's read with the copy's separator, or has that separator directly
+  followed by a double quote. That doesn't apply to a header of one column, or if an original row
+  has that text in that column, wherever it was moved.
 - The lists are in UTF-8 with a byte-order mark, and have the returned copy's separator.
