@@ -1,4 +1,4 @@
-// Checks the four files of a run against each other and against the model. It reads them as a user
+// Checks the five files of a run against each other and against the model. It reads them as a user
 // would, and shares no code with the program.
 import csv
 import random { Rng }

@@ -24,8 +24,9 @@ const returned = """
 
   """
 
-fn with_tool(scene: fn()) {
-  scenarios.run(main, autostart: false, files: [("a.csv", original), ("b.csv", returned)], scene)
+// Runs the scene on a machine that has the original as a.csv, and the returned copy as b.csv.
+fn with_files(sent: [u8], back: [u8], scene: fn()) {
+  scenarios.run(main, autostart: false, files: [("a.csv", sent), ("b.csv", back)], scene)
 }
 
 fn open_cells(cells: Str, suggested: Int) -> Text {
@@ -34,7 +35,7 @@ fn open_cells(cells: Str, suggested: Int) -> Text {
 }
 
 test "damage is undone, and edits are kept" with scenarios {
-  with_tool(() => {
+  with_files(original, returned, () => {
     expect run_command("a.csv b.csv --out out") == CommandResult {
       stdout: """
         Rows, by id: 2 matched, 1 added, 1 removed, 0 held
@@ -62,9 +63,7 @@ test "damage is undone, and edits are kept" with scenarios {
 }
 
 test "the command says so if the restored file needs another encoding" with scenarios {
-  with_tool(() => {
-    write_file("a.csv", concat(["id,name\n1,B", [0xe4], "r\n"]))
-    write_file("b.csv", "id;name\n1;Jurić\n")
+  with_files(concat(["id,name\n1,B", [0xe4], "r\n"]), "id;name\n1;Jurić\n", () => {
     expect run_command("a.csv b.csv -o out").stdout
       .ends_with("restored.csv is in UTF-8, since Windows-1252 can't hold the edits\n")
   })
@@ -75,7 +74,7 @@ fn refusal(message: Str) -> CommandResult {
 }
 
 test "input that can't be used is refused, and nothing is written" with scenarios {
-  with_tool(() => {
+  with_files(original, returned, () => {
     write_file("other.csv", "x;y\n1;2\n")
     write_file("broken.csv", "id;name\n1;\"a\n")
     expect run_command("a.csv x.csv -o out") == refusal("x.csv: no such file or folder")
@@ -90,7 +89,7 @@ test "input that can't be used is refused, and nothing is written" with scenario
 }
 
 test "neither an input nor an earlier result is overwritten" with scenarios {
-  with_tool(() => {
+  with_files(original, returned, () => {
     expect run_command("a.csv a.csv -o out").exit_code == 0
     target = each("out", "a.csv", "b.csv")
     expect run_command("a.csv b.csv -o {target}")
@@ -101,11 +100,15 @@ test "neither an input nor an earlier result is overwritten" with scenarios {
 }
 
 test "whatever fails, the result is whole or missing" with scenarios {
-  with_tool(() => check_all_or_nothing("a.csv b.csv -o out"))
+  with_files(original, returned, () => check_all_or_nothing("a.csv b.csv -o out"))
 }
 
 test "two runs with one folder don't mix their results" with scenarios {
-  with_tool(() => check_concurrent("a.csv b.csv -o out", "a.csv a.csv -o out", busy: ["busy"]))
+  with_files(
+    original,
+    returned,
+    () => check_concurrent("a.csv b.csv -o out", "a.csv a.csv -o out", busy: ["busy"]),
+  )
 }
 
 const by_gln = """
@@ -125,30 +128,26 @@ const by_gln_returned = """
   """
 
 fn with_held_rows(scene: fn()) {
-  scenarios.run(
-    main,
-    autostart: false,
-    files: [("a.csv", by_gln), ("b.csv", by_gln_returned)],
-    () => {
-      expect run_command("a.csv b.csv -o first").exit_code == 1
-      scene()
-    },
-  )
+  with_files(by_gln, by_gln_returned, () => {
+    expect run_command("a.csv b.csv -o first").exit_code == 1
+    scene()
+  })
 }
 
 fn read_list(path: Str) -> List<List<Text>> {
   csv.rows(read_file(path) else panic("{path} is missing"), ';')
 }
 
-// Copies a list of held rows to d.csv, with these decisions.
-fn fill_in(path: Str, decisions: [Text]) {
+// Copies a held.csv or a repairs.csv to filled.csv, with a decision or a repair for each line. Both
+// lists take those in their second column. An empty answer leaves its line as it is.
+fn fill_in(path: Str, answers: [Text]) {
   var rows = read_list(path), text = ""
-  for at, decision in decisions {
-    if not decision.is_empty() { rows[at + 1][1] = decision }
+  for at, answer in answers {
+    if not answer.is_empty() { rows[at + 1][1] = answer }
   }
 
   for row in rows { csv.add_exact_row(edit text, row, ';') }
-  write_file("d.csv", text)
+  write_file("filled.csv", text)
 }
 
 test "indistinguishable rows are held, and their originals stay" with scenarios {
@@ -167,10 +166,8 @@ test "indistinguishable rows are held, and their originals stay" with scenarios 
 }
 
 test "a row that could be either of two keeps both, and is listed once" with scenarios {
-  with_tool(() => {
-    sent = "zip,name,phone\n08001,Adler,1\n03011,Bären,2\n"
-    write_file("a.csv", sent)
-    write_file("b.csv", "zip;name;phone\n8001;B?ren;3\n")
+  sent = "zip,name,phone\n08001,Adler,1\n03011,Bären,2\n"
+  with_files(sent, "zip;name;phone\n8001;B?ren;3\n", () => {
     expect run_command("a.csv b.csv -o out --key name --key zip").exit_code == 1
     expect read_file("out/restored.csv") == sent
     expect read_list("out/held.csv")[1..].map(row => row[4..6].join(";"))
@@ -188,9 +185,7 @@ test "a held row is shown with its reason, and beside its likeliest original" wi
       :same_key,
     ),
   )
-  with_tool(() => {
-    write_file("a.csv", "zip,name,phone,note\n{sent}\n")
-    write_file("b.csv", "zip;name;phone;note\n{back}\n")
+  with_files("zip,name,phone,note\n{sent}\n", "zip;name;phone;note\n{back}\n", () => {
     expect run_command("a.csv b.csv -o out -k zip -k name").exit_code == 1
     line = read_list("out/held.csv")[1]
     expect line[2] == "" and line[4] == likeliest and line[6] == reason.description
@@ -199,9 +194,8 @@ test "a held row is shown with its reason, and beside its likeliest original" wi
 
 test "a long list of candidates is cut short" with scenarios {
   (key, ending) = each(("-k gln", "), and 3 more"), ("-k gln -k zip", "), and at least 3 more"))
-  with_tool(() => {
-    write_file("a.csv", "gln,zip\n" + List.filled_by(8, at => "760100100001{at},08001\n").join(""))
-    write_file("b.csv", "gln;zip\n7,601E+12;8001\n")
+  sent = "gln,zip\n" + List.filled_by(8, at => "760100100001{at},08001\n").join("")
+  with_files(sent, "gln;zip\n7,601E+12;8001\n", () => {
     expect run_command("a.csv b.csv -o out {key}").exit_code == 1
     candidates = read_list("out/held.csv")[1][5]
     expect candidates.count("row") == 5 and candidates.ends_with(ending)
@@ -211,11 +205,11 @@ test "a long list of candidates is cut short" with scenarios {
 test "decisions can be made a few at a time" with scenarios {
   with_held_rows(() => {
     fill_in("first/held.csv", ["3"])
-    expect run_command("a.csv b.csv -o second -d d.csv").exit_code == 1
+    expect run_command("a.csv b.csv -o second -d filled.csv").exit_code == 1
     expect read_file("second/restored.csv") == by_gln.replace("0322222222", "329999999")
 
     fill_in("second/held.csv", ["", " 2 ", "New"])
-    expect run_command("a.csv b.csv -o third -d d.csv").exit_code == 0
+    expect run_command("a.csv b.csv -o third -d filled.csv").exit_code == 0
     expect read_file("third/restored.csv") == """
       gln,name,phone
       7601001000011,Bären,0311111111
@@ -229,7 +223,7 @@ test "decisions can be made a few at a time" with scenarios {
 test "a dropped row counts as deleted" with scenarios {
   with_held_rows(() => {
     fill_in("first/held.csv", ["drop", "2", "drop"])
-    expect run_command("a.csv b.csv -o out -d d.csv").exit_code == 0
+    expect run_command("a.csv b.csv -o out -d filled.csv").exit_code == 0
     expect read_file("out/restored.csv") == "gln,name,phone\n7601001000011,Bären,0311111111\n"
   })
 }
@@ -258,8 +252,8 @@ test "decisions are refused once a file has changed" with scenarios {
     fill_in("first/held.csv", ["3"])
     (path, text) = each(("a.csv", by_gln), ("b.csv", by_gln_returned))
     write_file(path, text.replace("Sonne", "Stern"))
-    expect run_command("a.csv b.csv -o out -d d.csv")
-      == refusal("d.csv: row 2: {held.Mistake.other_inputs.message}")
+    expect run_command("a.csv b.csv -o out -d filled.csv")
+      == refusal("filled.csv: row 2: {held.Mistake.other_inputs.message}")
   })
 }
 
@@ -303,7 +297,7 @@ fn check_folder(folder: Str, summary: Str, tables: Tables, given: audit.Files, o
   )
 }
 
-test "the four files agree with each other and the model, as rows are decided" (
+test "the five files agree with each other and the model, as rows are decided" (
   seed: u64,
   reshaping: audit.Reshaping,
 ) with scenarios {
@@ -311,12 +305,12 @@ test "the four files agree with each other and the model, as rows are decided" (
   tables = made_up.tables(edit rng)
   given = audit.files(tables, reshaping)
   key = tables.key.map(column => "-k c{column}").join(" ")
-  with_tool(() => {
-    write_file("a.csv", "sep=,\n" + audit.text(given.original, ','))
-    write_file("b.csv", "sep=;\n" + audit.text(given.returned, ';'))
+  sent = "sep=,\n" + audit.text(given.original, ',')
+  back = "sep=;\n" + audit.text(given.returned, ';')
+  with_files(sent, back, () => {
     var origins = made_up.indexes(tables.returned.size).map(row => tables.origin(row))
     for round in 0..3 {
-      decisions = if round == 0 { "" } else { " -d d.csv" }
+      decisions = if round == 0 { "" } else { " -d filled.csv" }
       outcome = run_command("a.csv b.csv {key} -o out{round}{decisions}")
       expect outcome.stderr == ""
         and outcome.exit_code == if origins.has(:undecided) { 1 } else { 0 }
@@ -349,9 +343,7 @@ test "what's typed in any code page is kept, or else the command says that it gu
 ) with scenarios {
   words = picks.first_items(3).map(pick => typed_words[Int(pick) % typed_words.size])
   text = "id,name\n1,{words.filter(word => page.encode(word) is not none).join(" ")}\n"
-  with_tool(() => {
-    write_file("a.csv", "id,name\n1,Adler\n")
-    write_file("b.csv", page.encode(text) else panic("it has these"))
+  with_files("id,name\n1,Adler\n", saved_in(page, text), () => {
     printed = run_command("a.csv b.csv -o out").stdout
     expect read_file("out/restored.csv") == text
       or printed.lines().any(line => line.starts_with("b.csv") and line.contains(page.title))
@@ -361,16 +353,13 @@ test "what's typed in any code page is kept, or else the command says that it gu
 test "everyday accents leave no doubt about the code page" with scenarios {
   page = each(encoding.CodePage.all)
   text = "id,name\n1,{each("Zürich", "Delémont", "Bären Löwen", "Genève Hôpital Città")}\n"
-  with_tool(() => {
-    write_file("a.csv", text)
-    write_file("b.csv", page.encode(text) else panic("it has these"))
+  with_files(text, saved_in(page, text), () => {
     expect run_command("a.csv b.csv -o out").stdout.ends_with("Cells: 0 edited, 0 restored\n")
   })
 }
 
 test "a doubt about the original's code page is reported too" with scenarios {
-  with_tool(() => {
-    write_file("a.csv", concat(["id,name\n1,bald", [0x85]]))
+  with_files(concat(["id,name\n1,bald", [0x85]]), returned, () => {
     expect run_command("a.csv b.csv -o out").stdout
       .contains("a.csv was read as Windows-1252, but could be DOS 850.")
   })
@@ -384,9 +373,22 @@ const directory = """
 
   """
 
-fn with_files(sent: Str, back: Str, scene: fn()) {
-  scenarios.run(main, autostart: false, files: [("a.csv", sent), ("b.csv", back)], scene)
-}
+// Stern has taken the id of Post, so row 4 of the copy is held.
+const reused_id: Text = directory + "4,,Linde,Thun,033 222 11 00\n"
+
+const reused_id_returned = """
+  id;gln;name;city;phone
+  1;7.601E+12;Adler;Bern;311112233
+  2;7.601E+12;Rigi;Zug;041 555 66 77
+  3;7.601E+12;Stern;Basel;614445566
+  4;;Sonne;Biel;032 111 22 33
+
+  """
+
+// The fingerprint of those two files, as the `inputs` column of their lists has it. Fingerprints
+// are written out, to show that a list from an earlier release is still accepted. If you change a
+// file, take the new one from its held.csv or repairs.csv.
+const reused_id_inputs = "files-3f25b8689b69"
 
 const advice_on_held_rows = """
   The held rows are in held.csv, and their originals are unchanged in restored.csv.
@@ -395,21 +397,13 @@ const advice_on_held_rows = """
   """
 
 test "a new pharmacy under an old id is held, and doesn't get the old one's GLN" with scenarios {
-  back = """
-    id;gln;name;city;phone
-    1;7.601E+12;Adler;Bern;311112233
-    2;7.601E+12;Rigi;Zug;041 555 66 77
-    3;7.601E+12;Stern;Basel;614445566
-    4;;Sonne;Biel;032 111 22 33
-
-    """
   cells = """
     Cells: 5 edited, 3 restored
       gln: scientific notation in 2 cells (7601001000011 -> 7.601E+12)
       phone: leading zeros or plus dropped in 1 cell (0311112233 -> 311112233)
 
     """
-  with_files(directory + "4,,Linde,Thun,033 222 11 00\n", back, () => {
+  with_files(reused_id, reused_id_returned, () => {
     expect run_command("a.csv b.csv -o first") == CommandResult {
       exit_code: 1,
       stdout: "Rows, by id: 3 matched, 0 added, 0 removed, 1 held\n{cells}{advice_on_held_rows}",
@@ -419,7 +413,7 @@ test "a new pharmacy under an old id is held, and doesn't get the old one's GLN"
     expect read_list("first/held.csv")[1][5..7]
       == ["row 4 (3)", "its key is intact, but too much else differs to rule out another row"]
 
-    write_file("d.csv", "returned_row,decision,inputs\n4,new,files-3f25b8689b69\n")
+    write_file("d.csv", "returned_row,decision,inputs\n4,new,{reused_id_inputs}\n")
     expect run_command("a.csv b.csv -o second -d d.csv") == CommandResult {
       stdout: "Rows, by id: 3 matched, 1 added, 1 removed, 0 held\n{cells}"
         + "Check 1 edit with a warning in edits.csv.\n"
@@ -449,7 +443,7 @@ test "renumbered rows are held, and their other cells suggest who they are" with
       == ["3: row 2 (1), row 3 (2)", "4: row 3 (2), row 4 (3)"]
 
     fill_in("first/held.csv", ["3", "4"])
-    expect run_command("a.csv b.csv -o second -d d.csv").exit_code == 0
+    expect run_command("a.csv b.csv -o second -d filled.csv").exit_code == 0
     expect read_file("second/restored.csv") == """
       id,gln,name,city,phone
       1,7601001000028,Rigi,Luzern,0412223344
@@ -714,11 +708,12 @@ test "damaged edits and new cells are listed with suggestions, and stay as they 
   })
 }
 
-// Writes p.csv, with each line's cell and repair.
+// Writes p.csv, with each line's cell and repair, for the files whose fingerprint is `inputs`.
 fn write_repairs(inputs: Str, lines: [Text]) {
   write_file("p.csv", "cell;repair;inputs\n" + lines.map(line => "{line};{inputs}\n").join(""))
 }
 
+// The fingerprint of three_pharmacies and four_pharmacies.
 const four_pharmacies_inputs = "files-32aaee60d140"
 
 test "repairs are made, and the next list has them" with scenarios {
@@ -765,8 +760,9 @@ test "a cell that's repaired to its original text is no edit" with scenarios {
     Post;3;777;8.1%;03.06.2021
 
     """
+  inputs = "files-4527011ed298"  // The fingerprint of those two files.
   with_files(sent, back, () => {
-    write_repairs("files-4527011ed298", ["D2;[7.7%]", "E3;"])
+    write_repairs(inputs, ["D2;[7.7%]", "E3;"])
     expect run_command("a.csv b.csv --repairs p.csv -o out") == CommandResult {
       stdout: """
         Rows, by id: 3 matched, 0 added, 0 removed, 0 held
@@ -788,21 +784,13 @@ test "a cell that's repaired to its original text is no edit" with scenarios {
 }
 
 test "a held row can only be repaired once it's decided" with scenarios {
-  back = """
-    id;gln;name;city;phone
-    1;7.601E+12;Adler;Bern;311112233
-    2;7.601E+12;Rigi;Zug;041 555 66 77
-    3;7.601E+12;Stern;Basel;614445566
-    4;;Sonne;Biel;032 111 22 33
-
-    """
-  with_files(directory + "4,,Linde,Thun,033 222 11 00\n", back, () => {
-    write_repairs("files-3f25b8689b69", ["B4;[7601001000042]"])
-    write_file("d.csv", "returned_row,decision,inputs\n4,drop,files-3f25b8689b69\n")
+  with_files(reused_id, reused_id_returned, () => {
+    write_repairs(reused_id_inputs, ["B4;[7601001000042]"])
+    write_file("d.csv", "returned_row,decision,inputs\n4,drop,{reused_id_inputs}\n")
     expect run_command("a.csv b.csv --repairs p.csv -o out{each("", " -d d.csv")}")
       == refusal("p.csv: row 2: {repairs.Mistake.not_typed.message}")
 
-    write_file("d.csv", "returned_row,decision,inputs\n4,new,files-3f25b8689b69\n")
+    write_file("d.csv", "returned_row,decision,inputs\n4,new,{reused_id_inputs}\n")
     expect run_command("a.csv b.csv -d d.csv --repairs p.csv -o out") == CommandResult {
       stdout: """
         Rows, by id: 3 matched, 1 added, 1 removed, 0 held
@@ -861,7 +849,7 @@ test "repairs are refused once a file has changed, unless they're blank" with sc
 }
 
 test "a list of repairs needs its three columns" with scenarios {
-  with_tool(() => {
+  with_files(original, returned, () => {
     write_file("p.csv", each("cell;repair", "cell;inputs", "repair;inputs"))
     expect run_command("a.csv b.csv --repairs p.csv -o out")
       == refusal("p.csv: row 1: {repairs.Mistake.no_columns.message}")
@@ -906,7 +894,7 @@ test "text that looks like a formula in part is suggested and passed on exactly"
     expect run_command("a.csv b.csv -o first").exit_code == 0
     expect read_list("first/repairs.csv")[1][2] == "[{typed}]"
     fill_in("first/repairs.csv", ["[{typed}]"])
-    expect run_command("a.csv b.csv --repairs d.csv -o second").exit_code == 0
+    expect run_command("a.csv b.csv --repairs filled.csv -o second").exit_code == 0
     expect run_command("a.csv b.csv --repairs second/repairs.csv -o third").exit_code == 0
     expect csv.rows(read_file("third/restored.csv") else "", ',')[2] == ["2", typed]
   })
@@ -1151,8 +1139,9 @@ test "repairs and edited cells have no say in a suggestion" with scenarios {
     5;Sonne;Z?rich
 
     """
+  inputs = "files-a52db8fdfa5e"  // The fingerprint of those two files.
   with_files(sent, back, () => {
-    write_repairs("files-a52db8fdfa5e", ["C3;[Genève]", "C5;[Zürich]"])
+    write_repairs(inputs, ["C3;[Genève]", "C5;[Zürich]"])
     expect run_command("a.csv b.csv --repairs p.csv -o out") == CommandResult {
       stdout: """
         Rows, by id: 2 matched, 3 added, 0 removed, 0 held
@@ -1176,7 +1165,7 @@ test "a row that was matched by a decision has a say in a suggestion" with scena
     expect run_command("a.csv b.csv -o first").exit_code == 1
     expect read_repairs("first").is_empty()
     fill_in("first/held.csv", ["2", "drop"])
-    expect run_command("a.csv b.csv -d d.csv -o second").exit_code == 0
+    expect run_command("a.csv b.csv -d filled.csv -o second").exit_code == 0
     expect read_repairs("second") == ["B4;;[Genève]"]
   })
 }
@@ -1265,7 +1254,7 @@ test "only a repair gives a changed number its old digits back, even if it's the
     expect read_repairs("first") == ["A3;;"]
     (repair, gln) = each(("keep", "7.611E+12"), ("[7611009000028]", "7611009000028"))
     fill_in("first/repairs.csv", [repair])
-    expect run_command("a.csv b.csv --repairs d.csv -o second").exit_code == 0
+    expect run_command("a.csv b.csv --repairs filled.csv -o second").exit_code == 0
     expect read_file("second/restored.csv") == sent.replace("7611009000028", gln)
   })
 }
@@ -1333,8 +1322,8 @@ test "phones show a rename in another place, and what's left of GLNs doesn't" wi
   })
 }
 
-fn write_in(path: Str, saved: encoding.Encoding, text: Str) {
-  write_file(path, saved.encode(text) else panic("{saved.title()} has these"))
+fn saved_in(page: encoding.CodePage, text: Str) -> List<u8> {
+  page.encode(text) else panic("{page.title} has these")
 }
 
 fn guessed(path: Str, page: Str, characters: Str) -> Text {
@@ -1342,9 +1331,9 @@ fn guessed(path: Str, page: Str, characters: Str) -> Text {
 }
 
 test "an accent that was typed in a wrongly guessed code page is pointed out" with scenarios {
-  with_tool(() => {
-    write_in("a.csv", :legacy(:windows_1252), "id,name\n1,Bären\n2,Löwen\n3,Zürich\n")
-    write_in("b.csv", :legacy(:mac_roman), "id;name\n1;B‰ren\n2;Lˆwen\n3;Z¸rich\n4;Müller\n")
+  sent = saved_in(:windows_1252, "id,name\n1,Bären\n2,Löwen\n3,Zürich\n")
+  back = saved_in(:mac_roman, "id;name\n1;B‰ren\n2;Lˆwen\n3;Z¸rich\n4;Müller\n")
+  with_files(sent, back, () => {
     expect run_command("a.csv b.csv -o out") == CommandResult {
       stdout: "Rows, by id: 3 matched, 1 added, 0 removed, 0 held\nCells: 0 edited, 0 restored\n"
         + guessed("a.csv", "Windows-1252", "Ÿ")
@@ -1376,15 +1365,15 @@ test "whatever is typed anywhere, each guessed code page is named with the edits
     2;Bern;{typed[:held_row]}
     3;Chur;{typed[:new_row]}
     """
-  with_tool(() => {
-    var guesses = List<(Text, Text)>()
-    for at, (path, text) in [("a.csv", sent), ("b.csv", back)] {
-      choices: List<encoding.Encoding> = [:utf8, :legacy(pages[at]), :legacy_with_mark(pages[at])]
-      bytes = choices[rng.below(3)].encode(text) else panic("it was typed in that page")
-      write_file(path, bytes)
-      if bytes.utf8() is none { guesses.push((path, sheet.read(bytes).encoding.title())) }
-    }
+  var files = List<List<u8>>(), guesses = List<(Text, Text)>()
+  for at, (path, text) in [("a.csv", sent), ("b.csv", back)] {
+    choices: List<encoding.Encoding> = [:utf8, :legacy(pages[at]), :legacy_with_mark(pages[at])]
+    bytes = choices[rng.below(3)].encode(text) else panic("it was typed in that page")
+    if bytes.utf8() is none { guesses.push((path, sheet.read(bytes).encoding.title())) }
+    files.push(bytes)
+  }
 
+  with_files(files[0], files[1], () => {
     printed = run_command("a.csv b.csv -o out").stdout
     listed = read_lines("out/edits.csv")
       .map(line => line[if line["change"] == "column added" { "column" } else { "after" }])
@@ -1407,11 +1396,12 @@ test "repairs don't change those characters, and have their own if their code pa
     (:legacy(:windows_1252), "[Genf]", ""),
     (:legacy(:windows_1252), "[Genève]", guessed("p.csv", "Windows-1252", "è")),
   )
-  with_files("id;town\n1;Bern\n", "", () => {
-    write_in("b.csv", :legacy(:windows_1252), "id;town\n1;Zürich\n")
+  (sent, back) = ("id;town\n1;Bern\n", "id;town\n1;Zürich\n")
+  with_files(sent, saved_in(:windows_1252, back), () => {
     expect run_command("a.csv b.csv -o first").exit_code == 0
-    inputs = held.fingerprint(sheet.read("id;town\n1;Bern\n"), sheet.read("id;town\n1;Zürich\n"))
-    write_in("p.csv", saved, "cell;repair;inputs;came_back_as\nB2;{repair};{inputs};Zürich\n")
+    inputs = held.fingerprint(sheet.read(sent), sheet.read(back))
+    list = "cell;repair;inputs;came_back_as\nB2;{repair};{inputs};Zürich\n"
+    write_file("p.csv", saved.encode(list) else panic("{saved.title()} has these"))
     expect run_command("a.csv b.csv --repairs p.csv -o out").stdout
       .ends_with("1 made, 0 kept\n" + guessed("b.csv", "Windows-1252", "ü") + of_repairs)
   })
