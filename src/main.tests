@@ -1,37 +1,30 @@
-// These tests run the real main on a simulated machine.
+// A scene is a test that runs the real main on a simulated machine. Those here are about the
+// command as a whole, and scenes/ has a file for each other topic.
 import csv
 import random
 import server/scenarios {
   CommandResult, check_all_or_nothing, check_concurrent, read_file, run_command, write_file,
 }
 import ./audit
+import ./encoding
+import ./held
 import ./made_up { Tables }
+import ./matching
 import ./pairing { Origin }
-
-const original = """
-  id,name,house,phone
-  001,Bären Apotheke,3-5,0441234567
-  002,Pharmacie du Lac,12,0227654321
-  003,Farmacia Centrale,12/14,0919876543
-
-  """
-
-const returned = """
-  id;name;house;phone
-  2;Pharmacie du Port;12;227654321
-  1;BÃ¤ren Apotheke;03. Mai;441234567
-  4;Neue Apotheke;7;031 111 22 33
-
-  """
-
-// Runs the scene on a machine that has the original as a.csv, and the returned copy as b.csv.
-fn with_files(sent: [u8], back: [u8], scene: fn()) {
-  scenarios.run(main, autostart: false, files: [("a.csv", sent), ("b.csv", back)], scene)
+import ./repairs
+import ./sheet
+import ./scenes/helpers {
+  advice_on_held_rows, fill_in, open_cells, read_lines, read_list, read_repairs, refusal,
+  write_repairs,
+}
+import ./scenes/samples {
+  directory, four_pharmacies, four_pharmacies_inputs, original, returned, reused_id,
+  reused_id_inputs, reused_id_returned, three_pharmacies,
 }
 
-fn open_cells(cells: Str, suggested: Int) -> Text {
-  "Open in repairs.csv: {cells}, {suggested} with a suggestion. "
-    + "Fill in its repair column and run again with --repairs.\n"
+// Runs the scene on a machine that has the original as a.csv, and the returned copy as b.csv.
+pub fn with_files(sent: [u8], back: [u8], scene: fn()) {
+  scenarios.run(main, autostart: false, files: [("a.csv", sent), ("b.csv", back)], scene)
 }
 
 test "damage is undone, and edits are kept" with scenarios {
@@ -67,10 +60,6 @@ test "the command says so if the restored file needs another encoding" with scen
     expect run_command("a.csv b.csv -o out").stdout
       .ends_with("restored.csv is in UTF-8, since Windows-1252 can't hold the edits\n")
   })
-}
-
-fn refusal(message: Str) -> CommandResult {
-  CommandResult { exit_code: 2, stderr: "undamage: {message}\n" }
 }
 
 test "input that can't be used is refused, and nothing is written" with scenarios {
@@ -132,22 +121,6 @@ fn with_held_rows(scene: fn()) {
     expect run_command("a.csv b.csv -o first").exit_code == 1
     scene()
   })
-}
-
-fn read_list(path: Str) -> List<List<Text>> {
-  csv.rows(read_file(path) else panic("{path} is missing"), ';')
-}
-
-// Copies a held.csv or a repairs.csv to filled.csv, with a decision or a repair for each line. Both
-// lists take those in their second column. An empty answer leaves its line as it is.
-fn fill_in(path: Str, answers: [Text]) {
-  var rows = read_list(path), text = ""
-  for at, answer in answers {
-    if not answer.is_empty() { rows[at + 1][1] = answer }
-  }
-
-  for row in rows { csv.add_exact_row(edit text, row, ';') }
-  write_file("filled.csv", text)
 }
 
 test "indistinguishable rows are held, and their originals stay" with scenarios {
@@ -257,10 +230,6 @@ test "decisions are refused once a file has changed" with scenarios {
   })
 }
 
-fn read_lines(path: Str) -> List<audit.Line> {
-  audit.lines(read_file(path) else panic("{path} is missing"))
-}
-
 fn check_suggestions(folder: Str, tables: Tables, given: audit.Files, origins: [Origin]) {
   for line in read_lines("{folder}/repairs.csv") {
     expected = given.names.find(line["column"])
@@ -364,37 +333,6 @@ test "a doubt about the original's code page is reported too" with scenarios {
       .contains("a.csv was read as Windows-1252, but could be DOS 850.")
   })
 }
-
-const directory = """
-  id,gln,name,city,phone
-  1,7601001000011,Adler,Bern,0311112233
-  2,7601001000028,Rigi,Luzern,0412223344
-  3,7601001000035,Post,Chur,0813334455
-
-  """
-
-// Stern has taken the id of Post, so row 4 of the copy is held.
-const reused_id: Text = directory + "4,,Linde,Thun,033 222 11 00\n"
-
-const reused_id_returned = """
-  id;gln;name;city;phone
-  1;7.601E+12;Adler;Bern;311112233
-  2;7.601E+12;Rigi;Zug;041 555 66 77
-  3;7.601E+12;Stern;Basel;614445566
-  4;;Sonne;Biel;032 111 22 33
-
-  """
-
-// The fingerprint of those two files, as the `inputs` column of their lists has it. Fingerprints
-// are written out, to show that a list from an earlier release is still accepted. If you change a
-// file, take the new one from its held.csv or repairs.csv.
-const reused_id_inputs = "files-3f25b8689b69"
-
-const advice_on_held_rows = """
-  The held rows are in held.csv, and their originals are unchanged in restored.csv.
-  Fill in its decision column and run again with --decisions, or choose another --key.
-
-  """
 
 test "a new pharmacy under an old id is held, and doesn't get the old one's GLN" with scenarios {
   cells = """
@@ -654,23 +592,6 @@ test "a mix-up of code pages is reported together with other garbling" with scen
   })
 }
 
-const three_pharmacies = """
-  id,gln,name,house,phone,since,lat
-  001,7601001000011,Bären,3-5,0311112233,2019-04-01,46.948
-  002,7601001000028,Rigi,7,0412223344,2020-05-02,47.0502
-  003,7601001000035,Löwen,12,0813334455,2021-06-03,46.8508
-
-  """
-
-const four_pharmacies = """
-  id;gln;name;house;phone;since;lat
-  1;7.601E+12;BÃ¤ren;03. Mai;311112233;01.04.2019;46,948
-  2;7.601E+12;Rigi;7;415556677;02.05.2020;47,0502
-  3;7.601E+12;LÃ¶wen Zürich;12;813334455;03.06.2021;46,8508
-  4;7.601E+12;Stern;01. Apr;614445566;09.01.2027;47,5596
-
-  """
-
 const four_pharmacies_summary = """
   Rows, by id: 3 matched, 1 added, 0 removed, 0 held
   Cells: 2 edited, 16 restored
@@ -683,11 +604,6 @@ const four_pharmacies_summary = """
     lat: decimal rewritten in 3 cells (46.948 -> 46,948)
 
   """
-
-// Gives each line's cell, repair and suggestion.
-fn read_repairs(folder: Str) -> List<Text> {
-  read_list("{folder}/repairs.csv")[1..].map(row => row[..3].join(";"))
-}
 
 test "damaged edits and new cells are listed with suggestions, and stay as they came"
     with scenarios {
@@ -707,14 +623,6 @@ test "damaged edits and new cells are listed with suggestions, and stay as they 
         + "4,7.601E+12,Stern,01. Apr,614445566,09.01.2027,\"47,5596\"\n"
   })
 }
-
-// Writes p.csv, with each line's cell and repair, for the files whose fingerprint is `inputs`.
-fn write_repairs(inputs: Str, lines: [Text]) {
-  write_file("p.csv", "cell;repair;inputs\n" + lines.map(line => "{line};{inputs}\n").join(""))
-}
-
-// The fingerprint of three_pharmacies and four_pharmacies.
-const four_pharmacies_inputs = "files-32aaee60d140"
 
 test "repairs are made, and the next list has them" with scenarios {
   with_files(three_pharmacies, four_pharmacies, () => {
