@@ -1,13 +1,18 @@
 import random
 import ./accents
 
-// Takes a column such as "007>7 08>08", and names the verdict on each cell.
-fn verdicts(column: Str) -> Text {
-  trips = column.words().map(word => Trip {
+// Reads a column such as "007>7 08>08", in which each word is a cell as it went and as it came
+// back.
+pub fn read_trips(column: Str) -> List<Trip> {
+  column.words().map(word => Trip {
     original: word.cut('>').0,
     returned: word.cut('>').1 else panic("each word has a >"),
   })
+}
 
+// Names the verdict on each cell.
+fn verdicts(column: Str) -> Text {
+  trips = read_trips(column)
   findings = infer(trips)
   trips
     .map(trip => match judge(trip.original, trip.returned, findings) {

@@ -70,9 +70,7 @@ test "whatever fails, the result is whole or missing" with scenarios {
 }
 
 test "two runs with one folder don't mix their results" with scenarios {
-  with_files(
-    original,
-    returned,
-    () => check_concurrent("a.csv b.csv -o out", "a.csv a.csv -o out", busy: ["busy"]),
-  )
+  with_files(original, returned, () => {
+    check_concurrent("a.csv b.csv -o out", "a.csv a.csv -o out", busy: ["busy"])
+  })
 }

@@ -1,19 +1,5 @@
 import csv
-import ./columns
-import ./key
-import ./matching
-import ./restore
-import ./sheet
-
-fn compare(original_text: Str, returned_text: Str) -> Comparison {
-  original = sheet.read(original_text)
-  returned = sheet.read(returned_text)
-  both = columns.align(original, returned)
-  chosen = key.choose(original, both, [])
-  found = matching.match_rows(both, chosen)
-  restored = restore.restore(both, found)
-  Comparison { both, key: chosen, matching: found, restored, separator: returned.separator }
-}
+import ./reports { compare }
 
 fn listed(original: Str, returned: Str) -> List<Text> {
   comparison = compare(original, returned)

@@ -5,7 +5,8 @@ fn lines(list: Str) -> List<Text> {
   csv.rows(list, csv.guess_separator(list)).map(cells => cells.join(";"))
 }
 
-fn compare(original_text: Str, returned_text: Str) -> Comparison {
+// Compares two files by their default key, with no decisions or repairs.
+pub fn compare(original_text: Str, returned_text: Str) -> Comparison {
   original = sheet.read(original_text)
   returned = sheet.read(returned_text)
   both = columns.align(original, returned)

@@ -1,12 +1,9 @@
 import random
+import ./inference { read_trips }
 
 // Takes a column's unedited cells, such as "007>7 08>08".
 fn suggestion(column: Str, cell: Str) -> Text? {
-  trips = column.words().map(word => Trip {
-    original: word.cut('>').0,
-    returned: word.cut('>').1 else panic("each word has a >"),
-  })
-
+  trips = read_trips(column)
   Precedents(trips, inference.infer(trips).took_place).suggest(cell)
 }
 
@@ -150,8 +147,7 @@ test "the order of the rows makes no difference to a suggestion" (seed: u64) {
   for _ in 0..rng.below(12) { cells.push(colliding[rng.below(colliding.size)]) }
   column = cells.join(" ")
   rng.shuffle(edit cells)
-  for word in cells {
-    cell = word.cut('>').1 else panic("each word has a >")
-    expect suggestion(cells.join(" "), cell) == suggestion(column, cell)
+  for trip in read_trips(column) {
+    expect suggestion(cells.join(" "), trip.returned) == suggestion(column, trip.returned)
   }
 }
