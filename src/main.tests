@@ -39,6 +39,31 @@ test "damage is undone, and edits are kept" with scenarios {
   })
 }
 
+test "a copy that's only reordered, padded and garbled gives the original, byte for byte"
+    with scenarios {
+  sent = "\"id\",\"name\",\"Straße\"\r\n\"007\",\"Adler\",\"Marktgasse\"\r\n"
+    + "\"7\",\"Rigi\",\"Seeweg\"\r\n"
+  back = "\u{feff}StraÃŸe\tid\tname\t\nSeeweg\t7\tRigi\t\n\t\t\t\nMarktgasse\t007\tAdler\t\n"
+  with_files(sent, back, () => {
+    expect run_command("a.csv b.csv -o out") == CommandResult {
+      stdout: "Rows, by id: 2 matched, 0 added, 0 removed, 0 held\nCells: 0 edited, 0 restored\n",
+    }
+
+    expect read_file("out/restored.csv") == sent
+  })
+}
+
+test "an original with no unique column is refused, unless the key is named" with scenarios {
+  sent = "name,town\nAmavita,Bern\nAmavita,Chur\nPost,Bern\n"
+  with_files(sent, sent.replace(",", ";"), () => {
+    expect run_command("a.csv b.csv -o out") == refusal(
+      "no column of the original has a different value in every row, so name the key with --key"
+    )
+    expect read_file("out/restored.csv") is none
+    expect run_command("a.csv b.csv -k name -k town -o out").exit_code == 0
+  })
+}
+
 test "input that can't be used is refused, and nothing is written" with scenarios {
   with_files(original, returned, () => {
     write_file("other.csv", "x;y\n1;2\n")
@@ -62,6 +87,16 @@ test "neither an input nor an earlier result is overwritten" with scenarios {
       == CommandResult { exit_code: 3, stderr: "undamage: {target}: it already exists\n" }
     expect read_file("out/restored.csv") == original
     expect read_file("a.csv") == original and read_file("b.csv") == returned
+  })
+}
+
+test "nothing is added to a folder that has only a restored.csv" with scenarios {
+  with_files("id,name\n01,Adler\n", "id;name\n1;Adler\n", () => {
+    write_file("out/restored.csv", "id,name\n01,Linde\n")
+    expect run_command("a.csv b.csv -o out")
+      == CommandResult { exit_code: 3, stderr: "undamage: out: it already exists\n" }
+    expect read_file("out/restored.csv") == "id,name\n01,Linde\n"
+    expect read_file("out/edits.csv") is none
   })
 }
 

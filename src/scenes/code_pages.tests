@@ -12,6 +12,11 @@ fn saved_in(page: encoding.CodePage, text: Str) -> List<u8> {
   page.encode(text) else panic("{page.title} has these")
 }
 
+fn doubted(path: Str) -> Text {
+  "{path} was read as Windows-1252, but could be DOS 850. "
+    + "Check the accents in edits.csv, or save it as UTF-8.\n"
+}
+
 fn guessed(path: Str, page: Str, characters: Str) -> Text {
   "{path} was read as {page}, which is a guess. Check these characters in edits.csv: {characters}\n"
 }
@@ -146,5 +151,30 @@ test "repairs don't change those characters, and have their own if their code pa
     write_file("p.csv", saved.encode(list) else panic("{saved.title()} has these"))
     expect run_command("a.csv b.csv --repairs p.csv -o out").stdout
       .ends_with("1 made, 0 kept\n" + guessed("b.csv", "Windows-1252", "ü") + of_repairs)
+  })
+}
+
+test "the doubts come first, then the characters to check, and then the new encoding"
+    with scenarios {
+  sent = saved_in(:windows_1252, "id;note\n1;bald…\n")
+  back = saved_in(:windows_1252, "id;note\n1;jetzt…\n2;x\n")
+  with_files(sent, back, () => {
+    inputs = held.fingerprint(sheet.read(sent), sheet.read(back))
+    doubts = doubted("a.csv") + doubted("b.csv")
+    guesses = guessed("a.csv", "Windows-1252", "…") + guessed("b.csv", "Windows-1252", "…")
+    (page, repair, ending) = each<(encoding.CodePage, Text, Text)>(
+      (:windows_1252, "nie…", doubts + doubted("p.csv") + guesses),
+      (
+        :mac_roman,
+        "Zürich Genève Ω",
+        doubts
+          + guesses
+          + guessed("p.csv", "Mac Roman", "è ü Ω")
+          + "restored.csv is in UTF-8, since Windows-1252 can't hold the edits\n",
+      ),
+    )
+    write_file("p.csv", saved_in(page, "cell;repair;inputs\nB2;[{repair}];{inputs}\n"))
+    expect run_command("a.csv b.csv --repairs p.csv -o out").stdout
+      .ends_with("1 made, 0 kept\n" + ending)
   })
 }

@@ -3,6 +3,87 @@ import server/scenarios { CommandResult, read_file, run_command }
 import ../main { with_files }
 import ./helpers { fill_in, open_cells, read_repairs }
 
+test "formulas, dates, times and truth values are all undone" with scenarios {
+  sent = """
+    id,name,house,phone,emergency
+    1,+plus Apotheke,12/14,+41-44-123-45-67,true
+    2,Rigi,3 a,022 765 43 21,false
+    3,Post,3-5,031 111 22 33,true
+
+    """
+  back = """
+    id;name;house;phone;emergency
+    1;#NOM?;déc.14;-238;VRAI
+    2;Rigi;3:00 AM;022 765 43 21;FAUX
+    3;Post;46510;031 111 22 33;VRAI
+
+    """
+  with_files(sent, back, () => {
+    expect run_command("a.csv b.csv -o out") == CommandResult {
+      stdout: """
+        Rows, by id: 3 matched, 0 added, 0 removed, 0 held
+        Cells: 0 edited, 8 restored
+          name: run as a formula in 1 cell (+plus Apotheke -> #NOM?)
+          house: turned into a month's name in 1 cell (12/14 -> déc.14)
+          house: turned into a time in 1 cell (3 a -> 3:00 AM)
+          house: turned into a day's number in 1 cell (3-5 -> 46510)
+          phone: run as a formula in 1 cell (+41-44-123-45-67 -> -238)
+          emergency: true or false translated in 3 cells (true -> VRAI)
+
+        """,
+    }
+
+    expect read_file("out/restored.csv") == sent
+  })
+}
+
+test "four dropped zeros among kept ones are edits, and five are damage" with scenarios {
+  sent = """
+    id,code,branch
+    1,0101,0201
+    2,0102,0202
+    3,0103,0203
+    4,0104,0204
+    5,0105,0205
+    6,0106,0206
+    7,0107,0207
+    8,0108,0208
+    9,0109,0209
+    10,0110,0210
+    11,0111,0211
+
+    """
+  back = """
+    id;code;branch
+    1;101;201
+    2;102;202
+    3;103;203
+    4;104;204
+    5;0105;205
+    6;0106;0206
+    7;0107;0207
+    8;0108;0208
+    9;0109;0209
+    10;0110;0210
+    11;0111;0211
+
+    """
+  with_files(sent, back, () => {
+    expect run_command("a.csv b.csv -o out") == CommandResult {
+      stdout: """
+        Rows, by id: 11 matched, 0 added, 0 removed, 0 held
+        Cells: 4 edited, 5 restored
+          branch: leading zeros or plus dropped in 5 cells (0201 -> 201)
+        Check 4 edits with a warning in edits.csv.
+
+        """
+        + open_cells("4 cells", 0),
+    }
+
+    expect read_repairs("out") == ["B2;;", "B3;;", "B4;;", "B5;;"]
+  })
+}
+
 test "a coordinate that was rounded or cut to 15 digits is restored" with scenarios {
   sent = """
     id,lat

@@ -246,3 +246,65 @@ test "decisions without the inputs column are refused" with scenarios {
     expect read_file("out/restored.csv") is none
   })
 }
+
+const three_glns = """
+  gln,name,town,phone
+  7601001000011,Adler,Bern,0311112233
+  7601001000028,Rigi,Luzern,0412223344
+  7601001000035,Post,Chur,0813334455
+
+  """
+
+const three_glns_sorted = """
+  gln;name;town;phone
+  7,601E+12;Rigi;Luzern;412223344
+  7,601E+12;Post;Chur;813334455
+  7,601E+12;Adler;Bern;311112233
+
+  """
+
+// The fingerprint of those two files.
+const three_glns_inputs = "files-49ddaf0c0544"
+
+test "sorted rows whose GLNs look alike are all held, until a list settles them" with scenarios {
+  with_files(three_glns, three_glns_sorted, () => {
+    expect run_command("a.csv b.csv -o first") == CommandResult {
+      exit_code: 1,
+      stdout: "Rows, by gln: 0 matched, 0 added, 0 removed, 3 held\nCells: 0 edited, 0 restored\n"
+        + advice_on_held_rows,
+    }
+
+    expect read_file("first/restored.csv") == three_glns
+
+    lines = ["2;3", "3;drop", "4;2"].map(line => "{line};{three_glns_inputs}\n")
+    write_file("d.csv", "returned_row;decision;inputs\n{lines.join("")}")
+    expect run_command("a.csv b.csv --decisions d.csv -o second") == CommandResult {
+      stdout: """
+        Rows, by gln: 2 matched, 0 added, 1 removed, 0 held
+        Cells: 0 edited, 4 restored
+          gln: scientific notation in 2 cells (7601001000011 -> 7,601E+12)
+          phone: leading zeros or plus dropped in 2 cells (0311112233 -> 311112233)
+
+        """,
+    }
+
+    expect read_file("second/restored.csv")
+      == three_glns.replace("7601001000035,Post,Chur,0813334455\n", "")
+  })
+}
+
+test "a second key column tells those rows apart, even beside an edit" with scenarios {
+  with_files(three_glns, three_glns_sorted.replace("412223344", "041 555 66 77"), () => {
+    expect run_command("a.csv b.csv --key gln --key town -o out") == CommandResult {
+      stdout: """
+        Rows, by gln and town: 3 matched, 0 added, 0 removed, 0 held
+        Cells: 1 edited, 5 restored
+          gln: scientific notation in 3 cells (7601001000011 -> 7,601E+12)
+          phone: leading zeros or plus dropped in 2 cells (0311112233 -> 311112233)
+
+        """,
+    }
+
+    expect read_file("out/restored.csv") == three_glns.replace("0412223344", "041 555 66 77")
+  })
+}
