@@ -4,7 +4,6 @@
 import cli
 import file_trees
 import io
-import printf
 import system
 import ./columns
 import ./encoding
@@ -18,7 +17,7 @@ import ./restore
 import ./restored_file
 import ./row_rules { could_be, could_be_in_part, is_beyond_doubt, looks_like_another }
 import ./sheet { Sheet }
-import ./summary
+import ./summary { FilesRead, NamedSheet }
 import ./unsplit
 
 // Compares a CSV file with the copy that came back from a spreadsheet, undoes the spreadsheet's
@@ -48,6 +47,10 @@ type Failure = bad_input(Text) | not_saved(Text)
 fn read_sheet(file: cli.File) -> Sheet {
   bytes = io.read(file.path()) catch e { fail Failure.bad_input(e.unquoted()) }
   sheet.read(bytes) catch e { fail Failure.bad_input("{file.text()}: {e.message()}") }
+}
+
+fn read_named(file: cli.File) -> NamedSheet {
+  NamedSheet { name: file.text(), sheet: read_sheet(file) }
 }
 
 fn compare(original: Sheet, returned: Sheet, inputs: Str, options: Options) -> Comparison {
@@ -138,33 +141,6 @@ fn save(folder: cli.File, files: [(Str, List<u8>)]) {
   }
 }
 
-// Returns a line to print if the file's code page is in doubt.
-fn encoding_doubt(file: cli.File, contents: Sheet) -> List<Text> {
-  if contents.rival_pages.is_empty() { return [] }
-  rivals = contents.rival_pages.map(page => page.title).join(" or ")
-  [
-    "{file.text()} was read as {contents.encoding.title()}, but could be {rivals}. "
-      + "Check the accents in edits.csv, or save it as UTF-8.",
-  ]
-}
-
-// Returns a line to print if the file's code page was guessed, and the edits' `texts` depend on it.
-fn guess_notice(file: cli.File, contents: Sheet, texts: [Text]) -> List<Text> {
-  (:legacy(page) | :legacy_with_mark(page)) = contents.encoding else return []
-  var found = Set<Char>()
-  for text in texts {
-    found.extend(text.char_list().filter(char => Int(char) >= 128))
-  }
-
-  if found.is_empty() { return [] }
-
-  listed = printf.replace_control_chars(found.keys().sorted().map(char => "{char}").join(" "))
-  [
-    "{file.text()} was read as {page.title}, which is a guess. "
-      + "Check these characters in edits.csv: {listed}",
-  ]
-}
-
 fn run(options: Options) -> u8 {
   // Apart from making the one new folder, it only reads.
   claim never uses files except [
@@ -179,51 +155,33 @@ fn run(options: Options) -> u8 {
   // Nothing is repaired unasked, whatever is suggested.
   claim if options.repairs is none { repairs.apply never called }
 
-  original = read_sheet(options.original)
-  returned = read_sheet(options.returned)
-  inputs = held.fingerprint(original, returned)
-  var comparison = compare(original, returned, inputs, options)
-  var doubts =
-    encoding_doubt(options.original, original) + encoding_doubt(options.returned, returned)
-  typed = comparison.typed_texts()
-  var guesses = guess_notice(options.original, original, typed)
-    + guess_notice(options.returned, returned, typed)
-  if options.repairs is some(path) {
-    list = read_sheet(path)
-    doubts.append(encoding_doubt(path, list))
-    follow_repairs(list, inputs, edit comparison) catch e {
-      fail Failure.bad_input("{path.text()}: row {e.row}: {e.mistake.message}")
-    }
-
-    // A repaired cell is an edit too. If the list has rivals, its doubt asks for a check already.
-    if list.rival_pages.is_empty() {
-      guesses.append(
-        guess_notice(path, list, comparison.repairs.filter_map((_, each) => each.text))
-      )
-    }
+  var given = FilesRead {
+    original: read_named(options.original),
+    returned: read_named(options.returned),
   }
 
-  file = restored_file.write(original, comparison.both, comparison.restored)
+  inputs = held.fingerprint(given.original.sheet, given.returned.sheet)
+  var comparison = compare(given.original.sheet, given.returned.sheet, inputs, options)
+  if options.repairs is some(file) {
+    list = read_named(file)
+    follow_repairs(list.sheet, inputs, edit comparison) catch e {
+      fail Failure.bad_input("{file.text()}: row {e.row}: {e.mistake.message}")
+    }
+
+    given.repairs = list
+  }
+
+  restored = restored_file.write(given.original.sheet, comparison.both, comparison.restored)
   to_repair = repair_list.lines(comparison)
   save(options.out, [
-    ("restored.csv", file.bytes),
+    ("restored.csv", restored.bytes),
     ("edits.csv", encoding.utf8_with_mark(comparison.edits_list())),
     ("undone.csv", encoding.utf8_with_mark(comparison.undone_list())),
     ("held.csv", encoding.utf8_with_mark(held.list(comparison, inputs))),
     ("repairs.csv", encoding.utf8_with_mark(repair_list.text(comparison, to_repair, inputs))),
   ])
 
-  for line in summary.lines(comparison, to_repair, options.repairs is not none) {
-    Console.print(line)
-  }
-
-  for line in doubts + guesses { Console.print(line) }
-  if file.is_recoded {
-    Console.print(
-      "restored.csv is in UTF-8, since {original.encoding.title()} can't hold the edits"
-    )
-  }
-
+  for line in summary.lines(given, comparison, to_repair, restored) { Console.print(line) }
   if comparison.held_count() > 0 { 1 } else { 0 }
 }
 

@@ -23,21 +23,20 @@ pub fn Comparison.held_count(self) -> Int {
   @matching.pairing.origins.count(origin => origin is :undecided)
 }
 
-// The new column names, the edited cells and the new rows' cells.
+// The new column names, the edited cells and the new rows' cells, as they came back. So repairs
+// make no difference to them.
 pub fn Comparison.typed_texts(self) -> List<Text> {
   var texts = @both.edits.filter_map(change => match change {
     :added(name) | :renamed(_, name) => Text(name)
     :removed(_) => none
   })
 
-  for fate in @restored.fates {
-    :merged(_, cells) = fate else continue
-    for cell in cells {
-      if cell.verdict is :edited { texts.push(cell.text) }
+  for row, returned in @both.returned {
+    for column, cell in returned.cells {
+      if repairs.is_typed(@matching.pairing, @restored, row, column) { texts.push(cell) }
     }
   }
 
-  for row in @restored.added { texts.extend(row.cells) }
   texts
 }
 

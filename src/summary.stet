@@ -1,11 +1,37 @@
-// What the command prints: which conversions took place, and what's left for a person.
+// What the command prints: which conversions took place, what's left for a person, and what they
+// should know about the files' code pages.
 import printf
 import ./conversions { Damage }
 import ./inference { Verdict }
 import ./repair_list { Line }
 import ./reports { Comparison }
+import ./restored_file
+import ./sheet { Sheet }
 
-pub fn lines(comparison: Comparison, to_repair: [Line], was_given_repairs: Bool) -> List<Text> {
+// `name` is the file's name on the command line.
+pub data NamedSheet { name: Text, sheet: Sheet }
+
+// The files whose text can end up in restored.csv.
+pub data FilesRead { original: NamedSheet, returned: NamedSheet, repairs: NamedSheet? = none }
+
+pub fn lines(
+  given: FilesRead,
+  comparison: Comparison,
+  to_repair: [Line],
+  restored: restored_file.File,
+) -> List<Text> {
+  var all = result_lines(comparison, to_repair, given.repairs is not none)
+  all.append(doubt_lines(given))
+  all.append(guess_lines(given, comparison))
+  if restored.is_recoded {
+    page = given.original.sheet.encoding.title()
+    all.push("restored.csv is in UTF-8, since {page} can't hold the edits")
+  }
+
+  all
+}
+
+fn result_lines(comparison: Comparison, to_repair: [Line], was_given_repairs: Bool) -> List<Text> {
   fates = comparison.restored.fates
   key_names = comparison.key.map(column => comparison.both.columns[column].name).join(" and ")
   matched = fates.count(fate => fate is :merged(_, _))
@@ -101,4 +127,44 @@ fn rename_lines(comparison: Comparison) -> List<Text> {
   }
 
   all
+}
+
+fn doubt_lines(given: FilesRead) -> List<Text> {
+  of_repairs = if given.repairs is some(list) { doubt(list) } else { none }
+  [doubt(given.original), doubt(given.returned), of_repairs].filter_map(line => line)
+}
+
+// Returns a line if the file could just as well be in another code page.
+fn doubt(file: NamedSheet) -> Text? {
+  if file.sheet.rival_pages.is_empty() { return none }
+  rivals = file.sheet.rival_pages.map(page => page.title).join(" or ")
+  "{file.name} was read as {file.sheet.encoding.title()}, but could be {rivals}. "
+    + "Check the accents in edits.csv, or save it as UTF-8."
+}
+
+fn guess_lines(given: FilesRead, comparison: Comparison) -> List<Text> {
+  texts = comparison.typed_texts()
+  of_repairs = if given.repairs is some(list) { repairs_guess(list, comparison) } else { none }
+  [guess(given.original, texts), guess(given.returned, texts), of_repairs].filter_map(line => line)
+}
+
+// A repaired cell is an edit too. If the list has rivals, its doubt asks for a check already.
+fn repairs_guess(list: NamedSheet, comparison: Comparison) -> Text? {
+  if not list.sheet.rival_pages.is_empty() { return none }
+  guess(list, comparison.repairs.filter_map((_, repair) => repair.text))
+}
+
+// Returns a line if the file's code page was guessed, and the edits' `texts` depend on it.
+fn guess(file: NamedSheet, texts: [Text]) -> Text? {
+  (:legacy(page) | :legacy_with_mark(page)) = file.sheet.encoding else return none
+  var found = Set<Char>()
+  for text in texts {
+    found.extend(text.char_list().filter(char => Int(char) >= 128))
+  }
+
+  if found.is_empty() { return none }
+
+  listed = printf.replace_control_chars(found.keys().sorted().map(char => "{char}").join(" "))
+  "{file.name} was read as {page.title}, which is a guess. "
+    + "Check these characters in edits.csv: {listed}"
 }
