@@ -1,23 +1,14 @@
 // The list of held rows, which a person fills in and passes back as their decisions.
-import codec
-import sha256
 import ./columns { Aligned }
 import ./matching { Hold }
 import ./pairing { Origin, Pairing }
+import ./passed_back { inputs_column, mistake_in }
 import ./reports { Comparison }
 import ./sheet { Row, Sheet, cell_in, find_row }
 
 const row_column = "returned_row"
 const decision_column = "decision"
-const inputs_column = "inputs"
 const max_candidates_shown = 5
-
-// Decisions name rows by number, so they only hold for the two files that they were made for. This
-// begins with a word so that a spreadsheet leaves it alone.
-pub fn fingerprint(original: Sheet, returned: Sheet) -> Text {
-  digest = sha256.sha256(concat(["{original.text.size} ", original.text, returned.text]))
-  "files-{codec.hex(digest[..6])}"
-}
 
 // Rows that have been decided are listed too, so that each run's list can be passed to the next.
 pub fn list(comparison: Comparison, inputs: Str) -> Text {
@@ -97,17 +88,6 @@ fn decision_text(both: Aligned, origin: Origin) -> Text {
   }
 }
 
-pub table Mistake | message: Str {
-  no_columns      | "it needs the columns returned_row, decision and inputs, as held.csv has"
-  other_inputs    | "this was decided for other files, or they have changed since"
-  not_held        | "returned_row isn't a held row, or it has been decided already"
-  no_such_choice  | "a decision is the number of a row in the original, \"new\" or \"drop\""
-  taken           | "another returned row is that original row already"
-}
-
-// `row` is in the list of decisions.
-pub data BadDecision { row: Size, mistake: Mistake }
-
 spec fn is_number_of(text: Str, rows: [Row], at: Int) -> Bool {
   rows.get(at) is some(row) and text.to_int() == row.number
 }
@@ -162,11 +142,11 @@ pub fn decide(decisions: Sheet, both: Aligned, inputs: Str, edit pairing: Pairin
     decisions.column(row_column),
     decisions.column(decision_column),
     decisions.column(inputs_column),
-  ) else fail BadDecision { row: decisions.header.number, mistake: :no_columns }
+  ) else fail mistake_in(decisions.header, :no_decision_columns)
   for line in decisions.rows {
     choice = line.cells[decision_at].trim()
     if choice.is_empty() { continue }
-    if line.cells[inputs_at] != inputs { fail mistake_in(line, :other_inputs) }
+    if line.cells[inputs_at] != inputs { fail mistake_in(line, :decided_for_others) }
 
     row = find_row(both.returned, line.cells[row_at].trim()) else fail mistake_in(line, :not_held)
     if pairing.origins[row] is not :undecided { fail mistake_in(line, :not_held) }
@@ -174,10 +154,6 @@ pub fn decide(decisions: Sheet, both: Aligned, inputs: Str, edit pairing: Pairin
     if origin is :original(at) and not pairing.is_free(at) { fail mistake_in(line, :taken) }
     pairing.settle(row, origin)
   }
-}
-
-fn mistake_in(line: Row, mistake: Mistake) -> BadDecision {
-  BadDecision { row: line.number, mistake }
 }
 
 fn read_choice(both: Aligned, choice: Str) -> Origin? {

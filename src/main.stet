@@ -10,6 +10,7 @@ import ./encoding
 import ./held
 import ./key
 import ./matching
+import ./passed_back { BadLine }
 import ./repair_list
 import ./repairs { asks_for, is_repaired }
 import ./reports { Comparison }
@@ -44,9 +45,11 @@ Options is cli.Cli {
 // Each holds the message for the user.
 type Failure = bad_input(Text) | not_saved(Text)
 
+fn bad_file(file: cli.File, message: Str) -> Failure { :bad_input("{file.text()}: {message}") }
+
 fn read_sheet(file: cli.File) -> Sheet {
   bytes = io.read(file.path()) catch e { fail Failure.bad_input(e.unquoted()) }
-  sheet.read(bytes) catch e { fail Failure.bad_input("{file.text()}: {e.message()}") }
+  sheet.read(bytes) catch e { fail bad_file(file, e.message()) }
 }
 
 fn read_named(file: cli.File) -> NamedSheet {
@@ -81,9 +84,7 @@ fn compare(original: Sheet, returned: Sheet, inputs: Str, options: Options) -> C
   }
 
   if unsplit.is_padded(original, returned) {
-    fail Failure.bad_input(
-      "{options.returned.text()}: it was padded with semicolons, and never split into columns"
-    )
+    fail bad_file(options.returned, "it was padded with semicolons, and never split into columns")
   }
 
   both = columns.align(original, returned) catch _ {
@@ -91,14 +92,14 @@ fn compare(original: Sheet, returned: Sheet, inputs: Str, options: Options) -> C
   }
 
   if unsplit.first_row(returned, both) is some(number) {
-    fail Failure.bad_input("{options.returned.text()}: row {number} was saved as one cell")
+    fail bad_file(options.returned, "row {number} was saved as one cell")
   }
 
   chosen = key.choose(original, both, options.key) catch e { fail Failure.bad_input(e.message()) }
   var found = matching.match_rows(both, chosen)
   if options.decisions is some(file) {
-    held.decide(read_sheet(file), both, inputs, edit found.pairing) catch held.BadDecision(e) {
-      fail Failure.bad_input("{file.text()}: row {e.row}: {e.mistake.message}")
+    held.decide(read_sheet(file), both, inputs, edit found.pairing) catch BadLine(e) {
+      fail bad_file(file, e.message())
     }
   }
 
@@ -160,13 +161,11 @@ fn run(options: Options) -> u8 {
     returned: read_named(options.returned),
   }
 
-  inputs = held.fingerprint(given.original.sheet, given.returned.sheet)
+  inputs = passed_back.fingerprint(given.original.sheet, given.returned.sheet)
   var comparison = compare(given.original.sheet, given.returned.sheet, inputs, options)
   if options.repairs is some(file) {
     list = read_named(file)
-    follow_repairs(list.sheet, inputs, edit comparison) catch e {
-      fail Failure.bad_input("{file.text()}: row {e.row}: {e.mistake.message}")
-    }
+    follow_repairs(list.sheet, inputs, edit comparison) catch e { fail bad_file(file, e.message()) }
 
     given.repairs = list
   }

@@ -3,6 +3,7 @@ import csv
 import ./address { address }
 import ./columns { Aligned }
 import ./inference { Trip }
+import ./passed_back
 import ./repairs { Place, Repair }
 import ./reports { Comparison }
 import ./restore { Fate }
@@ -121,7 +122,7 @@ pub fn text(comparison: Comparison, lines: [Line], inputs: Str) -> Text {
     ("key", :codes),
     ("column", :words),
     ("warning", :general),
-    (repairs.inputs_column, :general),
+    (passed_back.inputs_column, :general),
   ])
 
   // That writer would put a ' inside [Bern,+41], which would then end up in the repaired cell. So

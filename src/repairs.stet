@@ -3,12 +3,12 @@ import ./address { address }
 import ./columns { Aligned }
 import ./grouping { key_of }
 import ./pairing { Pairing }
+import ./passed_back { BadLine, inputs_column, mistake_in }
 import ./restore { Cell, Fate, Restored }
 import ./sheet { Row, Sheet, cell_in, find_row }
 
 pub const cell_column = "cell"
 pub const repair_column = "repair"
-pub const inputs_column = "inputs"
 
 // A cell of the returned copy, by its row's number and its position in `Aligned.columns`.
 pub data Place { row_number: Size, column: Size }
@@ -17,18 +17,6 @@ pub data Place { row_number: Size, column: Size }
 pub data Repair { list_row: Size, text: Text? }
 
 pub type Repairs = Map<Place, Repair>
-
-pub table Mistake | message: Str {
-  no_columns      | "it needs the columns cell, repair and inputs, as repairs.csv has"
-  other_inputs    | "this was repaired for other files, or they have changed since"
-  no_such_repair  | "a repair is \"keep\" or text in brackets, such as [0441234567]"
-  not_typed       | "cell isn't the address of an edited cell, or of a cell in a new row"
-  repeated        | "that cell has been repaired or kept already"
-  shared_key      | "two rows of restored.csv would have the same key"
-}
-
-// `row` is in the list of repairs.
-pub data BadRepair { row: Size, mistake: Mistake }
 
 // Whether the returned row's cell was edited, or is in a new row. Only those can be repaired.
 pub fn is_typed(pairing: Pairing, restored: Restored, row: Size, column: Size) -> Bool {
@@ -112,7 +100,7 @@ pub fn read(
     list.column(cell_column),
     list.column(repair_column),
     list.column(inputs_column),
-  ) else fail mistake_in(list.header, :no_columns)
+  ) else fail mistake_in(list.header, :no_repair_columns)
   var repairs = Repairs()
   for at, line in list.rows {
     invariant every done in list.rows[..at] {
@@ -122,7 +110,7 @@ pub fn read(
 
     written = line.cells[repair_at].trim()
     if written.is_empty() { continue }
-    if line.cells[inputs_at] != inputs { fail mistake_in(line, :other_inputs) }
+    if line.cells[inputs_at] != inputs { fail mistake_in(line, :repaired_for_others) }
 
     repair = read_repair(line.number, written) else fail mistake_in(line, :no_such_repair)
     (row, column) =
@@ -136,8 +124,6 @@ pub fn read(
 
   repairs
 }
-
-fn mistake_in(line: Row, mistake: Mistake) -> BadRepair { BadRepair { row: line.number, mistake } }
 
 fn read_repair(list_row: Size, written: Str) -> Repair? {
   if written.equals_no_case_ascii("keep") { return Repair { list_row, text: none } }
@@ -274,7 +260,7 @@ pub fn check_keys(repairs: Repairs, both: Aligned, key: [Size], restored: Restor
     text = repair.text else continue
     changes_key = key.has(place.column) and text != came_back_as(both, place)
     if changes_key and counts[keys_by_number[place.row_number]] > 1 {
-      fail BadRepair { row: repair.list_row, mistake: :shared_key }
+      fail BadLine { list_row: repair.list_row, mistake: :shared_key }
     }
   }
 }

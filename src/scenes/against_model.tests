@@ -3,10 +3,10 @@ import csv
 import random
 import server/scenarios { read_file, run_command, write_file }
 import ../audit
-import ../held
 import ../made_up { Tables }
 import ../main { with_files }
 import ../pairing { Origin }
+import ../passed_back
 import ../sheet
 import ./helpers { fill_in, read_lines, read_list }
 
@@ -93,7 +93,7 @@ test "repairs change just their cells as the model says, and can be made a few a
   back = "sep=;\n" + audit.text(given.returned, ';')
   with_files(sent, back, () => {
     exit_code = run_command("{command} -o out0").exit_code
-    inputs = held.fingerprint(sheet.read(sent), sheet.read(back))
+    inputs = passed_back.fingerprint(sheet.read(sent), sheet.read(back))
     warned = read_lines("out0/repairs.csv").map(line => line["cell"])
     var written = Map<Text, Text>(), texts = audit.Repairs()
     for round in 1..=3 {

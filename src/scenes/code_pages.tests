@@ -2,8 +2,8 @@
 import random
 import server/scenarios { CommandResult, read_file, run_command, write_file }
 import ../encoding
-import ../held
 import ../main { with_files }
+import ../passed_back
 import ../sheet
 import ./helpers { read_lines }
 import ./samples { four_pharmacies, four_pharmacies_inputs, returned, three_pharmacies }
@@ -146,7 +146,7 @@ test "repairs don't change those characters, and have their own if their code pa
   (sent, back) = ("id;town\n1;Bern\n", "id;town\n1;Zürich\n")
   with_files(sent, saved_in(:windows_1252, back), () => {
     expect run_command("a.csv b.csv -o first").exit_code == 0
-    inputs = held.fingerprint(sheet.read(sent), sheet.read(back))
+    inputs = passed_back.fingerprint(sheet.read(sent), sheet.read(back))
     list = "cell;repair;inputs;came_back_as\nB2;{repair};{inputs};Zürich\n"
     write_file("p.csv", saved.encode(list) else panic("{saved.title()} has these"))
     expect run_command("a.csv b.csv --repairs p.csv -o out").stdout
@@ -159,7 +159,7 @@ test "the doubts come first, then the characters to check, and then the new enco
   sent = saved_in(:windows_1252, "id;note\n1;bald…\n")
   back = saved_in(:windows_1252, "id;note\n1;jetzt…\n2;x\n")
   with_files(sent, back, () => {
-    inputs = held.fingerprint(sheet.read(sent), sheet.read(back))
+    inputs = passed_back.fingerprint(sheet.read(sent), sheet.read(back))
     doubts = doubted("a.csv") + doubted("b.csv")
     guesses = guessed("a.csv", "Windows-1252", "…") + guessed("b.csv", "Windows-1252", "…")
     (page, repair, ending) = each<(encoding.CodePage, Text, Text)>(

@@ -2,10 +2,10 @@
 import csv
 import random
 import server/scenarios { CommandResult, read_file, run_command, write_file }
-import ../held
 import ../made_up
 import ../main { with_files }
 import ../matching
+import ../passed_back { Mistake }
 import ./helpers { advice_on_held_rows, fill_in, open_cells, read_list, refusal }
 import ./samples { directory, reused_id, reused_id_inputs, reused_id_returned }
 
@@ -204,7 +204,7 @@ test "a dropped row counts as deleted" with scenarios {
 
 test "a decision that can't be followed is refused" with scenarios {
   (decisions, row, mistake) = each(
-    ("2;3\n3;3", 3, held.Mistake.taken),
+    ("2;3\n3;3", 3, Mistake.taken),
     ("2;3\n2;4", 3, :not_held),
     ("9;new", 2, :not_held),
     ("2;1", 2, :no_such_choice),
@@ -217,7 +217,7 @@ test "a decision that can't be followed is refused" with scenarios {
     expect run_command("a.csv b.csv -o out -d d.csv")
       == refusal("d.csv: row {row}: {mistake.message}")
     expect run_command("a.csv b.csv -o out -d a.csv")
-      == refusal("a.csv: row 1: {held.Mistake.no_columns.message}")
+      == refusal("a.csv: row 1: {Mistake.no_decision_columns.message}")
   })
 }
 
@@ -227,7 +227,7 @@ test "decisions are refused once a file has changed" with scenarios {
     (path, text) = each(("a.csv", by_gln), ("b.csv", by_gln_returned))
     write_file(path, text.replace("Sonne", "Stern"))
     expect run_command("a.csv b.csv -o out -d filled.csv")
-      == refusal("filled.csv: row 2: {held.Mistake.other_inputs.message}")
+      == refusal("filled.csv: row 2: {Mistake.decided_for_others.message}")
   })
 }
 

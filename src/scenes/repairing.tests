@@ -3,7 +3,7 @@ import csv
 import server/scenarios { CommandResult, read_file, run_command, write_file }
 import ../audit
 import ../main { with_files }
-import ../repairs
+import ../passed_back { Mistake }
 import ./helpers {
   fill_in, open_cells, read_lines, read_list, read_repairs, refusal, write_repairs,
 }
@@ -124,7 +124,7 @@ test "a held row can only be repaired once it's decided" with scenarios {
     write_repairs(reused_id_inputs, ["B4;[7601001000042]"])
     write_file("d.csv", "returned_row,decision,inputs\n4,drop,{reused_id_inputs}\n")
     expect run_command("a.csv b.csv --repairs p.csv -o out{each("", " -d d.csv")}")
-      == refusal("p.csv: row 2: {repairs.Mistake.not_typed.message}")
+      == refusal("p.csv: row 2: {Mistake.not_typed.message}")
 
     write_file("d.csv", "returned_row,decision,inputs\n4,new,{reused_id_inputs}\n")
     expect run_command("a.csv b.csv -d d.csv --repairs p.csv -o out") == CommandResult {
@@ -160,7 +160,7 @@ test "text that looks like a formula in part is suggested and passed on exactly"
 
 test "one repair that can't be followed stops them all" with scenarios {
   (line, mistake) = each(
-    ("B5;7.601E+12", repairs.Mistake.no_such_repair),
+    ("B5;7.601E+12", Mistake.no_such_repair),
     ("B5;[", :no_such_repair),
     ("B5;[1] 2", :no_such_repair),
     ("B5;'[1]", :no_such_repair),
@@ -190,7 +190,7 @@ test "repairs are refused once a file has changed, unless they're blank" with sc
     write_file(path, text.replace("Rigi", "Pilatus"))
     write_repairs(four_pharmacies_inputs, ["E3;{each("[0415556677]", "keep")}"])
     expect run_command("a.csv b.csv --repairs p.csv -o out")
-      == refusal("p.csv: row 2: {repairs.Mistake.other_inputs.message}")
+      == refusal("p.csv: row 2: {Mistake.repaired_for_others.message}")
 
     write_repairs(four_pharmacies_inputs, ["E3; ", "nowhere;"])
     expect run_command("a.csv b.csv --repairs p.csv -o out").stdout
@@ -202,7 +202,7 @@ test "a list of repairs needs its three columns" with scenarios {
   with_files(original, returned, () => {
     write_file("p.csv", each("cell;repair", "cell;inputs", "repair;inputs"))
     expect run_command("a.csv b.csv --repairs p.csv -o out")
-      == refusal("p.csv: row 1: {repairs.Mistake.no_columns.message}")
+      == refusal("p.csv: row 1: {Mistake.no_repair_columns.message}")
   })
 }
 
@@ -229,7 +229,7 @@ test "a repair is refused just if it changes a key so that two rows share it" wi
     write_repairs(read_lines("first/held.csv")[0]["inputs"], lines.words().map(line => Text(line)))
     outcome = run_command("a.csv b.csv -k id -k zip --repairs p.csv -o out")
     if refused_row is some(row) {
-      expect outcome == refusal("p.csv: row {row}: {repairs.Mistake.shared_key.message}")
+      expect outcome == refusal("p.csv: row {row}: {Mistake.shared_key.message}")
     } else {
       expect outcome.exit_code == 1
     }
