@@ -6,7 +6,7 @@ import ./row_rules {
 }
 import ./sheet { Row, cell_text }
 
-pub fn key_of(row: Row, key: [Size]) -> List<Text> { key.map(column => row.cells[column]) }
+pub fn key_of(cells: [Text], key: [Size]) -> List<Text> { key.map(column => cells[column]) }
 
 // Returned rows that share a key. It's `is_intact` if an original row has that very key.
 pub data Group { rows: List<Size>, candidates: List<Size>, is_intact: Bool }
@@ -86,7 +86,7 @@ fn index_keys(both: Aligned, key: [Size]) -> Map<List<Text>, List<Size>> {
   for at, row in both.returned {
     invariant is_key_index(rows_by_key, both, key, at)
 
-    rows_by_key.get_or_insert(key_of(row, key), []).push(at)
+    rows_by_key.get_or_insert(key_of(row.cells, key), []).push(at)
   }
 
   rows_by_key
@@ -95,7 +95,7 @@ fn index_keys(both: Aligned, key: [Size]) -> Map<List<Text>, List<Size>> {
 fn is_sent_key(both: Aligned, key: [Size], at: Size, cells: [Text]) -> Bool {
   claim result == is_key_of(cells, both.originals, at, key)
 
-  key_of(both.originals[at], key) == cells
+  key_of(both.originals[at].cells, key) == cells
 }
 
 fn came_back(
@@ -108,7 +108,7 @@ fn came_back(
     is_back(both, key, at)
   }
 
-  rows_by_key.has(key_of(both.originals[at], key))
+  rows_by_key.has(key_of(both.originals[at].cells, key))
 }
 
 proof fn same_key_same_group(group: Group, both: Aligned, key: [Size], row: Size, other: Size) {
@@ -128,7 +128,7 @@ fn group_of(
   claim every row in rows { is_group_of(result, evidence.both, key, row) }
 
   both = evidence.both
-  cells = key_of(both.returned[rows[0]], key)
+  cells = key_of(both.returned[rows[0]].cells, key)
   var candidates = evidence.candidates(rows[0], key)
   prove every at in 0..both.originals.size {
     if has_key_of(both, key, rows[0], at) { key_fits(both, key, rows[0], at) }

@@ -36,8 +36,8 @@ pub fn list(comparison: Comparison, inputs: Str) -> Text {
       "{both.returned[row].number}",
       decision_text(both, comparison.matching.pairing.origins[row]),
       suggestion.map(at => "{both.originals[at].number}") else "",
-      reports.row_text(both.returned[row]),
-      likeliest.map(at => reports.row_text(both.originals[at])) else "",
+      reports.row_text(both.returned[row].cells),
+      likeliest.map(at => reports.row_text(both.originals[at].cells)) else "",
       candidates_text(comparison, holds),
       Text(holds[0].reason.description),
       Text(inputs),
@@ -67,7 +67,7 @@ fn candidates_text(comparison: Comparison, holds: [read Hold]) -> Text {
   found = first_candidates(holds)
   var names = found.first_items(max_candidates_shown).map(at => {
     row = comparison.both.originals[at]
-    "row {row.number} ({comparison.key_text(row)})"
+    "row {row.number} ({comparison.key_text(row.cells)})"
   })
 
   var count = found.size

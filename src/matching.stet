@@ -261,7 +261,8 @@ fn reason_to_hold(row: Size, original: Size, key: [Size], evidence: Evidence) ->
 
   both = evidence.both
   differences = evidence.likeness(row, original, key).differences
-  state = key_state(key_of(both.originals[original], key), key_of(both.returned[row], key))
+  state =
+    key_state(key_of(both.originals[original].cells, key), key_of(both.returned[row].cells, key))
   if differences >= 2 and rests_on_key(row, original, key, evidence) {
     return if state is :intact { :key_reused } else { :unconfirmed }
   }

@@ -42,11 +42,12 @@ pub fn lines(comparison: Comparison) -> List<Line> {
     }
 
     for (in_returned, column) in columns {
-      if not repairs.is_typed(pairing, comparison.restored, row, column) { continue }
+      place = Place { row, column }
+      if not repairs.is_typed(pairing, comparison.restored, place) { continue }
       before = if original is some(sent) { sent.cells[column][..] } else { "" }
       cell = returned.cells[column]
       warning = warnings.warning(before, cell, comparison.restored.findings[column])
-      repair = comparison.repairs.get(Place { row_number: returned.number, column })
+      repair = comparison.repairs.get(place)
       if warning is none and repair is none { continue }
       all.push(Line {
         cell: address(in_returned, returned.number),
@@ -56,7 +57,7 @@ pub fn lines(comparison: Comparison) -> List<Line> {
           .suggest(cell),
         came_back_as: cell,
         before,
-        key: comparison.key_text(original else returned),
+        key: comparison.key_text((original else returned).cells),
         column: both.columns[column].name,
         warning,
       })

@@ -4,34 +4,35 @@ import ./columns { Aligned }
 import ./grouping { key_of }
 import ./pairing { Pairing }
 import ./passed_back { BadLine, inputs_column, mistake_in }
-import ./restore { Cell, Fate, Restored }
+import ./restore { Cell, Fate, NewRow, Restored }
 import ./sheet { Row, Sheet, cell_in, find_row }
 
 pub const cell_column = "cell"
 pub const repair_column = "repair"
 
-// A cell of the returned copy, by its row's number and its position in `Aligned.columns`.
-pub data Place { row_number: Size, column: Size }
+// A cell of the returned copy, by its positions in `Aligned.returned` and `Aligned.columns`.
+pub data Place { row: Size, column: Size }
 
 // `list_row` is where it was asked for. With no `text`, the cell is kept as it came.
 pub data Repair { list_row: Size, text: Text? }
 
 pub type Repairs = Map<Place, Repair>
 
-// Whether the returned row's cell was edited, or is in a new row. Only those can be repaired.
-pub fn is_typed(pairing: Pairing, restored: Restored, row: Size, column: Size) -> Bool {
-  match pairing.origins[row] {
+// Whether the cell was edited, or is in a new row. Only those can be repaired.
+pub fn is_typed(pairing: Pairing, restored: Restored, place: Place) -> Bool {
+  match pairing.origins[place.row] {
     :original(at) =>
-      restored.fates[at] is :merged(_, cells) and cells[column].verdict is :edited | :reverted
+      restored.fates[at] is :merged(_, cells) and cells[place.column].verdict is :edited | :reverted
     :new => true
     :undecided | :dropped => false
   }
 }
 
 spec fn names(written: Str, both: Aligned, place: Place) -> Bool {
-  both.columns.get(place.column) is some(column)
+  both.returned.get(place.row) is some(row)
+    and both.columns.get(place.column) is some(column)
     and column.in_returned is some(at)
-    and address(at, place.row_number).equals_no_case_ascii(written)
+    and address(at, row.number).equals_no_case_ascii(written)
 }
 
 spec fn means(written: Str, repair: Repair) -> Bool {
@@ -63,14 +64,12 @@ pub spec fn is_blank(list: Sheet, line: Row) -> Bool {
 }
 
 // Whether the place is in a new row, or is a matched row's cell that was found to be edited.
-spec fn may_be_named(place: Place, both: Aligned, pairing: Pairing, restored: Restored) -> Bool {
-  any row, origin in pairing.origins {
-    both.returned.get(row)?.number == place.row_number
-      and (origin is :new
-        or (origin is :original(at)
-          and restored.fates.get(at) is some(:merged(_, cells))
-          and cells.get(place.column)?.verdict is some(:edited | :reverted)))
-  }
+spec fn may_be_named(place: Place, pairing: Pairing, restored: Restored) -> Bool {
+  pairing.origins.get(place.row) is some(origin)
+    and (origin is :new
+      or (origin is :original(at)
+        and restored.fates.get(at) is some(:merged(_, cells))
+        and cells.get(place.column)?.verdict is some(:edited | :reverted)))
 }
 
 pub fn read(
@@ -83,7 +82,7 @@ pub fn read(
   // Each repair is just what a line for these files says, and is to a cell that may be repaired.
   claim if succeeds {
     every place, repair in result {
-      may_be_named(place, both, pairing, restored)
+      may_be_named(place, pairing, restored)
         and any line in list.rows { asks_for(list, line, inputs, both, place, repair) }
     }
   }
@@ -113,10 +112,8 @@ pub fn read(
     if line.cells[inputs_at] != inputs { fail mistake_in(line, :repaired_for_others) }
 
     repair = read_repair(line.number, written) else fail mistake_in(line, :no_such_repair)
-    (row, column) =
-      find_cell(both, line.cells[cell_at].trim()) else fail mistake_in(line, :not_typed)
-    if not is_typed(pairing, restored, row, column) { fail mistake_in(line, :not_typed) }
-    place = Place { row_number: both.returned[row].number, column }
+    place = find_cell(both, line.cells[cell_at].trim()) else fail mistake_in(line, :not_typed)
+    if not is_typed(pairing, restored, place) { fail mistake_in(line, :not_typed) }
     if repairs.has(place) { fail mistake_in(line, :repeated) }
     prove asks_for(list, line, inputs, both, place, repair)
     repairs[place] = repair
@@ -132,18 +129,17 @@ fn read_repair(list_row: Size, written: Str) -> Repair? {
 
 const letters = ascii_set_where(byte => byte.is_letter())
 
-// Returns the positions of the returned row and of the column.
-fn find_cell(both: Aligned, written: Str) -> (Size, Size)? {
+fn find_cell(both: Aligned, written: Str) -> Place? {
   row = try find_row(both.returned, written.trim_start_chars(letters))
   column = try both.columns.find_where(
     each => each.in_returned is some(at)
       and address(at, both.returned[row].number).equals_no_case_ascii(written)
   )
-  (row, column)
+  Place { row, column }
 }
 
-spec fn new_text(repairs: Repairs, row_number: Size, column: Size) -> Text? {
-  (try repairs.get(Place { row_number, column })).text
+spec fn new_text(repairs: Repairs, row: Size, column: Size) -> Text? {
+  (try repairs.get(Place { row, column })).text
 }
 
 // A repaired cell has exactly its repair's text, and is an edit unless that's the original's.
@@ -151,11 +147,11 @@ spec fn are_repaired(
   after: [Cell],
   before: [Cell],
   repairs: Repairs,
-  row_number: Size,
+  row: Size,
   original: Row,
 ) -> Bool {
   after.size == before.size and every column, cell in after {
-    match new_text(repairs, row_number, column) {
+    match new_text(repairs, row, column) {
       some(text) => cell.text == text
         and cell.verdict == if original.cells.get(column) == text { :reverted } else { :edited }
       none => cell == before[column]
@@ -173,16 +169,15 @@ spec fn is_repaired_fate(
   :merged(row, old_cells) = before else return after == before
   after is :merged(same_row, cells)
     and same_row == row
-    and both.returned.get(row) is some(returned)
     and both.originals.get(at) is some(original)
-    and are_repaired(cells, old_cells, repairs, returned.number, original)
+    and are_repaired(cells, old_cells, repairs, row, original)
 }
 
-spec fn is_repaired_row(after: Row, before: Row, repairs: Repairs) -> Bool {
-  after.number == before.number
+spec fn is_repaired_row(after: NewRow, before: NewRow, repairs: Repairs) -> Bool {
+  after.returned_row == before.returned_row
     and after.cells.size == before.cells.size
     and every column, cell in after.cells {
-      cell == (new_text(repairs, before.number, column) else before.cells[column])
+      cell == (new_text(repairs, before.returned_row, column) else before.cells[column])
     }
 }
 
@@ -207,18 +202,18 @@ pub fn apply(repairs: Repairs, both: Aligned, edit restored: Restored) {
 
   for at, edit fate in restored.fates {
     if edit fate is :merged(row, cells) {
-      apply_to_cells(repairs, both.returned[row].number, both.originals[at], edit cells)
+      apply_to_cells(repairs, row, both.originals[at], edit cells)
     }
   }
 
   for edit row in restored.added { apply_to_row(repairs, edit row) }
 }
 
-fn apply_to_cells(repairs: Repairs, row_number: Size, original: Row, edit cells: List<Cell>) {
-  claim are_repaired(cells, old cells, repairs, row_number, original)
+fn apply_to_cells(repairs: Repairs, row: Size, original: Row, edit cells: List<Cell>) {
+  claim are_repaired(cells, old cells, repairs, row, original)
 
   for column, edit cell in cells {
-    if repairs.get(Place { row_number, column }) is some(Repair { text: some(text), .. }) {
+    if repairs.get(Place { row, column }) is some(Repair { text: some(text), .. }) {
       cell = Cell {
         text,
         verdict: if text == original.cells[column] { :reverted } else { :edited },
@@ -227,14 +222,12 @@ fn apply_to_cells(repairs: Repairs, row_number: Size, original: Row, edit cells:
   }
 }
 
-fn apply_to_row(repairs: Repairs, edit row: Row) {
-  claim is_repaired_row(row, old row, repairs)
+fn apply_to_row(repairs: Repairs, edit added: NewRow) {
+  claim is_repaired_row(added, old added, repairs)
 
-  row_number = row.number
-  for column, edit cell in row.cells {
-    if repairs.get(Place { row_number, column }) is some(Repair { text: some(text), .. }) {
-      cell = text
-    }
+  row = added.returned_row
+  for column, edit cell in added.cells {
+    if repairs.get(Place { row, column }) is some(Repair { text: some(text), .. }) { cell = text }
   }
 }
 
@@ -243,29 +236,23 @@ fn apply_to_row(repairs: Repairs, edit row: Row) {
 pub fn check_keys(repairs: Repairs, both: Aligned, key: [Size], restored: Restored) {
   if not repairs.any((place, _) => key.has(place.column)) { return }
 
-  var counts = Map<List<Text>, Int>(), keys_by_number = Map<Size, List<Text>>()
+  var counts = Map<List<Text>, Int>(), keys_by_row = Map<Size, List<Text>>()
   for at, fate in restored.fates {
     match fate {
-      :merged(row, cells) =>
-        keys_by_number[both.returned[row].number] = key.map(column => cells[column].text)
-      :held => counts.increment(key_of(both.originals[at], key))
+      :merged(row, cells) => keys_by_row[row] = key.map(column => cells[column].text)
+      :held => counts.increment(key_of(both.originals[at].cells, key))
       :removed => {}
     }
   }
 
-  for row in restored.added { keys_by_number[row.number] = key_of(row, key) }
-  for _, cells in keys_by_number { counts.increment(cells) }
+  for added in restored.added { keys_by_row[added.returned_row] = key_of(added.cells, key) }
+  for _, cells in keys_by_row { counts.increment(cells) }
 
   for place, repair in repairs {
     text = repair.text else continue
-    changes_key = key.has(place.column) and text != came_back_as(both, place)
-    if changes_key and counts[keys_by_number[place.row_number]] > 1 {
+    changes_key = key.has(place.column) and text != both.returned[place.row].cells[place.column]
+    if changes_key and counts[keys_by_row[place.row]] > 1 {
       fail BadLine { list_row: repair.list_row, mistake: :shared_key }
     }
   }
-}
-
-fn came_back_as(both: Aligned, place: Place) -> Str {
-  row = both.returned.partition_point(row => row.number < place.row_number)
-  both.returned[row].cells[place.column]
 }

@@ -4,8 +4,8 @@ import ./columns { Aligned }
 import ./grouping
 import ./matching { Matching }
 import ./repairs { Place, Repairs }
-import ./restore { Cell, Fate, Restored }
-import ./sheet { Row, cell_text }
+import ./restore { Cell, Fate, NewRow, Restored }
+import ./sheet { cell_text }
 import ./warnings
 
 // All that a run has worked out. The lists take the returned copy's `separator`, since the editors'
@@ -33,7 +33,7 @@ pub fn Comparison.typed_texts(self) -> List<Text> {
 
   for row, returned in @both.returned {
     for column, cell in returned.cells {
-      if repairs.is_typed(@matching.pairing, @restored, row, column) { texts.push(cell) }
+      if repairs.is_typed(@matching.pairing, @restored, Place { row, column }) { texts.push(cell) }
     }
   }
 
@@ -48,8 +48,8 @@ pub fn Comparison.start_list(self, columns: [(Str, csv.ColumnFormat)]) -> csv.Wr
   writer
 }
 
-pub fn Comparison.key_text(self, row: Row) -> Text { grouping.key_of(row, @key).join(" | ") }
-pub fn row_text(row: Row) -> Text { row.cells.join(" | ") }
+pub fn Comparison.key_text(self, cells: [Text]) -> Text { grouping.key_of(cells, @key).join(" | ") }
+pub fn row_text(cells: [Text]) -> Text { cells.join(" | ") }
 
 // One line of the list of edits.
 data Edit {
@@ -82,9 +82,11 @@ spec fn Edit.is_of_removal(self, both: Aligned, at: Int) -> Bool {
     and @original_row == signed_decimal(original.number)
 }
 
-spec fn Edit.is_of_addition(self, row: Row) -> Bool {
+spec fn Edit.is_of_addition(self, both: Aligned, added: NewRow) -> Bool {
   opaque
-  @change == "row added" and @returned_row == signed_decimal(row.number)
+  @change == "row added"
+    and both.returned.get(added.returned_row) is some(returned)
+    and @returned_row == signed_decimal(returned.number)
 }
 
 spec fn lists_edits_to(edits: [Edit], both: Aligned, at: Int, fate: Fate) -> Bool {
@@ -103,7 +105,7 @@ fn Comparison.edits(self) -> List<Edit> {
   // Every edited cell, removed row and added row has a line.
   claim every at, fate in @restored.fates { lists_edits_to(result, @both, at, fate) }
   claim every row in @restored.added {
-    any line in result { line.is_of_addition(row) }
+    any line in result { line.is_of_addition(@both, row) }
   }
 
   // Those and the changes to the columns are all the lines that there are.
@@ -142,7 +144,7 @@ fn Comparison.edits_to(self, at: Size, fate: Fate) -> List<Edit> {
   claim lists_edits_to(result, @both, at, fate) and result.size == count_edits(fate)
 
   original = @both.originals[at]
-  base = Edit { change: "", original_row: "{original.number}", key: @key_text(original) }
+  base = Edit { change: "", original_row: "{original.number}", key: @key_text(original.cells) }
   var edits = List<Edit>()
   match fate {
     :merged(row, cells) => for column, cell in cells {
@@ -154,38 +156,39 @@ fn Comparison.edits_to(self, at: Size, fate: Fate) -> List<Edit> {
         column: @both.columns[column].name,
         before: original.cells[column],
         after: cell.text,
-        warning: @warning(@both.returned[row], column, original.cells[column]) else "",
+        warning: @warning(Place { row, column }, original.cells[column]) else "",
       })
     }
     :held => {}
-    :removed => edits.push(Edit { ..base, change: "row removed", before: row_text(original) })
+    :removed => edits.push(Edit { ..base, change: "row removed", before: row_text(original.cells) })
   }
 
   edits
 }
 
-fn Comparison.addition(self, row: Row) -> Edit {
-  claim result.is_of_addition(row)
+fn Comparison.addition(self, added: NewRow) -> Edit {
+  claim result.is_of_addition(@both, added)
 
   Edit {
     change: "row added",
-    returned_row: "{row.number}",
-    key: @key_text(row),
-    after: row_text(row),
-    warning: @new_row_warnings(row).join(", "),
+    returned_row: "{@both.returned[added.returned_row].number}",
+    key: @key_text(added.cells),
+    after: row_text(added.cells),
+    warning: @new_row_warnings(added.returned_row).join(", "),
   }
 }
 
 // A cell that has been repaired or kept has none.
-fn Comparison.warning(self, returned: Row, column: Size, before: Str) -> Text? {
-  if @repairs.has(Place { row_number: returned.number, column }) { return none }
-  warnings.warning(before, returned.cells[column], @restored.findings[column])
+fn Comparison.warning(self, place: Place, before: Str) -> Text? {
+  if @repairs.has(place) { return none }
+  cell = @both.returned[place.row].cells[place.column]
+  warnings.warning(before, cell, @restored.findings[place.column])
 }
 
-fn Comparison.new_row_warnings(self, row: Row) -> List<Text> {
+fn Comparison.new_row_warnings(self, row: Size) -> List<Text> {
   var all = List<Text>()
-  for column in 0..row.cells.size {
-    warning = @warning(row, column, "") else continue
+  for column in 0..@both.columns.size {
+    warning = @warning(Place { row, column }, "") else continue
     all.push("{@both.columns[column].name} {warning}")
   }
 
@@ -240,7 +243,7 @@ pub fn Comparison.undone_list(self) -> Text {
       list.write_row([
         "{original.number}",
         "{returned.number}",
-        @key_text(original),
+        @key_text(original.cells),
         @both.columns[column].name,
         returned.cells[column],
         cell.text,

@@ -4,7 +4,7 @@ import ./conversions { Conversion, explains }
 import ./inference { Findings, Trip, Verdict, counts_as_edit, is_changed_number }
 import ./matching { Hold, Matching }
 import ./pairing { Pairing }
-import ./sheet { Row, cell_text }
+import ./sheet { cell_text }
 
 // A cell of the restored file, and how it came back.
 pub data Cell { text: Text, verdict: Verdict }
@@ -12,9 +12,12 @@ pub data Cell { text: Text, verdict: Verdict }
 // What becomes of an original row. A held one stays as it was.
 pub type Fate = merged(returned_row: Size, cells: List<Cell>) | held | removed
 
+// `returned_row` is its position in `Aligned.returned`, as a merged row's is.
+pub data NewRow { returned_row: Size, cells: List<Text> }
+
 pub data Restored {
   fates: List<Fate>,  // One for each original row.
-  added: List<Row>,
+  added: List<NewRow>,
   findings: List<Findings>,  // One for each column.
 }
 
@@ -198,11 +201,14 @@ pub fn restore(both: Aligned, matching: Matching) -> Restored {
   // New rows are added exactly as they came back, once each, and none is left out.
   claim result.added.size == matching.pairing.origins.count(origin => origin is :new)
   claim every added in result.added {
-    any row, origin in matching.pairing.origins { origin is :new and both.returned[row] == added }
+    matching.pairing.origins.get(added.returned_row) is some(:new)
+      and added.cells == both.returned[added.returned_row].cells
   }
 
   claim every row, origin in matching.pairing.origins {
-    if origin is :new { result.added.has(both.returned[row]) }
+    if origin is :new {
+      result.added.has(NewRow { returned_row: row, cells: both.returned[row].cells })
+    }
   }
 
   findings = List.filled_by(both.columns.size, column => infer(both, matching.pairing, column))
@@ -215,9 +221,11 @@ pub fn restore(both: Aligned, matching: Matching) -> Restored {
     })
   }
 
-  var added = List<Row>()
+  var added = List<NewRow>()
   for row, origin in matching.pairing.origins {
-    if origin is :new { added.push(both.returned[row]) }
+    if origin is :new {
+      added.push(NewRow { returned_row: row, cells: both.returned[row].cells })
+    }
   }
 
   Restored { fates, added, findings }
