@@ -1,12 +1,11 @@
 // Groups the returned rows by key, and finds the original rows that each key could have been.
 import ./columns { Aligned }
 import ./evidence { Evidence, is_ascending }
+import ./key { key_of }
 import ./row_rules {
   could_be, has_intact_key, has_key_of, is_back, is_beyond_doubt, is_plainly, key_fits, key_may_fit,
 }
 import ./sheet { Row, cell_text }
-
-pub fn key_of(cells: [Text], key: [Size]) -> List<Text> { key.map(column => cells[column]) }
 
 // Returned rows that share a key. It's `is_intact` if an original row has that very key.
 pub data Group { rows: List<Size>, candidates: List<Size>, is_intact: Bool }

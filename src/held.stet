@@ -1,9 +1,10 @@
 // The list of held rows, which a person fills in and passes back as their decisions.
 import ./columns { Aligned }
+import ./comparison { Comparison }
+import ./lists
 import ./matching { Hold }
 import ./pairing { Origin, Pairing }
 import ./passed_back { inputs_column, mistake_in }
-import ./reports { Comparison }
 import ./sheet { Row, Sheet, cell_in, find_row }
 
 const row_column = "returned_row"
@@ -18,7 +19,7 @@ pub fn list(comparison: Comparison, inputs: Str) -> Text {
     for row in hold.rows { holds_by_row.get_or_insert(row, []).push(hold) }
   }
 
-  var writer = comparison.start_list([
+  var writer = lists.start(comparison.separator, [
     (row_column, :general),
     (decision_column, :general),
     ("suggestion", :general),
@@ -36,8 +37,8 @@ pub fn list(comparison: Comparison, inputs: Str) -> Text {
       "{both.returned[row].number}",
       decision_text(both, comparison.matching.pairing.origins[row]),
       suggestion.map(at => "{both.originals[at].number}") else "",
-      reports.row_text(both.returned[row].cells),
-      likeliest.map(at => reports.row_text(both.originals[at].cells)) else "",
+      lists.row_text(both.returned[row].cells),
+      likeliest.map(at => lists.row_text(both.originals[at].cells)) else "",
       candidates_text(comparison, holds),
       Text(holds[0].reason.description),
       Text(inputs),

@@ -1,6 +1,8 @@
-// Chooses the columns that identify a row.
+// The key, which is the columns that identify a row.
 import ./columns { Aligned }
 import ./sheet { Sheet }
+
+pub fn key_of(cells: [Text], key: [Size]) -> List<Text> { key.map(column => cells[column]) }
 
 pub type NoKey = none_is_unique | unknown(name: Text) | not_returned(name: Text)
 

@@ -6,6 +6,8 @@ import file_trees
 import io
 import system
 import ./columns
+import ./comparison { Comparison }
+import ./edit_list
 import ./encoding
 import ./held
 import ./key
@@ -13,12 +15,12 @@ import ./matching
 import ./passed_back { BadLine }
 import ./repair_list
 import ./repairs { asks_for, is_repaired }
-import ./reports { Comparison }
 import ./restore
 import ./restored_file
 import ./row_rules { could_be, could_be_in_part, is_beyond_doubt, looks_like_another }
 import ./sheet { Sheet }
 import ./summary { FilesRead, NamedSheet }
+import ./undone_list
 import ./unsplit
 
 // Compares a CSV file with the copy that came back from a spreadsheet, undoes the spreadsheet's
@@ -174,8 +176,8 @@ fn run(options: Options) -> u8 {
   to_repair = repair_list.lines(comparison)
   save(options.out, [
     ("restored.csv", restored.bytes),
-    ("edits.csv", encoding.utf8_with_mark(comparison.edits_list())),
-    ("undone.csv", encoding.utf8_with_mark(comparison.undone_list())),
+    ("edits.csv", encoding.utf8_with_mark(edit_list.text(comparison))),
+    ("undone.csv", encoding.utf8_with_mark(undone_list.text(comparison))),
     ("held.csv", encoding.utf8_with_mark(held.list(comparison, inputs))),
     ("repairs.csv", encoding.utf8_with_mark(repair_list.text(comparison, to_repair, inputs))),
   ])

@@ -2,7 +2,8 @@
 import ./columns { Aligned }
 import ./conversions { Catalog }
 import ./evidence { Evidence, count_possible_differences }
-import ./grouping { key_of }
+import ./grouping
+import ./key { key_of }
 import ./pairing { Origin, Pairing }
 import ./row_rules {
   bears_out, could_be, could_be_in_part, count_clues, has_lost_detail, is_beyond_doubt,

@@ -2,10 +2,11 @@
 import csv
 import ./address { address }
 import ./columns { Aligned }
+import ./comparison { Comparison }
 import ./inference { Trip }
+import ./lists
 import ./passed_back
 import ./repairs { Place, Repair }
-import ./reports { Comparison }
 import ./restore { Fate }
 import ./sheet { cell_text }
 import ./suggestions { Precedents }
@@ -114,7 +115,7 @@ fn bracketed(text: Str) -> Text { "[{text}]" }
 fn repair_text(repair: Repair) -> Text { repair.text.map(bracketed) else "keep" }
 
 pub fn text(comparison: Comparison, lines: [Line], inputs: Str) -> Text {
-  var writer = comparison.start_list([
+  var writer = lists.start(comparison.separator, [
     (repairs.cell_column, :general),
     (repairs.repair_column, :general),
     ("suggestion", :general),

@@ -1,5 +1,5 @@
 import csv
-import ./reports { compare }
+import ./comparison { compare }
 
 fn listed(original: Str, returned: Str) -> List<Text> {
   comparison = compare(original, returned)

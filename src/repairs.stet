@@ -1,7 +1,7 @@
 // Reads a person's repairs to edited and new cells, and makes them.
 import ./address { address }
 import ./columns { Aligned }
-import ./grouping { key_of }
+import ./key { key_of }
 import ./pairing { Pairing }
 import ./passed_back { BadLine, inputs_column, mistake_in }
 import ./restore { Cell, Fate, NewRow, Restored }

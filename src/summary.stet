@@ -1,10 +1,11 @@
 // What the command prints: which conversions took place, what's left for a person, and what they
 // should know about the files' code pages.
 import printf
+import ./comparison { Comparison }
 import ./conversions { Damage }
+import ./edit_list
 import ./inference { Verdict }
 import ./repair_list { Line }
-import ./reports { Comparison }
 import ./restored_file
 import ./sheet { Sheet }
 
@@ -57,7 +58,7 @@ fn result_lines(comparison: Comparison, to_repair: [Line], was_given_repairs: Bo
     all.push("Repairs: {comparison.repairs.size - kept} made, {kept} kept")
   }
 
-  warned = comparison.warning_count()
+  warned = edit_list.warning_count(comparison)
   if warned > 0 {
     all.push("Check {warned.with_noun("edit", "edits")} with a warning in edits.csv.")
   }

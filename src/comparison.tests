@@ -1,4 +1,6 @@
-import ./key
+import ./edit_list
+import ./sheet
+import ./undone_list
 
 // A writer for people quotes some rows whole, so this takes the quotes off.
 fn lines(list: Str) -> List<Text> {
@@ -21,7 +23,7 @@ test "the edits and the damage are listed apart" {
     "id,city,fax,tel\n01,Zürich,a,044\n02,Bern,b,031\n03,Sion,c,027",
     "id;city;note;phone\n4;Chur;;81\n2;=Biel;;31\n1;ZÃ¼rich;;44",
   )
-  expect lines(comparison.edits_list()) == [
+  expect lines(edit_list.text(comparison)) == [
     "change;original_row;returned_row;key;column;before;after;warning",
     "column renamed;;;;note;fax;note;",
     "column renamed;;;;phone;tel;phone;",
@@ -32,7 +34,7 @@ test "the edits and the damage are listed apart" {
     "row added;;2;4;;;'4 | Chur |  | 81;id may be damaged: leading zeros or plus dropped, "
       + "phone may be damaged: leading zeros or plus dropped",
   ]
-  expect lines(comparison.undone_list()) == [
+  expect lines(undone_list.text(comparison)) == [
     "original_row;returned_row;key;column;came_back_as;restored_to;damage",
     "2;4;'01;id;1;'01;leading zeros or plus dropped",
     "2;4;'01;city;ZÃ¼rich;Zürich;accents garbled",
@@ -43,11 +45,11 @@ test "the edits and the damage are listed apart" {
 }
 
 test "added and removed columns are listed" {
-  expect lines(compare("id,a,b\n1,x,y", "id,b,c\n1,y,z").edits_list())[1..]
+  expect lines(edit_list.text(compare("id,a,b\n1,x,y", "id,b,c\n1,y,z")))[1..]
     == ["column removed;;;;a;;;", "column added;;;;c;;;", "cell edited;2;2;1;c;;z;"]
 }
 
 test "an edited cell that's still garbled is kept, with a warning" {
-  expect lines(compare("id,city\n1,Zürich", "id,city\n1,ZÃ¼rich Nord").edits_list())[1..]
+  expect lines(edit_list.text(compare("id,city\n1,Zürich", "id,city\n1,ZÃ¼rich Nord")))[1..]
     == ["cell edited;2;2;1;city;Zürich;ZÃ¼rich Nord;may be damaged: accents garbled"]
 }
