@@ -102,18 +102,18 @@ fn Files.repaired(self, row: Size, cells: [Text], repairs: Repairs) -> List<Text
 }
 
 // The addresses of the cells that may be repaired, in the returned copy's order.
-pub fn typed_cells(tables: Tables, given: Files, origins: [Origin]) -> List<Text> {
+pub fn edited_or_new_cells(tables: Tables, given: Files, origins: [Origin]) -> List<Text> {
   var all = List<Text>()
   for row, origin in origins {
     cells = given.returned_cells(row)
-    typed = indexes(cells.size).filter(column => match origin {
+    repairable = indexes(cells.size).filter(column => match origin {
       :original(at) => cells[column] != (tables.originals[at].get(column) else "")
         and not (column < tables.width and tables.is_restored(origins, row, column))
       :new => true
       :undecided | :dropped => false
     })
 
-    all.append(typed.map(column => given.address(row, column)).sorted())
+    all.append(repairable.map(column => given.address(row, column)).sorted())
   }
 
   all

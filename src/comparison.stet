@@ -22,7 +22,7 @@ pub fn Comparison.held_count(self) -> Int {
 
 // The new column names, the edited cells and the new rows' cells, as they came back. So repairs
 // make no difference to them.
-pub fn Comparison.typed_texts(self) -> List<Text> {
+pub fn Comparison.edited_or_new_texts(self) -> List<Text> {
   var texts = @both.edits.filter_map(change => match change {
     :added(name) | :renamed(_, name) => Text(name)
     :removed(_) => none
@@ -30,7 +30,9 @@ pub fn Comparison.typed_texts(self) -> List<Text> {
 
   for row, returned in @both.returned {
     for column, cell in returned.cells {
-      if repairs.is_typed(@matching.pairing, @restored, Place { row, column }) { texts.push(cell) }
+      if repairs.is_edited_or_new(@matching.pairing, @restored, Place { row, column }) {
+        texts.push(cell)
+      }
     }
   }
 

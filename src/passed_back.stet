@@ -26,7 +26,7 @@ pub table Mistake     | message: Str {
   no_repair_columns   | "it needs the columns cell, repair and inputs, as repairs.csv has"
   repaired_for_others | "this was repaired for other files, or they have changed since"
   no_such_repair      | "a repair is \"keep\" or text in brackets, such as [0441234567]"
-  not_typed           | "cell isn't the address of an edited cell, or of a cell in a new row"
+  not_repairable      | "cell isn't the address of an edited cell, or of a cell in a new row"
   repeated            | "that cell has been repaired or kept already"
   shared_key          | "two rows of restored.csv would have the same key"
 }

@@ -44,7 +44,7 @@ pub fn lines(comparison: Comparison) -> List<Line> {
 
     for (in_returned, column) in columns {
       place = Place { row, column }
-      if not repairs.is_typed(pairing, comparison.restored, place) { continue }
+      if not repairs.is_edited_or_new(pairing, comparison.restored, place) { continue }
       before = if original is some(sent) { sent.cells[column][..] } else { "" }
       cell = returned.cells[column]
       warning = warnings.warning(before, cell, comparison.restored.findings[column])
@@ -114,25 +114,39 @@ fn bracketed(text: Str) -> Text { "[{text}]" }
 
 fn repair_text(repair: Repair) -> Text { repair.text.map(bracketed) else "keep" }
 
+const suggestion_column = "suggestion"
+
+const list_columns: [(Str, csv.ColumnFormat)] = [
+  (repairs.cell_column, :general),
+  (repairs.repair_column, :general),
+  (suggestion_column, :general),
+  ("came_back_as", :codes),
+  ("before", :codes),
+  ("key", :codes),
+  ("column", :words),
+  ("warning", :general),
+  (passed_back.inputs_column, :general),
+]
+
+fn position_of(name: Str) -> Size {
+  list_columns.find_where(column => column.0 == name) else panic("the list has this column")
+}
+
 pub fn text(comparison: Comparison, lines: [Line], inputs: Str) -> Text {
-  var writer = lists.start(comparison.separator, [
-    (repairs.cell_column, :general),
-    (repairs.repair_column, :general),
-    ("suggestion", :general),
-    ("came_back_as", :codes),
-    ("before", :codes),
-    ("key", :codes),
-    ("column", :words),
-    ("warning", :general),
-    (passed_back.inputs_column, :general),
-  ])
+  var writer = lists.start(comparison.separator, list_columns)
+  repair_at = position_of(repairs.repair_column)
+  suggestion_at = position_of(suggestion_column)
 
   // That writer would put a ' inside [Bern,+41], which would then end up in the repaired cell. So
   // the repair and the suggestion are filled in afterwards. Nothing in brackets runs as a formula.
   var exact = List<csv.Change>()
   for at, line in lines {
-    if line.repair is some(repair) { exact.push(:set(at + 2, 1, repair_text(repair))) }
-    if line.suggestion is some(suggestion) { exact.push(:set(at + 2, 2, bracketed(suggestion))) }
+    list_row = at + 2  // The header is row 1.
+    if line.repair is some(repair) { exact.push(:set(list_row, repair_at, repair_text(repair))) }
+    if line.suggestion is some(suggestion) {
+      exact.push(:set(list_row, suggestion_at, bracketed(suggestion)))
+    }
+
     writer.write_row([
       line.cell,
       "",

@@ -19,7 +19,7 @@ pub data Repair { list_row: Size, text: Text? }
 pub type Repairs = Map<Place, Repair>
 
 // Whether the cell was edited, or is in a new row. Only those can be repaired.
-pub fn is_typed(pairing: Pairing, restored: Restored, place: Place) -> Bool {
+pub fn is_edited_or_new(pairing: Pairing, restored: Restored, place: Place) -> Bool {
   match pairing.origins[place.row] {
     :original(at) =>
       restored.fates[at] is :merged(_, cells) and cells[place.column].verdict is :edited | :reverted
@@ -112,8 +112,8 @@ pub fn read(
     if line.cells[inputs_at] != inputs { fail mistake_in(line, :repaired_for_others) }
 
     repair = read_repair(line.number, written) else fail mistake_in(line, :no_such_repair)
-    place = find_cell(both, line.cells[cell_at].trim()) else fail mistake_in(line, :not_typed)
-    if not is_typed(pairing, restored, place) { fail mistake_in(line, :not_typed) }
+    place = find_cell(both, line.cells[cell_at].trim()) else fail mistake_in(line, :not_repairable)
+    if not is_edited_or_new(pairing, restored, place) { fail mistake_in(line, :not_repairable) }
     if repairs.has(place) { fail mistake_in(line, :repeated) }
     prove asks_for(list, line, inputs, both, place, repair)
     repairs[place] = repair

@@ -144,7 +144,7 @@ fn doubt(file: NamedSheet) -> Text? {
 }
 
 fn guess_lines(given: FilesRead, comparison: Comparison) -> List<Text> {
-  texts = comparison.typed_texts()
+  texts = comparison.edited_or_new_texts()
   of_repairs = if given.repairs is some(list) { repairs_guess(list, comparison) } else { none }
   [guess(given.original, texts), guess(given.returned, texts), of_repairs].filter_map(line => line)
 }

@@ -87,7 +87,7 @@ test "repairs change just their cells as the model says, and can be made a few a
   tables = made_up.tables(edit rng)
   given = audit.files(tables, reshaping)
   origins = made_up.indexes(tables.returned.size).map(row => tables.origin(row))
-  typed = audit.typed_cells(tables, given, origins)
+  repairable = audit.edited_or_new_cells(tables, given, origins)
   command = "a.csv b.csv {tables.key.map(column => "-k c{column}").join(" ")}"
   sent = "sep=,\n" + audit.text(given.original, ',')
   back = "sep=;\n" + audit.text(given.returned, ';')
@@ -99,7 +99,7 @@ test "repairs change just their cells as the model says, and can be made a few a
     for round in 1..=3 {
       // The last list is passed on, with lines added for a few more cells.
       var list = read_list("out{round - 1}/repairs.csv")
-      for cell in typed {
+      for cell in repairable {
         if written.has(cell) or rng.below(4) > 0 { continue }
         if rng.below(4) > 0 { texts[cell] = made_up.any_cell(edit rng) }
         written[cell] = texts.get(cell).map(text => "[{text}]") else "keep"
@@ -123,7 +123,7 @@ test "repairs change just their cells as the model says, and can be made a few a
       }
 
       expect read_list("out{round}/repairs.csv")[1..].map(row => row[..2].join(";"))
-        == typed
+        == repairable
           .filter(cell => warned.has(cell) or written.has(cell))
           .map(cell => "{cell};{written.get(cell) else ""}")
 

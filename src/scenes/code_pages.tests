@@ -90,14 +90,14 @@ test "an accent that was typed in a wrongly guessed code page is pointed out" wi
 }
 
 // Where an editor typed. What's in a held row isn't an edit yet.
-type Typed = cell | new_row | held_row | added_name | added_cell | new_name
+type Spot = cell | new_row | held_row | added_name | added_cell | new_name
 
 test "whatever is typed anywhere, each guessed code page is named with the edits' characters" (
   seed: u64,
 ) with scenarios {
-  var rng = random.new(seed), typed = Map<Typed, Text>()
+  var rng = random.new(seed), typed = Map<Spot, Text>()
   pages = [0, 1].map(_ => encoding.CodePage.all[rng.below(3)])
-  for place in Typed.all {
+  for place in Spot.all {
     byte = u8(0xa1 + rng.below(0x5f))
     typed[place] = if rng.below(3) == 0 { "x{pages[1].char_for(byte)}x" } else { "x" }
   }

@@ -124,7 +124,7 @@ test "a held row can only be repaired once it's decided" with scenarios {
     write_repairs(reused_id_inputs, ["B4;[7601001000042]"])
     write_file("d.csv", "returned_row,decision,inputs\n4,drop,{reused_id_inputs}\n")
     expect run_command("a.csv b.csv --repairs p.csv -o out{each("", " -d d.csv")}")
-      == refusal("p.csv: row 2: {Mistake.not_typed.message}")
+      == refusal("p.csv: row 2: {Mistake.not_repairable.message}")
 
     write_file("d.csv", "returned_row,decision,inputs\n4,new,{reused_id_inputs}\n")
     expect run_command("a.csv b.csv -d d.csv --repairs p.csv -o out") == CommandResult {
@@ -164,14 +164,14 @@ test "one repair that can't be followed stops them all" with scenarios {
     ("B5;[", :no_such_repair),
     ("B5;[1] 2", :no_such_repair),
     ("B5;'[1]", :no_such_repair),
-    ("B2;[7601001000042]", :not_typed),
-    ("C3;keep", :not_typed),
-    ("A1;[id]", :not_typed),
-    ("H5;[]", :not_typed),
-    ("A6;[]", :not_typed),
-    ("A+5;[]", :not_typed),
-    ("5;[]", :not_typed),
-    (";[]", :not_typed),
+    ("B2;[7601001000042]", :not_repairable),
+    ("C3;keep", :not_repairable),
+    ("A1;[id]", :not_repairable),
+    ("H5;[]", :not_repairable),
+    ("A6;[]", :not_repairable),
+    ("A+5;[]", :not_repairable),
+    ("5;[]", :not_repairable),
+    (";[]", :not_repairable),
     (" e3 ;[0415556677]", :repeated),
     ("C4;[Löwen]", :repeated),
     ("A5;[002]", :shared_key),
