@@ -140,7 +140,7 @@ pub spec fn differs(both: Aligned, row: Int, column: Int, at: Int) -> Bool {
     and not cell_may_fit(both, row, column, at)
 }
 
-pub spec fn fits_alone(both: Aligned, row: Int, column: Int, at: Int) -> Bool {
+pub spec fn may_fit_alone(both: Aligned, row: Int, column: Int, at: Int) -> Bool {
   opaque
   not cell_text(both.returned, row, column).is_empty()
     and cell_may_fit(both, row, column, at)
@@ -150,7 +150,7 @@ pub spec fn fits_alone(both: Aligned, row: Int, column: Int, at: Int) -> Bool {
 }
 
 // This holds whether or not unlisted values of Conversion count.
-pub spec fn surely_fits_alone(both: Aligned, row: Int, column: Int, at: Int) -> Bool {
+pub spec fn fits_alone(both: Aligned, row: Int, column: Int, at: Int) -> Bool {
   opaque
   not cell_text(both.returned, row, column).is_empty()
     and 0 <= at < both.originals.size
@@ -204,9 +204,9 @@ pub fn Evidence.likeness(self, row: Size, original: Size, key: [Size]) -> Likene
 
 // A damaged key is what's in question, so it's no clue.
 pub fn Evidence.points_to(self, row: Size, column: Size, key: [Size]) -> Size? {
-  claim if result is some(at) { fits_alone(@both, row, column, at) }
+  claim if result is some(at) { may_fit_alone(@both, row, column, at) }
   claim every at in 0..@both.originals.size {
-    if not key.has(column) and surely_fits_alone(@both, row, column, at) { result == at }
+    if not key.has(column) and fits_alone(@both, row, column, at) { result == at }
   }
 
   cell = @both.returned[row].cells[column]

@@ -6,9 +6,9 @@ import ./grouping
 import ./key { key_of }
 import ./pairing { Origin, Pairing }
 import ./row_rules {
-  bears_out, could_be, could_be_in_part, count_clues, has_lost_detail, is_beyond_doubt,
-  is_borne_out, is_damaged_from, is_plainly, looks_like_another, may_look_like_another,
-  may_lose_detail, must_match, surely_bears_out,
+  could_be, could_be_in_part, count_possible_firm_clues, is_beyond_doubt, is_borne_out,
+  is_damaged_from, is_firm_clue, is_plainly, looks_like_another, loses_detail, may_be_firm_clue,
+  may_look_like_another, may_lose_detail, must_match,
 }
 import ./sheet { cell_text }
 
@@ -175,23 +175,22 @@ type KeyState = intact | disguised | vague
 fn key_state(original: [Text], returned: [Text]) -> KeyState {
   claim (result is :intact) == (returned == original and not returned.all(cell => cell.is_empty()))
   claim if result is :disguised {
-    not returned.all(cell => cell.is_empty()) and every at, cell in returned {
-      at < original.size and not has_lost_detail(original[at], cell)
-    }
+    not returned.all(cell => cell.is_empty())
+      and every at, cell in returned { at < original.size and not loses_detail(original[at], cell) }
   }
 
   if returned.all(cell => cell.is_empty()) { return :vague }
   if returned == original { return :intact }
 
   for at, cell in returned {
-    if may_have_lost_detail(original[at], cell) { return :vague }
+    if finds_lost_detail(original[at], cell) { return :vague }
   }
 
   :disguised
 }
 
-fn may_have_lost_detail(original: Str, returned: Str) -> Bool {
-  claim if has_lost_detail(original, returned) { result }
+fn finds_lost_detail(original: Str, returned: Str) -> Bool {
+  claim if loses_detail(original, returned) { result }
   claim if result { may_lose_detail(original, returned) }
 
   returned != original
@@ -200,28 +199,35 @@ fn may_have_lost_detail(original: Str, returned: Str) -> Bool {
       .any(conversion => conversion.damage().loses_detail)
 }
 
-fn cell_may_have_lost_detail(both: Aligned, row: Size, column: Size, original: Size) -> Bool {
-  may_have_lost_detail(both.originals[original].cells[column], both.returned[row].cells[column])
+fn finds_lost_detail_in(both: Aligned, row: Size, column: Size, original: Size) -> Bool {
+  finds_lost_detail(both.originals[original].cells[column], both.returned[row].cells[column])
 }
 
 // Whether the cell points to the original, and isn't one that a new row could share.
-fn is_firm_clue(row: Size, column: Size, original: Size, key: [Size], evidence: Evidence) -> Bool {
-  claim if result { bears_out(evidence.both, row, column, original) }
-  claim if not key.has(column) and surely_bears_out(evidence.both, row, column, original) { result }
+fn finds_firm_clue(
+  row: Size,
+  column: Size,
+  original: Size,
+  key: [Size],
+  evidence: Evidence,
+) -> Bool {
+  claim if result { may_be_firm_clue(evidence.both, row, column, original) }
+  claim if not key.has(column) and is_firm_clue(evidence.both, row, column, original) { result }
 
   evidence.points_to(row, column, key) == original
-    and not cell_may_have_lost_detail(evidence.both, row, column, original)
+    and not finds_lost_detail_in(evidence.both, row, column, original)
 }
 
 fn count_firm_clues(row: Size, original: Size, key: [Size], evidence: Evidence) -> Int {
-  claim result <= count_clues(evidence.both, row, original)
+  claim result <= count_possible_firm_clues(evidence.both, row, original)
 
   both = evidence.both
   var clues = 0
   for column in 0..both.columns.size {
-    invariant clues <= range_list(0, column).count(done => bears_out(both, row, done, original))
+    invariant clues
+      <= range_list(0, column).count(done => may_be_firm_clue(both, row, done, original))
 
-    if is_firm_clue(row, column, original, key, evidence) { clues += 1 }
+    if finds_firm_clue(row, column, original, key, evidence) { clues += 1 }
   }
 
   clues
@@ -237,14 +243,16 @@ fn rests_on_key(row: Size, original: Size, key: [Size], evidence: Evidence) -> B
   both = evidence.both
   for column in 0..both.columns.size {
     invariant every done in 0..column {
-      key.has(done) or not surely_bears_out(both, row, done, original)
+      key.has(done) or not is_firm_clue(both, row, done, original)
     }
 
-    if not key.has(column) and is_firm_clue(row, column, original, key, evidence) { return false }
+    if not key.has(column) and finds_firm_clue(row, column, original, key, evidence) {
+      return false
+    }
   }
 
   for column in 0..both.columns.size {
-    if cell_may_have_lost_detail(both, row, column, original) { return true }
+    if finds_lost_detail_in(both, row, column, original) { return true }
   }
 
   false

@@ -3,8 +3,7 @@
 import ./columns { Aligned }
 import ./conversions { Conversion, explains }
 import ./evidence {
-  cell_fits, cell_may_fit, count_differences, count_possible_differences, fits_alone,
-  surely_fits_alone,
+  cell_fits, cell_may_fit, count_differences, count_possible_differences, fits_alone, may_fit_alone,
 }
 import ./sheet { cell_text }
 
@@ -69,7 +68,7 @@ spec fn has_empty_key(both: Aligned, key: [Size], row: Int) -> Bool {
   every column in key { cell_text(both.returned, row, column).is_empty() }
 }
 
-pub spec fn has_lost_detail(original: Str, returned: Str) -> Bool {
+pub spec fn loses_detail(original: Str, returned: Str) -> Bool {
   opaque
   any conversion: Conversion {
     explains(conversion, original, returned) and conversion.damage().loses_detail
@@ -86,38 +85,38 @@ pub spec fn may_lose_detail(original: Str, returned: Str) -> Bool {
 
 spec fn has_vague_key(both: Aligned, key: [Size], row: Int, at: Int) -> Bool {
   has_empty_key(both, key, row) or any column in key {
-    has_lost_detail(cell_text(both.originals, at, column), cell_text(both.returned, row, column))
+    loses_detail(cell_text(both.originals, at, column), cell_text(both.returned, row, column))
   }
 }
 
 // A cell that has lost detail could be a new row's too, so it bears nothing out.
-pub spec fn bears_out(both: Aligned, row: Int, column: Int, at: Int) -> Bool {
+pub spec fn may_be_firm_clue(both: Aligned, row: Int, column: Int, at: Int) -> Bool {
   opaque
-  fits_alone(both, row, column, at)
-    and not has_lost_detail(
+  may_fit_alone(both, row, column, at)
+    and not loses_detail(
       cell_text(both.originals, at, column),
       cell_text(both.returned, row, column),
     )
 }
 
-pub spec fn surely_bears_out(both: Aligned, row: Int, column: Int, at: Int) -> Bool {
+pub spec fn is_firm_clue(both: Aligned, row: Int, column: Int, at: Int) -> Bool {
   opaque
-  surely_fits_alone(both, row, column, at)
+  fits_alone(both, row, column, at)
     and not may_lose_detail(
       cell_text(both.originals, at, column),
       cell_text(both.returned, row, column),
     )
 }
 
-pub spec fn count_clues(both: Aligned, row: Int, at: Int) -> Int {
-  range_list(0, both.columns.size).count(column => bears_out(both, row, column, at))
+pub spec fn count_possible_firm_clues(both: Aligned, row: Int, at: Int) -> Int {
+  range_list(0, both.columns.size).count(column => may_be_firm_clue(both, row, column, at))
 }
 
 // The less a key says, the more the other cells have to agree, or a new row could get old digits.
 pub spec fn is_borne_out(both: Aligned, key: [Size], row: Int, at: Int) -> Bool {
   opaque
   differences = count_differences(both, row, at)
-  clues = count_clues(both, row, at)
+  clues = count_possible_firm_clues(both, row, at)
   if has_vague_key(both, key, row, at) {
     differences == 0 or clues > differences
   } else {
@@ -130,11 +129,11 @@ pub spec fn is_borne_out(both: Aligned, key: [Size], row: Int, at: Int) -> Bool 
 pub spec fn looks_like_another(both: Aligned, key: [Size], row: Int, at: Int) -> Bool {
   opaque
   (any column in 0..both.columns.size {
-    has_lost_detail(cell_text(both.originals, at, column), cell_text(both.returned, row, column))
+    loses_detail(cell_text(both.originals, at, column), cell_text(both.returned, row, column))
   })
     and count_differences(both, row, at) >= 2
     and every column in 0..both.columns.size {
-      key.has(column) or not bears_out(both, row, column, at)
+      key.has(column) or not may_be_firm_clue(both, row, column, at)
     }
 }
 
@@ -146,7 +145,7 @@ pub spec fn may_look_like_another(both: Aligned, key: [Size], row: Int, at: Int)
   })
     and count_possible_differences(both, row, at) >= 2
     and every column in 0..both.columns.size {
-      key.has(column) or not surely_bears_out(both, row, column, at)
+      key.has(column) or not is_firm_clue(both, row, column, at)
     }
 }
 
