@@ -184,7 +184,7 @@ pub spec fn fits(original: Str, returned: Str) -> Bool {
   returned == original or any conversion: Conversion { explains(conversion, original, returned) }
 }
 
-// The same, but any value of Conversion will do, such as one that adds the year 1950.
+// The same, but any value of Conversion will do. row_rules.stet says why there are such twins.
 pub spec fn may_fit(original: Str, returned: Str) -> Bool {
   opaque
   returned == original or any conversion: Conversion { conversion.apply(original) == returned }

@@ -1,6 +1,12 @@
-// For each returned cell, finds the original rows that it could have come from.
+// For each returned cell, finds the original rows that it could have come from, and weighs how far
+// a row's cells bear out a match. The claims' terms are in row_rules.stet.
 import ./columns { Aligned }
 import ./conversions { Catalog, fits, may_fit }
+import ./row_rules {
+  cell_fits, cell_may_fit, count_differences, count_possible_differences, count_possible_firm_clues,
+  differs, fits_alone, is_firm_clue, loses_detail, may_be_firm_clue, may_differ, may_fit_alone,
+  may_lose_detail,
+}
 import ./sheet { cell_text }
 
 // Maps each text in a returned column to the original rows that have it, or that a known conversion
@@ -80,15 +86,6 @@ fn add_source(edit sources: Sources, texts: [Text], original: Size) {
   }
 }
 
-// Whether a cell of the returned `row` fits the original row `at`.
-pub spec fn cell_fits(both: Aligned, row: Int, column: Int, at: Int) -> Bool {
-  fits(cell_text(both.originals, at, column), cell_text(both.returned, row, column))
-}
-
-pub spec fn cell_may_fit(both: Aligned, row: Int, column: Int, at: Int) -> Bool {
-  may_fit(cell_text(both.originals, at, column), cell_text(both.returned, row, column))
-}
-
 pub fn Evidence.sources(self, row: Size, column: Size) -> [Size] {
   claim is_ascending(result)
   claim every at in result {
@@ -130,50 +127,10 @@ pub fn Evidence.candidates(self, row: Size, key: [Size]) -> List<Size> {
 }
 
 // How far a returned row's cells bear out that it's a certain original row. A clue is a cell that
-// fits that row and no other, and a difference is a cell that doesn't fit it.
+// fits that row and no other, and a difference is a cell that doesn't fit it. `clues` includes
+// those that lost detail, which is enough to hold a row or to suggest one. A match needs firm
+// clues.
 pub data Likeness { clues: Int = 0, differences: Int = 0 }
-
-pub spec fn differs(both: Aligned, row: Int, column: Int, at: Int) -> Bool {
-  opaque
-  0 <= column < both.columns.size
-    and both.columns[column].in_original is not none
-    and not cell_may_fit(both, row, column, at)
-}
-
-pub spec fn may_fit_alone(both: Aligned, row: Int, column: Int, at: Int) -> Bool {
-  opaque
-  not cell_text(both.returned, row, column).is_empty()
-    and cell_may_fit(both, row, column, at)
-    and every other in 0..both.originals.size {
-      other == at or not cell_fits(both, row, column, other)
-    }
-}
-
-// This holds whether or not unlisted values of Conversion count.
-pub spec fn fits_alone(both: Aligned, row: Int, column: Int, at: Int) -> Bool {
-  opaque
-  not cell_text(both.returned, row, column).is_empty()
-    and 0 <= at < both.originals.size
-    and cell_fits(both, row, column, at)
-    and every other in 0..both.originals.size {
-      other == at or not cell_may_fit(both, row, column, other)
-    }
-}
-
-spec fn may_differ(both: Aligned, row: Int, column: Int, at: Int) -> Bool {
-  opaque
-  0 <= column < both.columns.size
-    and both.columns[column].in_original is not none
-    and not cell_fits(both, row, column, at)
-}
-
-pub spec fn count_possible_differences(both: Aligned, row: Int, at: Int) -> Int {
-  range_list(0, both.columns.size).count(column => may_differ(both, row, column, at))
-}
-
-pub spec fn count_differences(both: Aligned, row: Int, at: Int) -> Int {
-  range_list(0, both.columns.size).count(column => differs(both, row, column, at))
-}
 
 pub fn Evidence.likeness(self, row: Size, original: Size, key: [Size]) -> Likeness {
   // No difference is overlooked, or made up.
@@ -225,4 +182,46 @@ pub fn Evidence.lookalike(self, row: Size, key: [Size]) -> Size? {
   most = try votes.values().max()
   [winner] = votes.keys().filter(original => votes[original] == most) else return none
   winner
+}
+
+pub fn finds_lost_detail(original: Str, returned: Str) -> Bool {
+  claim if loses_detail(original, returned) { result }
+  claim if result { may_lose_detail(original, returned) }
+
+  returned != original
+    and Catalog([Text(returned)])
+      .explanations(original, returned)
+      .any(conversion => conversion.damage().loses_detail)
+}
+
+pub fn Evidence.finds_lost_detail_in(self, row: Size, column: Size, original: Size) -> Bool {
+  finds_lost_detail(@both.originals[original].cells[column], @both.returned[row].cells[column])
+}
+
+// Whether the cell points to the original, and isn't one that a new row could share.
+pub fn Evidence.finds_firm_clue(
+  self,
+  row: Size,
+  column: Size,
+  original: Size,
+  key: [Size],
+) -> Bool {
+  claim if result { may_be_firm_clue(@both, row, column, original) }
+  claim if not key.has(column) and is_firm_clue(@both, row, column, original) { result }
+
+  @points_to(row, column, key) == original and not @finds_lost_detail_in(row, column, original)
+}
+
+pub fn Evidence.count_firm_clues(self, row: Size, original: Size, key: [Size]) -> Int {
+  claim result <= count_possible_firm_clues(@both, row, original)
+
+  var clues = 0
+  for column in 0..@both.columns.size {
+    invariant clues
+      <= range_list(0, column).count(done => may_be_firm_clue(@both, row, done, original))
+
+    if @finds_firm_clue(row, column, original, key) { clues += 1 }
+  }
+
+  clues
 }

@@ -1,14 +1,13 @@
 // Matches the returned rows to the original ones by their keys, and holds those that are in doubt.
 import ./columns { Aligned }
-import ./conversions { Catalog }
-import ./evidence { Evidence, count_possible_differences }
+import ./evidence { Evidence, finds_lost_detail }
 import ./grouping
 import ./key { key_of }
 import ./pairing { Origin, Pairing }
 import ./row_rules {
-  could_be, could_be_in_part, count_possible_firm_clues, is_beyond_doubt, is_borne_out,
-  is_damaged_from, is_firm_clue, is_plainly, looks_like_another, loses_detail, may_be_firm_clue,
-  may_look_like_another, may_lose_detail, must_match,
+  could_be, could_be_in_part, count_possible_differences, is_beyond_doubt, is_borne_out,
+  is_damaged_from, is_firm_clue, is_plainly, looks_like_another, loses_detail,
+  may_look_like_another, must_match,
 }
 import ./sheet { cell_text }
 
@@ -189,50 +188,6 @@ fn key_state(original: [Text], returned: [Text]) -> KeyState {
   :disguised
 }
 
-fn finds_lost_detail(original: Str, returned: Str) -> Bool {
-  claim if loses_detail(original, returned) { result }
-  claim if result { may_lose_detail(original, returned) }
-
-  returned != original
-    and Catalog([Text(returned)])
-      .explanations(original, returned)
-      .any(conversion => conversion.damage().loses_detail)
-}
-
-fn finds_lost_detail_in(both: Aligned, row: Size, column: Size, original: Size) -> Bool {
-  finds_lost_detail(both.originals[original].cells[column], both.returned[row].cells[column])
-}
-
-// Whether the cell points to the original, and isn't one that a new row could share.
-fn finds_firm_clue(
-  row: Size,
-  column: Size,
-  original: Size,
-  key: [Size],
-  evidence: Evidence,
-) -> Bool {
-  claim if result { may_be_firm_clue(evidence.both, row, column, original) }
-  claim if not key.has(column) and is_firm_clue(evidence.both, row, column, original) { result }
-
-  evidence.points_to(row, column, key) == original
-    and not finds_lost_detail_in(evidence.both, row, column, original)
-}
-
-fn count_firm_clues(row: Size, original: Size, key: [Size], evidence: Evidence) -> Int {
-  claim result <= count_possible_firm_clues(evidence.both, row, original)
-
-  both = evidence.both
-  var clues = 0
-  for column in 0..both.columns.size {
-    invariant clues
-      <= range_list(0, column).count(done => may_be_firm_clue(both, row, done, original))
-
-    if finds_firm_clue(row, column, original, key, evidence) { clues += 1 }
-  }
-
-  clues
-}
-
 // Whether a match would give the row lost detail, with only its key to vouch for that.
 fn rests_on_key(row: Size, original: Size, key: [Size], evidence: Evidence) -> Bool {
   claim if looks_like_another(evidence.both, key, row, original) { result }
@@ -246,13 +201,11 @@ fn rests_on_key(row: Size, original: Size, key: [Size], evidence: Evidence) -> B
       key.has(done) or not is_firm_clue(both, row, done, original)
     }
 
-    if not key.has(column) and finds_firm_clue(row, column, original, key, evidence) {
-      return false
-    }
+    if not key.has(column) and evidence.finds_firm_clue(row, column, original, key) { return false }
   }
 
   for column in 0..both.columns.size {
-    if finds_lost_detail_in(both, row, column, original) { return true }
+    if evidence.finds_lost_detail_in(row, column, original) { return true }
   }
 
   false
@@ -278,8 +231,8 @@ fn reason_to_hold(row: Size, original: Size, key: [Size], evidence: Evidence) ->
 
   is_confirmed = match state {
     :intact => true
-    :disguised => differences <= 1 or count_firm_clues(row, original, key, evidence) > 0
-    :vague => differences == 0 or count_firm_clues(row, original, key, evidence) > differences
+    :disguised => differences <= 1 or evidence.count_firm_clues(row, original, key) > 0
+    :vague => differences == 0 or evidence.count_firm_clues(row, original, key) > differences
   }
 
   if is_confirmed { none } else { :unconfirmed }

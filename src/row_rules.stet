@@ -1,11 +1,115 @@
 // The rules about rows, as the claims on matching state them. `row` is a returned row, and `at` is
-// an original one.
+// an original one. The code is in evidence.stet, grouping.stet and matching.stet.
+//
+// Many rules come as twins. The program is proved to find every known conversion, and to find only
+// values of Conversion. But that type also has unlisted values, such as one that adds the year
+// 1950, and it's only tested that the program finds none of those. So:
+// - The strict twin has the plain name, as `fits` has. It's true only where the unlisted values
+//   make no difference to that.
+// - The loose twin has "may" or "possible" in its name, as `may_fit` has. It's also true where the
+//   answer depends on them.
+//
+// What the code finds lies between the two. So the claims on `finds_lost_detail`, for example, say
+// that it's true if `loses_detail` is, and only if `may_lose_detail` is. Under a `not` the twins
+// change places, so `differs` is built on `cell_may_fit`. A rule that has no twin is built on
+// whichever its claim needs.
 import ./columns { Aligned }
-import ./conversions { Conversion, explains }
-import ./evidence {
-  cell_fits, cell_may_fit, count_differences, count_possible_differences, fits_alone, may_fit_alone,
-}
+import ./conversions { Conversion, explains, fits, may_fit }
 import ./sheet { cell_text }
+
+// Rules about one cell.
+
+// Whether a cell of the returned `row` fits the original row `at`.
+pub spec fn cell_fits(both: Aligned, row: Int, column: Int, at: Int) -> Bool {
+  fits(cell_text(both.originals, at, column), cell_text(both.returned, row, column))
+}
+
+pub spec fn cell_may_fit(both: Aligned, row: Int, column: Int, at: Int) -> Bool {
+  may_fit(cell_text(both.originals, at, column), cell_text(both.returned, row, column))
+}
+
+// A column that was added has nothing to differ from.
+pub spec fn differs(both: Aligned, row: Int, column: Int, at: Int) -> Bool {
+  opaque
+  0 <= column < both.columns.size
+    and both.columns[column].in_original is not none
+    and not cell_may_fit(both, row, column, at)
+}
+
+pub spec fn may_differ(both: Aligned, row: Int, column: Int, at: Int) -> Bool {
+  opaque
+  0 <= column < both.columns.size
+    and both.columns[column].in_original is not none
+    and not cell_fits(both, row, column, at)
+}
+
+pub spec fn count_differences(both: Aligned, row: Int, at: Int) -> Int {
+  range_list(0, both.columns.size).count(column => differs(both, row, column, at))
+}
+
+pub spec fn count_possible_differences(both: Aligned, row: Int, at: Int) -> Int {
+  range_list(0, both.columns.size).count(column => may_differ(both, row, column, at))
+}
+
+// The cell is a clue: it fits this original row and no other.
+pub spec fn fits_alone(both: Aligned, row: Int, column: Int, at: Int) -> Bool {
+  opaque
+  not cell_text(both.returned, row, column).is_empty()
+    and 0 <= at < both.originals.size
+    and cell_fits(both, row, column, at)
+    and every other in 0..both.originals.size {
+      other == at or not cell_may_fit(both, row, column, other)
+    }
+}
+
+pub spec fn may_fit_alone(both: Aligned, row: Int, column: Int, at: Int) -> Bool {
+  opaque
+  not cell_text(both.returned, row, column).is_empty()
+    and cell_may_fit(both, row, column, at)
+    and every other in 0..both.originals.size {
+      other == at or not cell_fits(both, row, column, other)
+    }
+}
+
+// Cells that mean different things could have come back as this text, as 7.601E+12 can.
+pub spec fn loses_detail(original: Str, returned: Str) -> Bool {
+  opaque
+  any conversion: Conversion {
+    explains(conversion, original, returned) and conversion.damage().loses_detail
+  }
+}
+
+pub spec fn may_lose_detail(original: Str, returned: Str) -> Bool {
+  opaque
+  returned != original and any conversion: Conversion {
+    conversion.apply(original) == returned and conversion.damage().loses_detail
+  }
+}
+
+// A clue is firm unless it has lost detail, in which case it could be a new row's too.
+pub spec fn is_firm_clue(both: Aligned, row: Int, column: Int, at: Int) -> Bool {
+  opaque
+  fits_alone(both, row, column, at)
+    and not may_lose_detail(
+      cell_text(both.originals, at, column),
+      cell_text(both.returned, row, column),
+    )
+}
+
+pub spec fn may_be_firm_clue(both: Aligned, row: Int, column: Int, at: Int) -> Bool {
+  opaque
+  may_fit_alone(both, row, column, at)
+    and not loses_detail(
+      cell_text(both.originals, at, column),
+      cell_text(both.returned, row, column),
+    )
+}
+
+pub spec fn count_possible_firm_clues(both: Aligned, row: Int, at: Int) -> Int {
+  range_list(0, both.columns.size).count(column => may_be_firm_clue(both, row, column, at))
+}
+
+// Rules about keys and whole rows.
 
 // Whether the returned `row` has the very key of the original row `at`.
 pub spec fn has_key_of(both: Aligned, key: [Size], row: Int, at: Int) -> Bool {
@@ -68,59 +172,21 @@ spec fn has_empty_key(both: Aligned, key: [Size], row: Int) -> Bool {
   every column in key { cell_text(both.returned, row, column).is_empty() }
 }
 
-pub spec fn loses_detail(original: Str, returned: Str) -> Bool {
-  opaque
-  any conversion: Conversion {
-    explains(conversion, original, returned) and conversion.damage().loses_detail
-  }
-}
-
-// The same, but any value of Conversion will do, as in `may_fit`.
-pub spec fn may_lose_detail(original: Str, returned: Str) -> Bool {
-  opaque
-  returned != original and any conversion: Conversion {
-    conversion.apply(original) == returned and conversion.damage().loses_detail
-  }
-}
-
 spec fn has_vague_key(both: Aligned, key: [Size], row: Int, at: Int) -> Bool {
   has_empty_key(both, key, row) or any column in key {
     loses_detail(cell_text(both.originals, at, column), cell_text(both.returned, row, column))
   }
 }
 
-// A cell that has lost detail could be a new row's too, so it bears nothing out.
-pub spec fn may_be_firm_clue(both: Aligned, row: Int, column: Int, at: Int) -> Bool {
-  opaque
-  may_fit_alone(both, row, column, at)
-    and not loses_detail(
-      cell_text(both.originals, at, column),
-      cell_text(both.returned, row, column),
-    )
-}
-
-pub spec fn is_firm_clue(both: Aligned, row: Int, column: Int, at: Int) -> Bool {
-  opaque
-  fits_alone(both, row, column, at)
-    and not may_lose_detail(
-      cell_text(both.originals, at, column),
-      cell_text(both.returned, row, column),
-    )
-}
-
-pub spec fn count_possible_firm_clues(both: Aligned, row: Int, at: Int) -> Int {
-  range_list(0, both.columns.size).count(column => may_be_firm_clue(both, row, column, at))
-}
-
 // The less a key says, the more the other cells have to agree, or a new row could get old digits.
 pub spec fn is_borne_out(both: Aligned, key: [Size], row: Int, at: Int) -> Bool {
   opaque
   differences = count_differences(both, row, at)
-  clues = count_possible_firm_clues(both, row, at)
+  firm_clues = count_possible_firm_clues(both, row, at)
   if has_vague_key(both, key, row, at) {
-    differences == 0 or clues > differences
+    differences == 0 or firm_clues > differences
   } else {
-    has_key_of(both, key, row, at) or differences <= 1 or clues > 0
+    has_key_of(both, key, row, at) or differences <= 1 or firm_clues > 0
   }
 }
 
@@ -137,7 +203,6 @@ pub spec fn looks_like_another(both: Aligned, key: [Size], row: Int, at: Int) ->
     }
 }
 
-// The same, but it also holds if that depends on whether unlisted values of Conversion count.
 pub spec fn may_look_like_another(both: Aligned, key: [Size], row: Int, at: Int) -> Bool {
   opaque
   (any column in 0..both.columns.size {
