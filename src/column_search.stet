@@ -38,33 +38,45 @@ pub fn find_by_name(original: Sheet, returned: Sheet) -> Places {
   places
 }
 
-// Adds the columns that have a new name.
+// Adds the columns that have a new name. Each search only gets what the surer ones have left.
 pub fn with_renamed(original: Sheet, returned: Sheet, named: Places) -> Places {
   var places = named
-
-  // Any column of GLNs can come back as 7.601E+12, so such values say nothing without the place.
-  missing = all_columns(original).filter(at => named[at] is none)
-  unknown = not_taken(all_columns(returned), named)
-  pair_by_contents(original, missing, returned, unknown, detailed_forms, edit places)
-
-  // A place is told by the column before it that kept its name, since others may come and go.
-  (kept, taken) = (taken_places(named), taken_places(places))
-  returned_gaps = gaps(all_columns(returned).map(at => if kept.has(at) { some(at) } else { none }))
-  for before, gap in gaps(named) {
-    returned_gap = returned_gaps.get(before) else continue
-    back = returned_gap.filter(at => not taken.has(at))
-    sent = gap.filter(at => places[at] is none)
-    pair_by_contents(original, sent, returned, back, all_forms, edit places)
-
-    // What's left of the gap goes by its position.
-    left = Set.of(not_taken(back, sent.map(at => places[at])))
-    for at in sent {
-      if not left.has(at) or original.is_padding(at) or returned.is_padding(at) { continue }
-      if places[at] is none { places[at] = at }
-    }
+  pair_anywhere(original, returned, edit places)
+  for gap in shared_gaps(returned, named, places) {
+    pair_by_contents(original, gap.sent, returned, gap.back, all_forms, edit places)
+    pair_by_position(original, returned, gap, edit places)
   }
 
   places
+}
+
+// Any column of GLNs can come back as 7.601E+12, so such values say nothing without the place.
+fn pair_anywhere(original: Sheet, returned: Sheet, edit places: Places) {
+  missing = all_columns(original).filter(at => places[at] is none)
+  unknown = not_taken(all_columns(returned), places)
+  pair_by_contents(original, missing, returned, unknown, detailed_forms, edit places)
+}
+
+// The unpaired columns that were `sent`, and that came `back`, in the same place.
+data Gap { sent: List<Size>, back: List<Size> }
+
+// A place is told by the column before it that kept its name, since others may come and go.
+fn shared_gaps(returned: Sheet, named: Places, places: Places) -> List<Gap> {
+  (kept, taken) = (taken_places(named), taken_places(places))
+  returned_gaps = gaps(all_columns(returned).map(at => if kept.has(at) { some(at) } else { none }))
+  gaps(named).filter_map((before, gap) => Gap {
+    back: (try returned_gaps.get(before)).filter(at => not taken.has(at)),
+    sent: gap.filter(at => places[at] is none),
+  })
+}
+
+// Pairs what's left of the gap, where two columns have the same position.
+fn pair_by_position(original: Sheet, returned: Sheet, gap: Gap, edit places: Places) {
+  left = Set.of(not_taken(gap.back, gap.sent.map(at => places[at])))
+  for at in gap.sent {
+    if not left.has(at) or original.is_padding(at) or returned.is_padding(at) { continue }
+    if places[at] is none { places[at] = at }
+  }
 }
 
 // Groups the columns that have no place by the nearest place before them.
