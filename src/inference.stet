@@ -5,11 +5,14 @@ import ./numbers { Notation }
 // One cell, as it was sent out and as it came back.
 pub data Trip { original: Str, returned: Str }
 
-// Each of these conversions explains at least one changed cell.
+// What a column's matched rows show. Each conversion that explains a changed cell either
+// `took_place`, or is `doubted` because too many cells that it would have changed came back intact.
+// A notation is `too_coarse` if only a few numbers need it or a coarser one, and more show further
+// digits. Those few were changed, whatever conversion explains them.
 pub data Findings {
   took_place: List<Conversion>,
-  doubted: List<Conversion>,  // Too many cells that these would have changed came back intact.
-  too_coarse: List<Notation> = [],  // The column's numbers kept more digits than these do.
+  doubted: List<Conversion>,
+  too_coarse: List<Notation>,
 }
 
 // Whether a long number only fits its original in a notation that's too coarse for the column.

@@ -34,7 +34,7 @@ test "a zero that's dropped while the others are kept was dropped on purpose" {
     == "edited intact intact"
   kept = Trip { original: "08", returned: "08" }
   expect infer([Trip { original: "07", returned: "7" }, kept, kept])
-    == Findings { took_place: [], doubted: [:rewritten(:number(:whole))] }
+    == Findings { took_place: [], doubted: [:rewritten(:number(:whole))], too_coarse: [] }
 }
 
 test "a cell that an editor repaired doesn't hide the damage to the rest" {

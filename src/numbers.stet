@@ -54,6 +54,9 @@ const max_exponent = 308  // A number beyond this stays text.
 // The parts of a number as it was written.
 type Written { is_negative: Bool, whole: Str, fraction: Str?, exponent: Int? }
 
+fn Written.is_whole(self) -> Bool { @fraction is none and @exponent is none }
+fn Written.is_decimal(self) -> Bool { @fraction is not none and @exponent is none }
+
 pub fn is_digits(text: Str) -> Bool {
   not text.is_empty() and text.bytes.all(byte => byte.is_digit())
 }
@@ -132,7 +135,7 @@ pub fn is_number(cell: Str) -> Bool { read(cell) is not none }
 // Returns none unless the cell is a decimal without an exponent.
 pub fn decimal_mark(cell: Str) -> DecimalMark? {
   written = try read(cell)
-  if written.fraction is none or written.exponent is not none { return none }
+  if not written.is_decimal() { return none }
   if cell.has(',') { :comma } else { :point }
 }
 
@@ -147,8 +150,8 @@ pub fn looks_rounded(cell: Str) -> Bool {
 pub fn Change.apply(self, cell: Str) -> Text? {
   written = try read(cell)
   number = written.value()
-  is_whole = written.fraction is none and written.exponent is none
-  is_decimal = written.fraction is not none and written.exponent is none
+  is_whole = written.is_whole()
+  is_decimal = written.is_decimal()
   match self {
     :whole if is_whole and number.point <= precision => number.plain(:point)
     :decimal(mark) if is_decimal and number.digits.size <= precision => number.plain(mark)
@@ -182,10 +185,6 @@ pub fn Change.apply(self, cell: Str) -> Text? {
 // since zeros are dropped from the end.
 pub data Rounding { shown: Int, finest: Notation }
 
-fn is_whole(cell: Str) -> Bool {
-  read(cell) is some(written) and written.fraction is none and written.exponent is none
-}
-
 fn Notation.gives(self, original: Str, returned: Str) -> Bool {
   DecimalMark.all.any(mark => Change.scientific(self, mark).apply(original) == returned)
 }
@@ -193,7 +192,8 @@ fn Notation.gives(self, original: Str, returned: Str) -> Bool {
 // Returns none unless `original` is a whole number that some notation turns into `returned`.
 pub fn rounding(original: Str, returned: Str) -> Rounding? {
   (mantissa, some(_)) = returned.cut('E') else return none
-  if not is_whole(original) { return none }
+  written = try read(original)
+  if not written.is_whole() { return none }
   fitting = Notation.all.filter(notation => notation.gives(original, returned))
   Rounding {
     shown: mantissa.bytes.count(byte => byte.is_digit()),

@@ -10,13 +10,15 @@ import ./sheet { Row, Sheet }
 pub fn is_padded(original: Sheet, returned: Sheet) -> Bool {
   sent = original.header.cells[original.header.cells.size - 1]
   back = last_name(returned)
-  Catalog([])
-    .forms(sent)
-    .any(
-      name => back.strip_prefix(name) is some(rest)
-        and not rest.is_empty()
-        and rest.bytes.all(byte => byte == ';')
-    )
+
+  // A catalog only needs returned texts to learn which years were added to dates. A header that
+  // wasn't split is one text, so none of its names became a date.
+  forms = Catalog([]).forms(sent)
+  forms.any(
+    name => back.strip_prefix(name) is some(rest)
+      and not rest.is_empty()
+      and rest.bytes.all(byte => byte == ';')
+  )
 }
 
 // With enough padding, a comma file is read with semicolons, and all its names are in one cell.

@@ -58,19 +58,19 @@ fn looks_ordinary(damage: Damage, cell: Str) -> Bool {
 const garbled_signs: List<Text> = ["Ã", "Â\u{a0}", "Â«", "Â°", "â€", "√", "├"]
 
 fn looks_like(damage: Damage, cell: Str) -> Bool {
-  is_whole = not cell.is_empty() and cell.bytes.all(byte => byte.is_digit())
+  is_digits = numbers.is_digits(cell)
   match damage {
-    :zeros_dropped => is_whole and not cell.starts_with("0")
+    :zeros_dropped => is_digits and not cell.starts_with("0")
     :decimal => cell.count(".") > 1 or (cell.has(',') and numbers.is_number(cell))
     :rounded => numbers.looks_rounded(cell)
-    :zeroed => is_whole and cell.size >= 12 and cell.ends_with("0")
+    :zeroed => is_digits and cell.size >= 12 and cell.ends_with("0")
     :scientific => numbers.is_number(cell) and (cell.contains("E+") or cell.contains("E-"))
     :month_named => dates.has_month_name(cell)
     :made_date | :date_format => dates.is_day_first(cell.cut(' ').0)
     :time_format => dates.is_day_first(cell.cut(' ').0)
       or dates.is_time_in_minutes(cell)
       or dates.has_zero_seconds(cell)
-    :serial => is_whole and cell.size == 5
+    :serial => is_digits and cell.size == 5
     :made_time => cell.ends_with(":00 AM") or cell.ends_with(":00 PM")
     :translated => Language.all.any(language => cell == language.yes or cell == language.no)
     :formula => (cell.to_int() is some(number) and number < 0)

@@ -1,6 +1,6 @@
 import ./inference { Trip }
 
-const nothing_found = Findings { took_place: [], doubted: [] }
+const nothing_found = Findings { took_place: [], doubted: [], too_coarse: [] }
 
 fn found(original: Str, returned: Str) -> Findings {
   inference.infer([Trip { original, returned }])
