@@ -94,36 +94,62 @@ tabs or bars. A code page has to be guessed, and a file with few accents may lea
 the command then prints. Even with no doubt the guess can be wrong, so it also lists the edits'
 characters outside ASCII, for you to check in edits.csv. Saving as UTF-8 avoids both.
 
-An edit that the spreadsheet itself erased, such as to a GLN's last digit, can't be seen, so that
-cell gets its original back. NOTES.md has the finer rules.
+NOTES.md has the finer rules.
 
 ## Limits
-- The copy must be the whole directory. Any row that it lacks is removed, with exit code 0.
+Most of these cases end with exit code 0, so read edits.csv and undone.csv before you use the result.
+
+Rows:
+- The copy must be the whole directory. Any row that it lacks is removed.
+- New rows can share a key or have none, with no warning.
 - Don't give a new row an old row's id. It's held if it would get lost detail back and little else
-  agrees. But a reused id with only one cell changed is an edit, and gets the old row's GLN. So is
-  one that keeps a cell which only the old row had, such as its town.
+  agrees. But it's taken for an edit, and gets the old row's GLN, if only one cell differs or if it
+  keeps a cell that only the old row had, such as its town.
+- An intact key always wins. So a new row that's typed as 017 overwrites the old 017 that came back
+  as 17, and no decision can undo that.
+- Don't renumber the ids. In a file without GLNs, each row then takes its neighbor's place. In any
+  file, a row with a new id may count as removed and added, and so lose its GLN.
+
+Cells:
+- An edit that the spreadsheet erased, such as to a GLN's last digit, can't be seen. That cell gets
+  its original back.
 - A changed GLN that shows as 7.601E+12, where the old one would show as 7.60101E+12, is kept only
   if such cells are fewer than five, and outnumbered by those that show the missing digits.
   Otherwise it gets the old GLN back, as it does if it was spelled out as 7601000000000. An
   unchanged GLN that was saved from a narrower column than the rest can be taken for an edit, and
   then has a warning.
-- A column that's replaced by another in its place looks like a rename, and gets the old one's lost
-  digits. So the command asks you to check each renamed column that got lost detail back.
-- A renamed column is found anywhere if more than half of its different values fit the old one, and
-  no other missing or new column rivals them. Values that lost detail don't count, and nor do
-  reformatted times. So a renamed column of GLNs is only found if it still follows the same column
+- An edit that looks like a conversion can be undone. That goes for corrections of old garbling,
+  such as `Z¸rich` to `Zürich`, and for a `?` that's typed over a `✓`.
+- A conversion that the program doesn't know passes as an edit, with no warning. Examples are
+  47.376887 saved as `47.3769`, and Jurić saved as `Juric`.
+- A zero that was lost in an added column gets no warning either.
+
+Columns:
+- A column that takes another's name gets that one's lost digits, with no warning. So does a new
+  column in the place of a removed one, since that looks like a rename. There the command asks you
+  to check each renamed column that got lost detail back.
+- A renamed column of GLNs or of reformatted times is only found if it still follows the same column
   that kept its name. Otherwise it counts as removed and added, and keeps its damage. In turn, a new
   column that mostly repeats a removed one's values is taken for it.
+
+Files:
+- Give the original first. In the other order, the damage counts as edits.
+- Only the last `--repairs` counts, so put all your repairs in one list.
 - A wrong guess at a code page isn't put right. If `Müller` is read as `MŸller`, you're asked to
-  check `Ÿ`, but the cell stays so until you repair it, and the exit code is 0.
-- A file that's valid UTF-8 is always read as that, with no such line, even if it was saved in a
-  code page.
+  check `Ÿ`, but the cell stays so until you repair it.
+- One stray byte makes a UTF-8 file count as a code page, so all its accents are misread. In turn, a
+  file that's valid UTF-8 is always read as that, with no notice, even if it was saved in a code
+  page.
 - A comma file that was opened with semicolons is refused if its header was padded with them, or if
   a row was saved as one cell. Split it into columns, and save it again. That can be missed if the
   last column was renamed too, or if a row's only quoted cell is its first and has a line break. The
   padding or the junk rows are then listed as edits.
+- A copy with CR line endings is refused if a column's name has a line break.
 - edits.csv is for people, not programs. It names a column only by its name, which two may share,
   and joins a row's cells with " | ", which a cell may contain.
+- Both files are held in memory. 20,000 rows take under 2 seconds, and 500,000 rows (50 MB) take
+  about 40 seconds and 2 GB. On such huge files, a key of several columns with few values each can
+  take minutes.
 
 ## How sure it is
 The proofs begin with the two files as tables of cells, and end with the rows and the edits that the
@@ -214,6 +240,3 @@ fitting one row *alone*.
 - That the command gives each proved step the last one's result, passes on the decisions and the
   repairs it's given, and works out another `inputs` once a file has changed.
 - That nothing is overwritten, and that the folder is whole or missing after a crash or a power cut.
-
-Both files are held in memory. 20,000 rows take under 2 seconds, and 500,000 rows (50 MB) take about
-40 seconds and 2 GB.
