@@ -19,7 +19,7 @@ import ./restore
 import ./restored_file
 import ./row_rules { could_be, could_be_in_part, is_beyond_doubt, looks_like_another }
 import ./sheet { Sheet }
-import ./summary { FilesRead, NamedSheet }
+import ./summary { Reading, Readings }
 import ./undone_list
 import ./unsplit
 
@@ -52,10 +52,6 @@ fn bad_file(file: cli.File, message: Str) -> Failure { :bad_input("{file.text()}
 fn read_sheet(file: cli.File) -> Sheet {
   bytes = io.read(file.path()) catch e { fail Failure.bad_input(e.unquoted()) }
   sheet.read(bytes) catch e { fail bad_file(file, e.message()) }
-}
-
-fn read_named(file: cli.File) -> NamedSheet {
-  NamedSheet { name: file.text(), sheet: read_sheet(file) }
 }
 
 fn compare(original: Sheet, returned: Sheet, inputs: Str, options: Options) -> Comparison {
@@ -158,21 +154,22 @@ fn run(options: Options) -> u8 {
   // Nothing is repaired unasked, whatever is suggested.
   claim if options.repairs is none { repairs.apply never called }
 
-  var given = FilesRead {
-    original: read_named(options.original),
-    returned: read_named(options.returned),
+  original = read_sheet(options.original)
+  returned = read_sheet(options.returned)
+  var readings = Readings {
+    original: Reading(options.original.text(), original),
+    returned: Reading(options.returned.text(), returned),
   }
 
-  inputs = passed_back.fingerprint(given.original.sheet, given.returned.sheet)
-  var comparison = compare(given.original.sheet, given.returned.sheet, inputs, options)
+  inputs = passed_back.fingerprint(original, returned)
+  var comparison = compare(original, returned, inputs, options)
   if options.repairs is some(file) {
-    list = read_named(file)
-    follow_repairs(list.sheet, inputs, edit comparison) catch e { fail bad_file(file, e.message()) }
-
-    given.repairs = list
+    list = read_sheet(file)
+    readings.repairs = Reading(file.text(), list)
+    follow_repairs(list, inputs, edit comparison) catch e { fail bad_file(file, e.message()) }
   }
 
-  restored = restored_file.write(given.original.sheet, comparison.both, comparison.restored)
+  restored = restored_file.write(original, comparison.both, comparison.restored)
   to_repair = repair_list.lines(comparison)
   save(options.out, [
     ("restored.csv", restored.bytes),
@@ -182,7 +179,10 @@ fn run(options: Options) -> u8 {
     ("repairs.csv", encoding.utf8_with_mark(repair_list.text(comparison, to_repair, inputs))),
   ])
 
-  for line in summary.lines(given, comparison, to_repair, restored) { Console.print(line) }
+  for line in summary.lines(readings, comparison, to_repair, restored.is_recoded) {
+    Console.print(line)
+  }
+
   if comparison.held_count() > 0 { 1 } else { 0 }
 }
 

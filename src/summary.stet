@@ -4,28 +4,32 @@ import printf
 import ./comparison { Comparison }
 import ./conversions { Damage }
 import ./edit_list
+import ./encoding { CodePage, Encoding }
 import ./inference { Verdict }
 import ./repair_list { Line }
-import ./restored_file
 import ./sheet { Sheet }
 
-// `name` is the file's name on the command line.
-pub data NamedSheet { name: Text, sheet: Sheet }
+// How a file was read. This doesn't keep the Sheet, so that a large one can be freed early.
+pub type Reading { file_name: Text, encoding: Encoding, rival_pages: List<CodePage> }
+
+pub fn Reading.new(file_name: Str, file: Sheet) -> Reading {
+  Reading { file_name, encoding: file.encoding, rival_pages: file.rival_pages }
+}
 
 // The files whose text can end up in restored.csv.
-pub data FilesRead { original: NamedSheet, returned: NamedSheet, repairs: NamedSheet? = none }
+pub data Readings { original: Reading, returned: Reading, repairs: Reading? = none }
 
 pub fn lines(
-  given: FilesRead,
+  readings: Readings,
   comparison: Comparison,
   to_repair: [Line],
-  restored: restored_file.File,
+  is_recoded: Bool,
 ) -> List<Text> {
-  var all = result_lines(comparison, to_repair, given.repairs is not none)
-  all.append(doubt_lines(given))
-  all.append(guess_lines(given, comparison))
-  if restored.is_recoded {
-    page = given.original.sheet.encoding.title()
+  var all = result_lines(comparison, to_repair, readings.repairs is not none)
+  all.append(doubt_lines(readings))
+  all.append(guess_lines(readings, comparison))
+  if is_recoded {
+    page = readings.original.encoding.title()
     all.push("restored.csv is in UTF-8, since {page} can't hold the edits")
   }
 
@@ -130,34 +134,36 @@ fn rename_lines(comparison: Comparison) -> List<Text> {
   all
 }
 
-fn doubt_lines(given: FilesRead) -> List<Text> {
-  of_repairs = if given.repairs is some(list) { doubt(list) } else { none }
-  [doubt(given.original), doubt(given.returned), of_repairs].filter_map(line => line)
+fn doubt_lines(readings: Readings) -> List<Text> {
+  of_repairs = if readings.repairs is some(list) { doubt(list) } else { none }
+  [doubt(readings.original), doubt(readings.returned), of_repairs].filter_map(line => line)
 }
 
 // Returns a line if the file could just as well be in another code page.
-fn doubt(file: NamedSheet) -> Text? {
-  if file.sheet.rival_pages.is_empty() { return none }
-  rivals = file.sheet.rival_pages.map(page => page.title).join(" or ")
-  "{file.name} was read as {file.sheet.encoding.title()}, but could be {rivals}. "
+fn doubt(reading: Reading) -> Text? {
+  if reading.rival_pages.is_empty() { return none }
+  rivals = reading.rival_pages.map(page => page.title).join(" or ")
+  "{reading.file_name} was read as {reading.encoding.title()}, but could be {rivals}. "
     + "Check the accents in edits.csv, or save it as UTF-8."
 }
 
-fn guess_lines(given: FilesRead, comparison: Comparison) -> List<Text> {
+fn guess_lines(readings: Readings, comparison: Comparison) -> List<Text> {
   texts = comparison.edited_or_new_texts()
-  of_repairs = if given.repairs is some(list) { repairs_guess(list, comparison) } else { none }
-  [guess(given.original, texts), guess(given.returned, texts), of_repairs].filter_map(line => line)
+  of_repairs = if readings.repairs is some(list) { repairs_guess(list, comparison) } else { none }
+  [guess(readings.original, texts), guess(readings.returned, texts), of_repairs].filter_map(
+    line => line
+  )
 }
 
 // A repaired cell is an edit too. If the list has rivals, its doubt asks for a check already.
-fn repairs_guess(list: NamedSheet, comparison: Comparison) -> Text? {
-  if not list.sheet.rival_pages.is_empty() { return none }
+fn repairs_guess(list: Reading, comparison: Comparison) -> Text? {
+  if not list.rival_pages.is_empty() { return none }
   guess(list, comparison.repairs.filter_map((_, repair) => repair.text))
 }
 
 // Returns a line if the file's code page was guessed, and the edits' `texts` depend on it.
-fn guess(file: NamedSheet, texts: [Text]) -> Text? {
-  (:legacy(page) | :legacy_with_mark(page)) = file.sheet.encoding else return none
+fn guess(reading: Reading, texts: [Text]) -> Text? {
+  (:legacy(page) | :legacy_with_mark(page)) = reading.encoding else return none
   var found = Set<Char>()
   for text in texts {
     found.extend(text.char_list().filter(char => Int(char) >= 128))
@@ -166,6 +172,6 @@ fn guess(file: NamedSheet, texts: [Text]) -> Text? {
   if found.is_empty() { return none }
 
   listed = printf.replace_control_chars(found.keys().sorted().map(char => "{char}").join(" "))
-  "{file.name} was read as {page.title}, which is a guess. "
+  "{reading.file_name} was read as {page.title}, which is a guess. "
     + "Check these characters in edits.csv: {listed}"
 }
