@@ -1,14 +1,45 @@
 # undamage
 
-Compares a CSV file with the copy that came back from a spreadsheet. It undoes the spreadsheet's
-automatic changes to codes, dates and accents, and keeps the deliberate edits.
+`undamage` is a command for whoever keeps a Swiss pharmacy directory. You export the directory as a
+CSV file, and editors correct it in spreadsheets that are set to German, French or Italian. The copy
+that comes back has their corrections, but the spreadsheet has also changed cells by itself. Phone
+numbers have lost their zeros, house numbers have become dates, accents are garbled, and each GLN
+(the 13-digit number that identifies a pharmacy) reads 7.601E+12.
+
+Give the command your original and the returned copy. It undoes what the spreadsheet did, keeps what
+the editors did, and lists both. Where it can't tell which pharmacy a row is, it asks you.
 
 ## Running it
-Build it with `stet build -o tmp/undamage`, and then:
+The folder examples/ has an export of three pharmacies, and the copy that came back. The editor
+renamed one pharmacy, added another and sorted the rows. From the top of the project, build the
+command and run it:
 
+    stet build -o tmp/undamage
     tmp/undamage examples/export.csv examples/returned.csv --out tmp/result
 
-It prints which conversions it found in each column, and makes a new folder with five files:
+The second line prints what it found:
+
+    Rows, by id: 3 matched, 1 added, 0 removed, 0 held
+    Cells: 1 edited, 14 restored
+      id: leading zeros or plus dropped in 3 cells (0017 -> 17)
+      gln: scientific notation in 3 cells (7601001000011 -> 7.601E+12)
+      name: accents garbled in 1 cell (Bären Apotheke -> BÃ¤ren Apotheke)
+      house: turned into a month's name in 2 cells (3-5 -> 03. Mai)
+      city: accents garbled in 2 cells (Zürich -> ZÃ¼rich)
+      phone: leading zeros or plus dropped in 3 cells (0441234567 -> 441234567)
+    Check 1 edit with a warning in edits.csv.
+    Open in repairs.csv: 3 cells, 2 with a suggestion. Fill in its repair column and run again with --repairs.
+
+Your corrected directory is then in tmp/result/restored.csv:
+
+    id,gln,name,street,house,city,phone
+    0017,7601001000011,Bären Apotheke,Marktgasse,3-5,Zürich,0441234567
+    0042,7601001000028,Pharmacie du Port,Quai Wilson,12,Genève,0227654321
+    0108,7601001000035,Farmacia Centrale,Via Nassa,12/14,Lugano,0919876543
+    230,7.601E+12,Aare Apotheke,Bundesgasse,7,Bern,311112233
+
+The new pharmacy is still damaged, since it has no original to go back to. You can repair it as
+shown below. The folder that `--out` names mustn't exist yet, and it gets five files:
 
 | File | What it holds |
 |-|-|
@@ -22,11 +53,12 @@ The four lists are meant for a spreadsheet, so a value that it could damage agai
 The command exits with 0 when it's done, 1 if rows are held, 2 if the input can't be used, and 3 if
 the folder exists already or can't be saved.
 
-Rows are matched by the original's first column whose cells are all filled in and all different.
-To choose the key, give `--key COLUMN`, more than once if it takes several columns.
+Rows are matched by a *key*, which is the original's first column whose cells are all filled in and
+all different. To choose another, give `--key COLUMN`, more than once if it takes several columns.
 
 ## Deciding held rows
-Every Swiss GLN comes back as 7.601E+12, so this holds all four rows:
+A row is *held* for you to decide if the command can't tell which original row it is. Every Swiss
+GLN comes back as 7.601E+12, so with that as the key, all four rows of the example are held:
 
     tmp/undamage examples/export.csv examples/returned.csv --key gln --out tmp/first
 
@@ -43,7 +75,7 @@ has changed. A list that you write by hand needs `returned_row`, `decision` and 
 
 ## Repairing edited and new cells
 A cell that an editor typed has no original to go back to, so it stays as it came back. After the
-first command above, tmp/result/repairs.csv lists three such cells. These are its first columns:
+first example above, tmp/result/repairs.csv lists three such cells. These are its first columns:
 
 | cell | repair | suggestion | came_back_as |
 |-|-|-|-|
@@ -78,6 +110,9 @@ any other form, was made for other files, names any other cell or one that's bee
 changes a key so that two rows would share it.
 
 ## The conversions that it knows
+A *conversion* is a change that a spreadsheet makes by itself. Some *lose detail*, which means that
+different cells can come back the same, as all GLNs do.
+
 | Kind | Examples |
 |-|-|
 | Zeros and plus signs | 0441234567 → 441234567, +41441234567 → 41441234567 |
@@ -93,8 +128,6 @@ Either file can be in UTF-8, UTF-16, Windows-1252, Mac Roman or DOS 850, with co
 tabs or bars. A code page has to be guessed, and a file with few accents may leave a doubt, which
 the command then prints. Even with no doubt the guess can be wrong, so it also lists the edits'
 characters outside ASCII, for you to check in edits.csv. Saving as UTF-8 avoids both.
-
-NOTES.md has the finer rules.
 
 ## Limits
 Most of these cases end with exit code 0, so read edits.csv and undone.csv before you use the result.
@@ -152,91 +185,52 @@ Files:
   take minutes.
 
 ## How sure it is
-The proofs begin with the two files as tables of cells, and end with the rows and the edits that the
-program decides to write. They cover the runs that finish, and they take the conversions as given.
-What they say of cells and rows holds before your repairs, which are made last.
+Some things are proved, which means that they hold for every input on which the command finishes.
+The proofs take the conversions as given. They start once the files have been read and end before
+the results are written, so they don't rule out the limits above. NOTES.md has the exact rules.
 
-Two things can go wrong in spite of them:
-- A wrong guess at a code page changes the letters that an editor typed. You have to check those.
-- Apart from the two exceptions below, a conversion needn't agree with the rest of its column. So an
-  edit that looks like one is undone, such as a `?` that's typed over a `✓`.
+**Proved, before your repairs are made:**
+- A changed cell gets its original back only if a conversion of the original gives exactly what came
+  back. Any other change to a matched row is kept as it came.
+- Known damage in a matched row is always undone, with two exceptions that are kept as edits. One is
+  a rare change that someone could have typed. The other is a long number that the rest of its
+  column shows was changed.
+- Every edited cell, added row and removed row gets a line in the list of edits.
+- New rows are added exactly as they came back. Lining up the columns alters no cell, and drops no
+  column that came back with a name or contents.
+- Unless you decide it, a row is matched only if the keys leave no doubt, where an intact key wins
+  over damaged ones. Nor is a row matched that looks like another pharmacy. Such a row would get
+  lost detail back and differs in two or more cells, and outside the key, no cell that kept its
+  detail singles out the original.
+- Any other row is matched if its key is filled in, came back intact and can't be mistaken for
+  another.
+- Unless you decide it, a row counts as new only if its key fits no original. Any other unmatched
+  row is held, and no original that its key leaves in doubt is removed in the meantime.
+- No two returned rows are taken for the same original, even by your decision.
 
-**Proved, of cells:**
-- In a matched row, a cell that came back changed gets its original text only if a conversion of
-  that text gives exactly what came back. Otherwise it's marked as an edit, and kept as it came.
-- If a known conversion does give that, the cell is restored, with two exceptions. One is a rare
-  change that could have been typed. Rare means that, in the column's matched rows, it hit fewer
-  than five cells and spared more than it hit.
-- The other is a long whole number that fits only if rounded to fewer than N digits, where fewer
-  than five in those rows do, and more show N digits or more. It never gets its old digits back.
-  Telling whether a cell is such a number, and how many digits it fits and shows, is only tested.
-- Each edited cell has a line in the list of edits, with its row, its column and its text before and
-  after. Each added or removed row has one too. Only changes to the columns add further lines.
-- Lining up the columns alters no cell, and drops no column that came back with a name or contents.
-
-**Proved, of rows:** a cell *fits* an original row if it's that row's text, intact or converted, and
-otherwise it *differs*. One that's empty or has lost detail, as 7.601E+12 has, never counts as
-fitting one row *alone*.
-- Without a decision, a row is matched only if its key fits that original and no other, and no other
-  returned row's key fits that original. The exceptions are that an intact key wins over damaged
-  ones, and that 007 is no rival for 7 if both are back.
-- If that key is empty or has lost detail, either no cell differs, or more cells fit that original
-  alone than differ. The key's own cells can count among those.
-- Without a decision, no row is matched that looks like another pharmacy, whatever its key. That's a
-  row in which one cell is the original's with detail lost, two or more cells differ, and no cell
-  outside the key fits that original alone.
-- Without a decision, a row is taken for new only if its key fits no original, and no cell of its
-  key could be an unmatched original's, damaged. Every other unmatched row is held.
-- While a row is held, no original is removed whose key could have come back as that row's (again
-  apart from 007 for 7), or has a cell that could have been damaged into that row's. Nor is any
-  other of its candidates.
-- A key that isn't empty, came back intact and can't be mistaken for another is matched, unless
-  its row looks like another pharmacy.
-- A held row is settled only by a decision whose `inputs` is this run's, and just as that says. Each
-  decision is followed or else the list is refused, and none overrules a row that wasn't held.
-- No two returned rows are taken for the same original row, even by a person's decision.
-- The rows that were found to be new are all added, exactly as they came back, and no others are.
-
-**Proved, of repairs:**
-- A repair is made only if a line whose `inputs` is this run's asks for it, and only to an edited
-  cell or a new row's. Every line that isn't blank is followed, or else the list is refused.
-- A repaired cell gets exactly the text between the brackets, and is marked as an edit unless that's
-  its original text. No other cell changes, and nor does the way that rows are matched.
-- Without `--repairs`, the step that makes repairs isn't run. So no suggestion is used by itself.
-
-**Proved, of suggesting what the same text stood for:**
-- It looks at all of the column's intact and restored cells in matched rows, and at no others.
-- It suggests an original only if at least one of those cells came back as the same text, and all
-  that did were restored to that original. The order of the rows makes no difference.
-- That original wins over any other kind of suggestion, unless it lost digits on the way. Then this
-  kind suggests nothing. Telling which conversions lose digits is only tested.
-
-**Proved, of the command:** a run whose input is refused writes nothing.
-
-**Checked by the compiler:** apart from making the new folder, the program only reads files.
+**Proved, of your lists and of the command:**
+- A decision or a repair is followed only if its `inputs` is this run's, and just as you wrote it.
+  Every line that you filled in is followed, or else the list is refused.
+- A decision only settles a held row, and a repair only changes the edited or new cell that it
+  names. Without `--repairs`, nothing is repaired.
+- An original is suggested for the same text only if that text was always restored to it in the
+  column's unedited cells of matched rows, in whatever order, and it lost no digits on the way.
+- A run whose input is refused writes nothing. The compiler also checks that, apart from making the
+  new folder, the program only reads files.
 
 **Only tested:**
-- The conversions, which of them are known, and which could be typed or lose detail. They're checked
-  against examples and an imitation spreadsheet, and not against a real Excel or LibreOffice.
-- That a row whose key is damaged but has lost no detail, such as 7 for 007, is held if two or more
-  cells differ and no other cell fits that original alone. The proof lets the key vouch for itself.
-- That a row with a damaged key is matched, or a new row added, whenever it should be, and that
-  valid decisions are accepted. The same goes for the suggestions in held.csv, and for holding a row
-  whose other cells point to an unmatched original. These are compared with a plain model on
-  generated tables, with keys of up to three columns.
-- That valid repairs are accepted, that a repair to a shared key is refused, and which letters a
-  column has in an address. These are compared with that model too.
-- The other suggestions for repairs, and that none invents a digit other than leading zeros. That
-  each line gets its own column's suggestion is compared with the model.
-- Writing the five files. On those tables, the original with the changes in edits.csv made has to be
-  restored.csv, undone.csv has to list just the restored cells, and repairs.csv has to carry the
-  repairs on to the next run.
-- Reading the files, guessing their code pages and separators, refusing a copy that was never
-  split, choosing the key, telling which column is which, the warnings, and the lines that ask you
-  to check a rename or the edits' characters.
-- That a conversion which restores a cell is among those listed above. The proof would allow a
-  variant too, such as one that adds the year 1950. Likewise, it would let such a variant make a row
-  look like another pharmacy, and so be held.
-- That the command gives each proved step the last one's result, passes on the decisions and the
-  repairs it's given, and works out another `inputs` once a file has changed.
-- That nothing is overwritten, and that the folder is whole or missing after a crash or a power cut.
+- The conversions are tried on examples and an imitation spreadsheet, but not on a real Excel or
+  LibreOffice. That includes which could be typed or lose detail or digits, how many digits a long
+  number shows, and that no unlisted variant counts, such as one that adds the year 1950.
+- The remaining rules for matching, holding and adding rows are compared with a plain model on
+  generated tables. So are accepting valid decisions and repairs, refusing a shared key, the cells'
+  addresses, the choice of suggestions, and what the five files say.
+- Tests alone cover reading the files, guessing their code pages and separators, refusing a copy
+  that was never split, choosing the key and telling which column is which. The same goes for the
+  warnings, what's printed, and that the other suggestions invent no digits.
+- It's only tested that the proved steps are put together correctly, and that `inputs` changes when
+  a file does.
+- It's only tested that nothing is overwritten, and that the folder is whole or missing after a
+  crash or a power cut.
+
+To run the proofs and the tests yourself, use `stet prove` and `stet test --scripts`.
